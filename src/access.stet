@@ -4,9 +4,13 @@
 import json { Json }
 import keys
 import sql { Row }
+import time { Date }
 import server/auth
 import server/http { Staff }
+import server/row_ids { Id }
 import server/tables
+import ./api { Name }
+import ./growing { Needs }
 
 // ## Callers
 
@@ -47,4 +51,52 @@ Accounts is tables.OfMember {
 
 pub fn all_accounts(librarian: Staff<Text>) -> sql.Writable<Accounts, sql.Everyone> {
   Accounts.whole().for_staff(librarian)
+}
+
+// ## The catalog
+
+pub type SpeciesList {}
+pub data Species is Json, Row { id: Id<SpeciesList>, name: Text }
+
+SpeciesList is tables.Unowned {
+  name = "species"
+  Public = Species
+}
+
+pub SpeciesList is row_ids.Table {
+  Key = Int
+  fn column() -> row_ids.Column { SpeciesList.whole().ids_in("id") }
+}
+
+pub fn species() -> sql.Rows<Species> { SpeciesList.readable() }
+
+pub fn editable_species(librarian: Staff<Text>) -> sql.Writable<SpeciesList, sql.Everyone> {
+  SpeciesList.whole().for_staff(librarian)
+}
+
+pub type Varieties {}
+
+pub data Variety is Json, Row {
+  id: Id<Varieties>,
+  species_id: Int,
+  name: Name,
+  stock_harvested_on: Date,
+  needs: Needs,
+}
+
+Varieties is tables.Unowned {
+  name = "variety"
+  Public = Variety
+  fixed = ["species_id"]
+}
+
+pub Varieties is row_ids.Table {
+  Key = Int
+  fn column() -> row_ids.Column { Varieties.whole().ids_in("id") }
+}
+
+pub fn varieties() -> sql.Rows<Variety> { Varieties.readable() }
+
+pub fn editable_varieties(librarian: Staff<Text>) -> sql.Writable<Varieties, sql.Everyone> {
+  Varieties.whole().for_staff(librarian)
 }

@@ -21,5 +21,27 @@ pub Migrations is db.Schema {
         insert into account (name, role) values ('librarian', 'librarian')
         """,
     ),
+    db.step(
+      "create_catalog",
+      """
+        create table species (
+          id bigserial primary key,
+          name text not null unique,
+          name_key text not null unique);
+        create table variety (
+          id bigserial primary key,
+          species_id bigint not null references species,
+          name text not null,
+          stock_harvested_on date not null,
+          min_plants integer not null,
+          area_per_plant_m2 numeric(9, 2) not null,
+          days_to_first_flower integer not null,
+          days_to_last_flower integer not null,
+          days_to_maturity integer not null,
+          isolation_m integer not null,
+          unique (species_id, name));
+        create index variety_by_age on variety (stock_harvested_on, id)
+        """,
+    ),
   ]
 }

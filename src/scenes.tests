@@ -3,7 +3,7 @@
 import json
 import keys { FakeKeys }
 import server/db { Schema }
-import server/scenarios { TestClient, as_user }
+import server/scenarios { Reply, TestClient, as_user }
 import server/test_db
 import ./database
 import ./main
@@ -27,4 +27,52 @@ pub fn add_gardener(name: Str) -> TestClient {
   body = json.object().put("name", name).put("role", "gardener").finish()
   id = librarian().post("/accounts", body).int_at("id")
   with_token(name, librarian().post("/accounts/{id}/token", "").text_at("token"))
+}
+
+// Returns the id of what a request has added.
+pub fn added(reply: Reply) -> Int {
+  expect reply.status() == 201
+  reply.int_at("id")
+}
+
+pub fn refusal_code(reply: Reply) -> Text {
+  expect reply.status() == 409
+  reply.text_at("code")
+}
+
+pub fn add_species(name: Str = "Cucurbita pepo") -> Int {
+  added(librarian().post("/species", json.object().put("name", name).finish()))
+}
+
+// The variety takes 10 square meters. If it's sown on May 1, it flowers from June 20 to July 20 and
+// is ripe on August 29.
+pub fn variety_body(
+  species_id: Int,
+  name: Str,
+  isolation_m: Int = 800,
+  stock_harvested_on: Str = "2020-09-01",
+) -> Text {
+  needs = json.object()
+    .put("min_plants", 20)
+    .put("area_per_plant_m2", 0.5)
+    .put("days_to_first_flower", 50)
+    .put("days_to_last_flower", 80)
+    .put("days_to_maturity", 120)
+    .put("isolation_m", isolation_m)
+  json.object()
+    .put("species_id", species_id)
+    .put("name", name)
+    .put("stock_harvested_on", stock_harvested_on)
+    .object("needs", needs)
+    .finish()
+}
+
+pub fn add_variety(
+  species_id: Int,
+  name: Str,
+  isolation_m: Int = 800,
+  stock_harvested_on: Str = "2020-09-01",
+) -> Int {
+  body = variety_body(species_id, name, isolation_m, stock_harvested_on)
+  added(librarian().post("/varieties", body))
 }

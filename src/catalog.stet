@@ -1,0 +1,87 @@
+// The library's species and varieties, which a librarian keeps and anyone who's signed in may read.
+import error
+import json { Json }
+import time { Date }
+import unicode
+import server/db { Page, Tx }
+import server/http { Created, SignedIn, Staff }
+import server/row
+import server/verbs { Verbs }
+import ./access { Species, Variety }
+import ./api { Name, Paging }
+import ./growing { Needs }
+
+pub fn add_routes(edit router: http.Router<Text>) {
+  router.read("GET /species", list_species)
+  router.change("POST /species", create_species)
+  router.read("GET /varieties", list_varieties)
+  router.change("POST /varieties", create_variety)
+  router.change("PATCH /varieties/:id", change_variety)
+}
+
+fn list_species(_: SignedIn<Text>, paging: Paging) -> Page<Species> {
+  db.page<Species>(access.species(), "name", paging.page())
+}
+
+data NewSpecies is Json { name: Name }
+
+// A species that was entered twice would hide crosses, so names that differ only in case or spacing
+// count as the same.
+fn create_species(librarian: Staff<Text>, edit tx: Tx, new: NewSpecies) -> Created<Species> {
+  name_key = unicode.name_key(unicode.words(new.name).join(" "))
+  added = tx.execute_one<Species>("""
+    insert into {access.editable_species(librarian)} (name, name_key)
+    values ({new.name}, {name_key})
+    on conflict (name_key) do nothing returning *
+    """)
+  Created(added else fail error.conflict("That species is already listed.", code: "name_taken"))
+}
+
+fn list_varieties(_: SignedIn<Text>, paging: Paging) -> Page<Variety> {
+  db.page<Variety>(access.varieties(), "stock_harvested_on, id", paging.page())
+}
+
+data NewVariety is Json { species_id: Int, name: Name, stock_harvested_on: Date, needs: Needs }
+
+fn create_variety(librarian: Staff<Text>, edit tx: Tx, new: NewVariety) -> Created<Variety> {
+  species = error.found(tx.find<Species>(access.species(), new.species_id))
+  check_stock_date(new.stock_harvested_on)
+  needs = new.needs
+  Created(row.required(tx.execute_one<Variety>("""
+    insert into {access.editable_varieties(librarian)} (
+      species_id, name, stock_harvested_on, min_plants, area_per_plant_m2,
+      days_to_first_flower, days_to_last_flower, days_to_maturity, isolation_m)
+    values (
+      {species.id}, {new.name}, {new.stock_harvested_on}, {needs.min_plants},
+      {needs.area_per_plant_m2}, {needs.days_to_first_flower}, {needs.days_to_last_flower},
+      {needs.days_to_maturity}, {needs.isolation_m})
+    returning *
+    """)))
+}
+
+data Changeable is Json { name: Name, stock_harvested_on: Date, needs: Needs }
+
+fn change_variety(
+  librarian: Staff<Text>,
+  edit tx: Tx,
+  id: Int,
+  patch: http.Patch<Changeable>,
+) -> Variety {
+  before = error.found(tx.find<Variety>(access.varieties(), id))
+  Changeable { name, stock_harvested_on, needs } = patch.applied_to(Changeable {
+    name: before.name,
+    stock_harvested_on: before.stock_harvested_on,
+    needs: before.needs,
+  })
+
+  check_stock_date(stock_harvested_on)
+
+  after = Variety { ..copy before, name, stock_harvested_on, needs }
+  tx.save(access.editable_varieties(librarian), before, after)
+  after
+}
+
+// A mistyped year in the future would keep a variety at the end of every list of offers.
+fn check_stock_date(harvested_on: Date) {
+  if harvested_on > api.today() { fail api.invalid("stock_harvested_on", "is in the future") }
+}

@@ -1,0 +1,67 @@
+import keys
+import server/scenarios
+import ./scenes {
+  add_gardener, add_species, add_variety, librarian, refusal_code, variety_body, with_server,
+}
+
+with scenarios, Keys, keys.KeyChecks = scenes.server_keys()
+
+test "gardeners read the catalog, oldest stock first, and can't change it" {
+  with_server(() => {
+    (ann, squash) = (add_gardener("ann"), add_species())
+    _ = add_variety(squash, "Cocozelle", stock_harvested_on: "2024-09-01")
+    oldest = add_variety(squash, "Delicata", stock_harvested_on: "2019-09-01")
+    expect ann.get("/species").text_at("items.0.name") == "Cucurbita pepo"
+    expect ann.get("/varieties").int_at("items.0.id") == oldest
+    expect ann.get("/varieties").int_at("items.0.needs.isolation_m") == 800
+
+    expect ann.post("/species", `{"name": "Zea mays"}`).status() == 403
+    expect ann.post("/varieties", variety_body(squash, "Acorn")).status() == 403
+    expect ann.patch("/varieties/{oldest}", `{"name": "Acorn"}`).status() == 403
+  })
+}
+
+test "a species or a variety is listed once" {
+  with_server(() => {
+    squash = add_species()
+    again = librarian().post("/species", `{"name": " cucurbita  Pepo"}`)
+    expect refusal_code(again) == "name_taken"
+    _ = add_variety(squash, "Delicata")
+    expect librarian().post("/varieties", variety_body(squash, "Delicata")).status() == 409
+  })
+}
+
+test "a variety that makes no sense is refused" {
+  with_server(() => {
+    squash = add_species()
+    body = variety_body(squash, "Delicata")
+    for (good, bad) in [
+      (`"min_plants":20`, `"min_plants":0`),
+      (`"area_per_plant_m2":0.5`, `"area_per_plant_m2":0`),
+      (`"days_to_first_flower":50`, `"days_to_first_flower":81`),
+      (`"days_to_maturity":120`, `"days_to_maturity":79`),
+      (`"isolation_m":800`, `"isolation_m":0`),
+      ("2020-09-01", "2027-03-02"),
+    ] {
+      expect librarian().post("/varieties", body.replace(good, bad)).status() == 400
+    }
+
+    expect librarian().post("/varieties", variety_body(squash + 1, "Delicata")).status() == 404
+  })
+}
+
+test "a librarian records fresh stock and corrects a variety's needs" {
+  with_server(() => {
+    path = "/varieties/{add_variety(add_species(), "Delicata")}"
+    changes = `{"stock_harvested_on": "2027-03-01", "needs": {"min_plants": 25}}`
+    expect librarian().patch(path, changes).status() == 200
+    listed = librarian().get("/varieties")
+    expect listed.text_at("items.0.stock_harvested_on") == "2027-03-01"
+    expect listed.int_at("items.0.needs.min_plants") == 25
+    expect listed.int_at("items.0.needs.days_to_maturity") == 120
+
+    expect librarian().patch(path, `{"needs": {"days_to_maturity": 10}}`).status() == 400
+    expect librarian().patch(path, `{"stock_harvested_on": "2072-03-01"}`).status() == 400
+    expect librarian().patch(path, `{"species_id": 2}`).status() == 400
+  })
+}
