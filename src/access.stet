@@ -6,7 +6,7 @@ import keys
 import sql { Row }
 import time { Date }
 import server/auth
-import server/http { Staff }
+import server/http { SignedIn, Staff }
 import server/row_ids { Id }
 import server/tables
 import ./api { Name }
@@ -99,4 +99,24 @@ pub fn varieties() -> sql.Rows<Variety> { Varieties.readable() }
 
 pub fn editable_varieties(librarian: Staff<Text>) -> sql.Writable<Varieties, sql.Everyone> {
   Varieties.whole().for_staff(librarian)
+}
+
+// ## Plots
+
+pub type Plots {}
+
+// What was approved for a plot relies on these columns, so they never change.
+Plots is tables.OfMember {
+  name = "plot"
+  member_column = "gardener_id"
+  fixed = ["latitude", "longitude", "x", "y", "z", "area_m2", "opens_on", "closes_on"]
+}
+
+pub Plots is row_ids.Table {
+  Key = Int
+  fn column() -> row_ids.Column { Plots.whole().ids_in("id") }
+}
+
+pub fn own_plots(gardener: SignedIn<Text>) -> sql.Writable<Plots> {
+  Plots.writable(gardener.owner())
 }

@@ -43,5 +43,26 @@ pub Migrations is db.Schema {
         create index variety_by_age on variety (stock_harvested_on, id)
         """,
     ),
+    db.step(
+      "create_plot",
+      """
+        create table plot (
+          id bigserial primary key,
+          gardener_id bigint not null references account,
+          name text not null,
+          address text,
+          latitude float8 not null,
+          longitude float8 not null,
+          -- The center of the plot's square, from place.stet.
+          x bigint not null,
+          y bigint not null,
+          z bigint not null,
+          area_m2 numeric(9, 2) not null,
+          opens_on text not null,
+          closes_on text not null,
+          unique (gardener_id, id));
+        create index plot_by_square on plot (x, y, z)
+        """,
+    ),
   ]
 }

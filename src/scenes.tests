@@ -76,3 +76,19 @@ pub fn add_variety(
   body = variety_body(species_id, name, isolation_m, stock_harvested_on)
   added(librarian().post("/varieties", body))
 }
+
+// Plots lie on a line that runs north, and their season is from May 1 to September 30.
+pub fn plot_body(north_m: Int = 0, area_m2: Int = 100) -> Text {
+  json.object()
+    .put("name", "Back garden")
+    .put("address", "12 Quince Lane")
+    .put("latitude", 45.0004 + F64(north_m) / 111_132.0)
+    .put("longitude", 7.0002)
+    .put("area_m2", area_m2)
+    .object("season", json.object().put("opens_on", "05-01").put("closes_on", "09-30"))
+    .finish()
+}
+
+pub fn add_plot(gardener: TestClient, north_m: Int = 0, area_m2: Int = 100) -> Int {
+  added(gardener.post("/plots", plot_body(north_m, area_m2)))
+}

@@ -1,0 +1,44 @@
+import keys
+import server/scenarios
+import ./scenes { add_gardener, add_plot, librarian, plot_body, refusal_code, with_server }
+
+with scenarios, Keys, keys.KeyChecks = scenes.server_keys()
+
+test "a plot is only for its gardener to see or remove" {
+  with_server(() => {
+    (ann, bo) = (add_gardener("ann"), add_gardener("bo"))
+    id = add_plot(ann)
+    expect ann.get("/plots").text_at("items.0.address") == "12 Quince Lane"
+    expect ann.get("/plots").text_at("items.0.season.opens_on") == "05-01"
+    for other in [bo, librarian()] {
+      expect other.get("/plots").int_at("items.size") == 0
+      expect other.delete("/plots/{id}").status() == 404
+    }
+
+    expect ann.delete("/plots/{id}").status() == 204
+    expect ann.get("/plots").int_at("items.size") == 0
+  })
+}
+
+test "a plot that makes no sense is refused" {
+  with_server(() => {
+    ann = add_gardener("ann")
+    for (good, bad) in [
+      (`"latitude":45`, `"latitude":90`),
+      (`"longitude":7`, `"longitude":-180`),
+      (`"area_m2":100`, `"area_m2":0`),
+      ("05-01", "04-31"),
+    ] {
+      expect ann.post("/plots", plot_body().replace(good, bad)).status() == 400
+    }
+  })
+}
+
+test "a gardener has a quota of plots" {
+  with_server(() => {
+    ann = add_gardener("ann")
+    for _ in 0..20 { _ = add_plot(ann) }
+    expect refusal_code(ann.post("/plots", plot_body())) == "too_many_plots"
+    _ = add_plot(add_gardener("bo"))
+  })
+}
