@@ -1,0 +1,120 @@
+// A plot's coming days: which are in its season, and how much room each has left. A day is a
+// `Date.day_number`, and room is counted in hundredths of a square meter.
+import time { Date }
+import ./growing { Area }
+import ./season { Season }
+
+// Both days are in it.
+pub data Span { first: Int, last: Int } where first <= last
+
+pub fn Span.of_dates(first: Date, last: Date) -> Span {
+  Span { first: first.day_number(), last: last.day_number() }
+}
+
+pub fn Span.has(self, day: Int) -> Bool { @first <= day <= @last }
+
+// Returns the days that are in both.
+pub fn Span.overlap(self, other: Span) -> Span? {
+  claim every day: Int {
+    (result is some(both) and both.first <= day <= both.last)
+      == (@first <= day <= @last and other.first <= day <= other.last)
+  }
+
+  (first, last) = (max(@first, other.first), min(@last, other.last))
+  if first <= last { Span { first, last } } else { none }
+}
+
+// A planting or a commitment, as far as it takes up room.
+pub data Crop { in_ground: Span, area: Area }
+
+pub const max_days_until_sowing = 365
+
+// A calendar ends on the last day that a commitment which is made today could be ripe.
+const horizon = max_days_until_sowing + growing.max_days_to_maturity
+
+pub type Today = Int where 0 <= it <= 2_900_000  // This leaves a calendar within the year 9999.
+
+pub type Calendar {
+  pub readonly today: Today,
+  pub readonly season: Season,
+  pub readonly area: Area,
+  pub readonly crops: List<Crop>,
+
+  // These have an item for each day, so that a search for a sowing day needn't work them out again.
+  is_open: List<Bool>,
+  taken: List<Int>,
+}
+  claim @is_open.size == horizon + 1 and @taken.size == horizon + 1
+  claim every i in 0..=horizon { @is_open[i] == is_in_season(@season, @today + i) }
+  claim every i in 0..=horizon { @taken[i] == taken_on(@crops, @today + i) }
+
+pub spec fn is_in_season(open: Season, day: Int) -> Bool {
+  time.DayNumber.of(day) is some(number) and open.has(Date.from_day_number(number))
+}
+
+pub spec fn taken_on(crops: [Crop], day: Int) -> Int {
+  crops.sum(crop => if crop.in_ground.first <= day <= crop.in_ground.last {
+    crop.area.units
+  } else {
+    0
+  })
+}
+
+pub spec fn Calendar.has_room_on(self, day: Int, room: Int) -> Bool {
+  taken_on(@crops, day) + room <= @area.units
+}
+
+pub fn Calendar.new(today: Today, open: Season, area: Area, take crops: List<Crop>) -> Calendar {
+  claim result.today == today and result.season == open
+  claim result.area == area and result.crops == crops
+
+  is_open = List.filled_by(horizon + 1, i => open.has(Date.from_day_number(today + i)))
+  taken = List.filled_by(horizon + 1, i => room_taken(crops, today + i))
+  Calendar { today, season: open, area, crops, is_open, taken }
+}
+
+fn room_taken(crops: [Crop], day: Int) -> Int {
+  claim result == taken_on(crops, day)
+
+  crops.sum(crop => if crop.in_ground.has(day) { crop.area.units } else { 0 })
+}
+
+pub fn Calendar.days(self) -> Span { Span { first: @today, last: @today + horizon } }
+
+pub fn Calendar.last_day_out_of_season(self, span: Span) -> Int? {
+  require @today <= span.first, span.last <= @today + horizon
+  claim match result {
+    some(day) => span.has(day) and not is_in_season(@season, day)
+    none => every day in span.first..=span.last { is_in_season(@season, day) }
+  }
+
+  for day in reverse span.first..span.last + 1 {
+    if not @is_open[day - @today] { return day }
+  }
+
+  none
+}
+
+pub fn Calendar.last_day_without_room(self, span: Span, room: Int) -> Int? {
+  require @today <= span.first, span.last <= @today + horizon
+  claim match result {
+    some(day) => span.has(day) and not @has_room_on(day, room)
+    none => every day in span.first..=span.last { @has_room_on(day, room) }
+  }
+
+  for day in reverse span.first..span.last + 1 {
+    if @taken[day - @today] + room > @area.units { return day }
+  }
+
+  none
+}
+
+// Whether a crop can be added without crowding the others, on any day that the calendar has.
+pub fn Calendar.fits(self, crop: Crop) -> Bool {
+  claim result == every day in @today..=@today + horizon {
+    if crop.in_ground.has(day) { @has_room_on(day, crop.area.units) }
+  }
+
+  coming = crop.in_ground.overlap(@days()) else return true
+  @last_day_without_room(coming, crop.area.units) is none
+}
