@@ -120,3 +120,16 @@ pub Plots is row_ids.Table {
 pub fn own_plots(gardener: SignedIn<Text>) -> sql.Writable<Plots> {
   Plots.writable(gardener.owner())
 }
+
+// ## Plantings
+
+pub type Plantings {}
+
+Plantings is tables.OfMember {
+  name = "planting"
+  member_column = "gardener_id"
+}
+
+pub fn own_plantings(gardener: SignedIn<Text>) -> sql.Writable<Plantings> {
+  Plantings.writable(gardener.owner())
+}

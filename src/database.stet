@@ -64,5 +64,27 @@ pub Migrations is db.Schema {
         create index plot_by_square on plot (x, y, z)
         """,
     ),
+    db.step(
+      "create_planting",
+      """
+        create table planting (
+          id bigserial primary key,
+          gardener_id bigint not null,
+          plot_id bigint not null,
+          species_id bigint not null references species,
+          variety_id bigint references variety,
+          area_m2 numeric(9, 2) not null,
+          sow_on date not null,
+          clear_on date not null,
+          flowers_from date not null,
+          flowers_until date not null,
+          foreign key (gardener_id, plot_id) references plot (gardener_id, id) on delete cascade,
+          check (sow_on <= flowers_from and flowers_from <= flowers_until),
+          check (flowers_until <= clear_on));
+        create index planting_by_gardener on planting (gardener_id, id);
+        create index planting_by_plot on planting (plot_id, clear_on);
+        create index planting_by_species on planting (species_id, flowers_until)
+        """,
+    ),
   ]
 }

@@ -12,12 +12,14 @@ import ./access { Role }
 import ./accounts
 import ./catalog
 import ./database
+import ./plantings
 import ./plots
 
 fn add_routes(edit router: http.Router<Text>) {
   accounts.add_routes(edit router)
   catalog.add_routes(edit router)
   plots.add_routes(edit router)
+  plantings.add_routes(edit router)
   router.health("/healthz", () => true)
 }
 

@@ -1,9 +1,10 @@
 // Helpers for the tests that run the real server beside an empty database, on a simulated network
 // and clock. Each scene begins on 2027-03-01.
-import json
+import json { Json }
 import keys { FakeKeys }
+import time
 import server/db { Schema }
-import server/scenarios { Reply, TestClient, as_user }
+import server/scenarios { Reply, TestClient, as_user, kill, start, wait }
 import server/test_db
 import ./database
 import ./main
@@ -16,6 +17,14 @@ pub fn server_keys() -> FakeKeys {
 }
 
 pub fn with_server(scene: fn()) { test_db.run(main.main, database.Migrations.steps, scene) }
+
+// Time passes quickest while the server is off.
+pub fn skip_to(date: Str) {
+  noon = (time.Date.parse(date) else panic("that's a date")).start_of_day() + 12h
+  kill()
+  wait(noon - Clock.now())
+  start([])
+}
 
 pub fn with_token(name: Str, token: Str) -> TestClient {
   as_user(name).with_header("authorization", "Bearer {token}")
@@ -91,4 +100,19 @@ pub fn plot_body(north_m: Int = 0, area_m2: Int = 100) -> Text {
 
 pub fn add_plot(gardener: TestClient, north_m: Int = 0, area_m2: Int = 100) -> Int {
   added(gardener.post("/plots", plot_body(north_m, area_m2)))
+}
+
+pub data Plan is Json {
+  plot_id: Int,
+  species_id: Int,
+  variety_id: Int? = none,
+  area_m2: Int = 5,
+  sow_on: Text = "2027-05-01",
+  clear_on: Text = "2027-09-30",
+  flowers_from: Text? = none,
+  flowers_until: Text? = none,
+}
+
+pub fn plant(gardener: TestClient, plan: Plan) -> Reply {
+  gardener.post("/plantings", json.encode(plan))
 }

@@ -1,0 +1,101 @@
+// A gardener's planting plan: what they grow for the table, and not to renew the library's seed.
+import error
+import json { Json }
+import sql { Row }
+import time { Date }
+import server/db { Page, Tx }
+import server/http { Created, SignedIn }
+import server/row
+import server/verbs { Verbs }
+import ./access { Species, Variety }
+import ./api { Paging }
+import ./calendar { Crop, Span }
+import ./growing { Area }
+import ./sites
+
+pub fn add_routes(edit router: http.Router<Text>) {
+  router.read("GET /plantings", list_plantings)
+  router.change("POST /plantings", create_planting)
+  router.change("DELETE /plantings/:id", remove_planting)
+}
+
+data Planting is Json, Row {
+  id: Int,
+  plot_id: Int,
+  species_id: Int,
+  variety_id: Int?,
+  area_m2: Area,
+  sow_on: Date,
+  clear_on: Date,
+  flowers_from: Date,
+  flowers_until: Date,
+}
+
+fn list_plantings(gardener: SignedIn<Text>, paging: Paging) -> Page<Planting> {
+  db.page<Planting>(access.own_plantings(gardener), "id", paging.page())
+}
+
+// What's left out is taken at its most harmful: a variety that the library doesn't have, which
+// flowers for as long as it's in the ground.
+data NewPlanting is Json {
+  plot_id: Int,
+  species_id: Int,
+  variety_id: Int? = none,
+  area_m2: Area,
+  sow_on: Date,
+  clear_on: Date,
+  flowers_from: Date? = none,
+  flowers_until: Date? = none,
+}
+
+fn create_planting(gardener: SignedIn<Text>, edit tx: Tx, new: NewPlanting) -> Created<Planting> {
+  today = api.today()
+  (flowers_from, flowers_until) = checked_flowering(new, today)
+  ground = sites.own_ground(edit tx, gardener, new.plot_id)
+  check_species(edit tx, new)
+
+  plot = sites.calendar_of(edit tx, gardener, ground, today)
+  sites.check_crop_quota(plot)
+  if not plot.fits(Crop { in_ground: Span.of_dates(new.sow_on, new.clear_on), area: new.area_m2 }) {
+    fail error.conflict("The plot hasn't that much room on those dates.", code: "no_room")
+  }
+
+  Created(row.required(tx.execute_one<Planting>("""
+    insert into {access.own_plantings(gardener)} (
+      plot_id, species_id, variety_id, area_m2, sow_on, clear_on, flowers_from, flowers_until)
+    values (
+      {ground.id}, {new.species_id}, {new.variety_id}, {new.area_m2}, {new.sow_on}, {new.clear_on},
+      {flowers_from}, {flowers_until})
+    returning *
+    """)))
+}
+
+// A planting may be in the ground already, but it can't be over.
+fn checked_flowering(new: NewPlanting, today: Date) -> (Date, Date) {
+  if new.sow_on.year < 1900 { fail api.invalid("sow_on", "is before 1900") }
+  if new.clear_on < new.sow_on { fail api.invalid("clear_on", "is before sow_on") }
+  if new.clear_on < today { fail api.invalid("clear_on", "is in the past") }
+
+  (from, until) = (new.flowers_from else new.sow_on, new.flowers_until else new.clear_on)
+  if from < new.sow_on or from > new.clear_on {
+    fail api.invalid("flowers_from", "isn't between sow_on and clear_on")
+  }
+
+  if until < from or until > new.clear_on {
+    fail api.invalid("flowers_until", "isn't between flowers_from and clear_on")
+  }
+
+  (from, until)
+}
+
+fn check_species(edit tx: Tx, new: NewPlanting) {
+  _ = error.found(tx.find<Species>(access.species(), new.species_id))
+  variety_id = new.variety_id else return
+  if error.found(tx.find<Variety>(access.varieties(), variety_id)).species_id != new.species_id {
+    fail api.invalid("variety_id", "is of another species")
+  }
+}
+
+fn remove_planting(gardener: SignedIn<Text>, edit tx: Tx, id: Int) {
+  tx.must_change("delete from {access.own_plantings(gardener)} where id = {id}")
+}

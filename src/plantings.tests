@@ -1,0 +1,69 @@
+import keys
+import server/scenarios
+import ./scenes {
+  Plan, add_gardener, add_plot, add_species, add_variety, added, plant, refusal_code, with_server,
+}
+
+with scenarios, Keys, keys.KeyChecks = scenes.server_keys()
+
+test "a planting is only for its gardener to add, see or remove" {
+  with_server(() => {
+    (ann, bo) = (add_gardener("ann"), add_gardener("bo"))
+    plan = Plan { plot_id: add_plot(ann), species_id: add_species() }
+    expect plant(bo, plan).status() == 404
+    id = added(plant(ann, plan))
+    expect bo.get("/plantings").int_at("items.size") == 0
+    expect bo.delete("/plantings/{id}").status() == 404
+
+    expect ann.get("/plantings").text_at("items.0.flowers_from") == "2027-05-01"
+    expect ann.get("/plantings").text_at("items.0.flowers_until") == "2027-09-30"
+    expect ann.delete("/plantings/{id}").status() == 204
+    expect ann.get("/plantings").int_at("items.size") == 0
+  })
+}
+
+test "plantings can't overfill a plot" {
+  with_server(() => {
+    ann = add_gardener("ann")
+    plan = Plan { plot_id: add_plot(ann), species_id: add_species(), area_m2: 60 }
+    _ = added(plant(ann, plan))
+    expect refusal_code(plant(ann, Plan { ..copy plan, area_m2: 41 })) == "no_room"
+    _ = added(plant(ann, Plan { ..copy plan, area_m2: 40 }))
+    _ = added(plant(ann, Plan { ..copy plan, sow_on: "2027-10-01", clear_on: "9999-12-31" }))
+  })
+}
+
+test "a planting that makes no sense is refused" {
+  with_server(() => {
+    ann = add_gardener("ann")
+    plan = Plan { plot_id: add_plot(ann), species_id: add_species() }
+    corn = add_variety(add_species("Zea mays"), "Bloody Butcher")
+    for bad in [
+      Plan { ..copy plan, variety_id: corn },
+      Plan { ..copy plan, clear_on: "2027-04-30" },
+      Plan { ..copy plan, sow_on: "2026-05-01", clear_on: "2027-02-28" },
+      Plan { ..copy plan, sow_on: "0000-01-01" },
+      Plan { ..copy plan, flowers_from: "2027-04-30" },
+      Plan { ..copy plan, flowers_until: "2027-10-01" },
+      Plan { ..copy plan, flowers_from: "2027-07-02", flowers_until: "2027-07-01" },
+    ] {
+      expect plant(ann, bad).status() == 400
+    }
+
+    expect plant(ann, Plan { ..copy plan, species_id: 99 }).status() == 404
+    expect plant(ann, Plan { ..copy plan, variety_id: 99 }).status() == 404
+  })
+}
+
+test "a plot can't be removed until its crops are over" {
+  with_server(() => {
+    ann = add_gardener("ann")
+    plot_id = add_plot(ann)
+    _ = added(plant(ann, Plan { plot_id, species_id: add_species() }))
+    scenes.skip_to("2027-09-30")
+    expect refusal_code(ann.delete("/plots/{plot_id}")) == "in_use"
+    scenes.skip_to("2027-10-01")
+    expect ann.delete("/plots/{plot_id}").status() == 204
+    expect ann.get("/plantings").int_at("items.size") == 0
+  })
+}
