@@ -1,0 +1,134 @@
+// Whether a plot can safely renew a variety's seed.
+import time
+import ./calendar { Calendar, Crop, Span, max_days_until_sowing }
+import ./crossing { Bloom }
+import ./growing { Needs, PlantCount }
+import ./place { Point }
+
+// `neighbors` has every crop that could cross with what's proposed, including the plot's own.
+pub data Site { plot: read Calendar, square: Point, neighbors: [Bloom] }
+
+pub data Proposal { species_id: Int, variety_id: Int, needs: Needs, plants: PlantCount }
+
+pub type Refusal = too_few_plants | bad_sowing_day | out_of_season | no_room | would_cross
+
+// The rules, in the spec's words.
+pub spec fn is_safe(site: Site, proposal: Proposal, sown: Int) -> Bool {
+  proposal.plants >= proposal.needs.min_plants
+    and site.plot.today <= sown <= site.plot.today + max_days_until_sowing
+    and every day in sown..=sown + proposal.needs.days_to_maturity {
+      calendar.is_in_season(site.plot.season, day)
+        and site.plot.has_room_on(day, proposal.plants * proposal.needs.area_per_plant_m2.units)
+    }
+    and every other in site.neighbors { not would_cross(site, proposal, sown, other) }
+}
+
+spec fn would_cross(site: Site, proposal: Proposal, sown: Int, other: Bloom) -> Bool {
+  other.species_id == proposal.species_id
+    and other.variety_id != some(proposal.variety_id)
+    and other.flowering.first <= sown + proposal.needs.days_to_last_flower
+    and other.flowering.last >= sown + proposal.needs.days_to_first_flower
+    and place.are_within(
+      site.square,
+      other.square,
+      max(proposal.needs.isolation_m, other.isolation_m else 0) + place.margin,
+    )
+}
+
+// What a commitment is saved from. Only `approve` can make one.
+pub check Approval { pub plants: PlantCount, pub crop: Crop, pub bloom: Bloom }
+
+pub fn approve(site: Site, proposal: Proposal, sown: time.DayNumber) -> Approval fails Refusal {
+  claim succeeds == is_safe(site, proposal, sown)
+
+  // What's approved is what was judged.
+  claim if succeeds {
+    result.plants == proposal.plants
+      and result.crop.area.units == proposal.plants * proposal.needs.area_per_plant_m2.units
+      and result.crop.in_ground.first == sown
+      and result.crop.in_ground.last == sown + proposal.needs.days_to_maturity
+      and result.bloom.flowering.first == sown + proposal.needs.days_to_first_flower
+      and result.bloom.flowering.last == sown + proposal.needs.days_to_last_flower
+      and result.bloom.species_id == proposal.species_id
+      and result.bloom.variety_id == some(proposal.variety_id)
+      and result.bloom.isolation_m == some(proposal.needs.isolation_m)
+      and result.bloom.square == site.square
+  }
+
+  // It neither spoils a neighbor's seed nor is spoiled, wherever the two really are.
+  claim if succeeds {
+    every other in site.neighbors {
+      crossing.threat(other, result.bloom) is none and crossing.threat(result.bloom, other) is none
+    }
+  }
+
+  // The plot is never promised to more plants than it holds.
+  claim if succeeds {
+    every day in result.crop.in_ground.first..=result.crop.in_ground.last {
+      calendar.taken_on(site.plot.crops + [result.crop], day) <= site.plot.area.units
+    }
+  }
+
+  if proposal.plants < proposal.needs.min_plants { fail Refusal.too_few_plants }
+  if sown < site.plot.today or sown > site.plot.today + max_days_until_sowing {
+    fail Refusal.bad_sowing_day
+  }
+
+  if obstacle(site, proposal, sown) is some(found) { fail found.reason }
+  area = proposal.needs.area_per_plant_m2 * proposal.plants
+  Approval {
+    plants: proposal.plants,
+    crop: Crop { in_ground: proposal.in_ground(sown), area },
+    bloom: proposal.bloom(site.square, sown),
+  }
+}
+
+pub fn Proposal.in_ground(self, sown: Int) -> Span {
+  Span { first: sown, last: sown + @needs.days_to_maturity }
+}
+
+fn Proposal.bloom(self, square: Point, sown: Int) -> Bloom {
+  Bloom {
+    species_id: @species_id,
+    variety_id: @variety_id,
+    flowering: Span {
+      first: sown + @needs.days_to_first_flower,
+      last: sown + @needs.days_to_last_flower,
+    },
+    square,
+    isolation_m: @needs.isolation_m,
+  }
+}
+
+// Sowing stays unsafe through the day `until`.
+data Obstacle { reason: Refusal, until: Int }
+
+fn obstacle(site: Site, proposal: Proposal, sown: Int) -> Obstacle? {
+  require proposal.plants >= proposal.needs.min_plants
+  require site.plot.today <= sown <= site.plot.today + max_days_until_sowing
+  claim match result {
+    some(found) => found.until >= sown
+      and every day in sown..=found.until { not is_safe(site, proposal, day) }
+    none => is_safe(site, proposal, sown)
+  }
+
+  in_ground = proposal.in_ground(sown)
+  if site.plot.last_day_out_of_season(in_ground) is some(until) {
+    return Obstacle { reason: :out_of_season, until }
+  }
+
+  room = proposal.plants * proposal.needs.area_per_plant_m2.units
+  if site.plot.last_day_without_room(in_ground, room) is some(until) {
+    return Obstacle { reason: :no_room, until }
+  }
+
+  bloom = proposal.bloom(site.square, sown)
+  for other in site.neighbors {
+    if crossing.threat(other, bloom) is not none or crossing.threat(bloom, other) is not none {
+      until = other.flowering.last - proposal.needs.days_to_first_flower
+      return Obstacle { reason: :would_cross, until }
+    }
+  }
+
+  none
+}
