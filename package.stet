@@ -7,4 +7,5 @@ limits src/main.stet
 
   // One file says which rows a statement can reach. Plain SQL can reach any (stet doc POSTGRES).
   only src/access may use server/tables
+  only src/sites may use src/access.any_plots, src/access.any_plantings, src/access.any_commitments
   nobody may use db.unchecked

@@ -6,11 +6,12 @@ import keys
 import sql { Row }
 import time { Date }
 import server/auth
-import server/http { SignedIn, Staff }
+import server/http { MaybeStaff, SignedIn, Staff }
 import server/row_ids { Id }
 import server/tables
 import ./api { Name }
 import ./growing { Needs }
+import ./place { Point }
 
 // ## Callers
 
@@ -132,4 +133,68 @@ Plantings is tables.OfMember {
 
 pub fn own_plantings(gardener: SignedIn<Text>) -> sql.Writable<Plantings> {
   Plantings.writable(gardener.owner())
+}
+
+// ## Commitments
+
+pub type Commitments {}
+
+Commitments is tables.OfMember {
+  name = "commitment"
+  member_column = "gardener_id"
+}
+
+pub fn own_commitments(gardener: SignedIn<Text>) -> sql.Writable<Commitments> {
+  Commitments.writable(gardener.owner())
+}
+
+// A librarian sees everyone's commitments, and a gardener only their own.
+pub fn visible_commitments(user: MaybeStaff<Text>) -> sql.Rows<Commitments> {
+  if user.staff is some(librarian) { return all_commitments(librarian) }
+  Commitments.readable(user.caller.owner())
+}
+
+pub fn all_commitments(librarian: Staff<Text>) -> sql.Rows<Commitments> {
+  Commitments.whole().for_staff(librarian).read_only()
+}
+
+pub fn delete_commitment(user: MaybeStaff<Text>, id: Int) -> sql.Statement {
+  if user.staff is some(librarian) {
+    return "delete from {Commitments.whole().for_staff(librarian)} where id = {id}"
+  }
+
+  "delete from {own_commitments(user.caller)} where id = {id}"
+}
+
+// ## Other gardeners' rows
+// These columns are all that one gardener's request can read of another's. They leave out who the
+// gardener is, and the plot's name, address and coordinates. package.stet keeps them to sites.stet.
+
+pub data AnyPlot is Row { id: Int, square: Point }
+
+pub data AnyPlanting is Row {
+  plot_id: Int,
+  species_id: Int,
+  variety_id: Int?,
+  flowers_from: Date,
+  flowers_until: Date,
+}
+
+pub data AnyCommitment is Row {
+  plot_id: Int,
+  species_id: Int,
+  variety_id: Int,
+  flowers_from: Date,
+  flowers_until: Date,
+  isolation_m: Int,
+}
+
+pub fn any_plots() -> sql.Rows<AnyPlot> { Plots.whole().any_owner_read<AnyPlot>("true") }
+
+pub fn any_plantings() -> sql.Rows<AnyPlanting> {
+  Plantings.whole().any_owner_read<AnyPlanting>("true")
+}
+
+pub fn any_commitments() -> sql.Rows<AnyCommitment> {
+  Commitments.whole().any_owner_read<AnyCommitment>("true")
 }

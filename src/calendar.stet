@@ -11,6 +11,10 @@ pub fn Span.of_dates(first: Date, last: Date) -> Span {
   Span { first: first.day_number(), last: last.day_number() }
 }
 
+pub fn Span.dates(self) -> (Date, Date) {
+  (Date.from_day_number(@first), Date.from_day_number(@last))
+}
+
 pub fn Span.has(self, day: Int) -> Bool { @first <= day <= @last }
 
 // Returns the days that are in both.

@@ -76,9 +76,22 @@ fn change_variety(
 
   check_stock_date(stock_harvested_on)
 
+  // New needs could make a commitment unsafe after it was approved.
+  if needs != before.needs and is_being_renewed(edit tx, librarian, id) {
+    fail error.conflict("That variety has commitments that aren't ripe yet.", code: "in_use")
+  }
+
   after = Variety { ..copy before, name, stock_harvested_on, needs }
   tx.save(access.editable_varieties(librarian), before, after)
   after
+}
+
+fn is_being_renewed(edit tx: Tx, librarian: Staff<Text>, variety_id: Int) -> Bool {
+  tx.one<Int>("""
+    select id from {access.all_commitments(librarian)}
+    where variety_id = {variety_id} and ripe_on >= {api.today()} limit 1
+    """)
+    is not none
 }
 
 // A mistyped year in the future would keep a variety at the end of every list of offers.

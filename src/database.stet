@@ -60,8 +60,7 @@ pub Migrations is db.Schema {
           area_m2 numeric(9, 2) not null,
           opens_on text not null,
           closes_on text not null,
-          unique (gardener_id, id));
-        create index plot_by_square on plot (x, y, z)
+          unique (gardener_id, id))
         """,
     ),
     db.step(
@@ -84,6 +83,31 @@ pub Migrations is db.Schema {
         create index planting_by_gardener on planting (gardener_id, id);
         create index planting_by_plot on planting (plot_id, clear_on);
         create index planting_by_species on planting (species_id, flowers_until)
+        """,
+    ),
+    db.step(
+      "create_commitment",
+      """
+        create table commitment (
+          id bigserial primary key,
+          gardener_id bigint not null,
+          plot_id bigint not null,
+          species_id bigint not null references species,
+          variety_id bigint not null references variety,
+          plants integer not null,
+          area_m2 numeric(9, 2) not null,
+          isolation_m integer not null,
+          sow_on date not null,
+          flowers_from date not null,
+          flowers_until date not null,
+          ripe_on date not null,
+          foreign key (gardener_id, plot_id) references plot (gardener_id, id) on delete cascade,
+          check (sow_on <= flowers_from and flowers_from <= flowers_until),
+          check (flowers_until <= ripe_on));
+        create index commitment_by_gardener on commitment (gardener_id, id);
+        create index commitment_by_plot on commitment (plot_id, ripe_on);
+        create index commitment_by_species on commitment (species_id, flowers_until);
+        create index commitment_by_variety on commitment (variety_id, ripe_on)
         """,
     ),
   ]

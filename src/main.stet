@@ -11,6 +11,7 @@ import server/http
 import ./access { Role }
 import ./accounts
 import ./catalog
+import ./commitments
 import ./database
 import ./plantings
 import ./plots
@@ -20,6 +21,7 @@ fn add_routes(edit router: http.Router<Text>) {
   catalog.add_routes(edit router)
   plots.add_routes(edit router)
   plantings.add_routes(edit router)
+  commitments.add_routes(edit router)
   router.health("/healthz", () => true)
 }
 

@@ -116,3 +116,16 @@ pub data Plan is Json {
 pub fn plant(gardener: TestClient, plan: Plan) -> Reply {
   gardener.post("/plantings", json.encode(plan))
 }
+
+pub fn commit(
+  gardener: TestClient,
+  plot_id: Int,
+  variety_id: Int,
+  sow_on: Str = "2027-05-01",
+  plants: Int? = none,
+) -> Reply {
+  var body =
+    json.object().put("plot_id", plot_id).put("variety_id", variety_id).put("sow_on", sow_on)
+  if plants is some(count) { body = body.put("plants", count) }
+  gardener.post("/commitments", body.finish())
+}

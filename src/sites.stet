@@ -4,9 +4,10 @@ import sql { Row }
 import time { Date }
 import server/db { Tx }
 import server/http { SignedIn }
-import ./access
+import ./access { Variety }
 import ./calendar { Calendar, Crop, Span }
-import ./growing { Area }
+import ./crossing { Bloom }
+import ./growing { Area, Isolation }
 import ./place { Point }
 import ./season { Season }
 
@@ -24,6 +25,9 @@ pub fn calendar_of(edit tx: Tx, gardener: SignedIn<Text>, ground: Ground, today:
   rows = tx.all<CropRow>("""
     select sow_on, clear_on, area_m2 from {access.own_plantings(gardener)}
     where plot_id = {ground.id} and clear_on >= {today}
+    union all
+    select sow_on, ripe_on, area_m2 from {access.own_commitments(gardener)}
+    where plot_id = {ground.id} and ripe_on >= {today}
     """)
   crops = rows.map(row => {
     Crop { in_ground: Span.of_dates(row.sow_on, row.clear_on), area: row.area_m2 }
@@ -38,4 +42,46 @@ pub fn check_crop_quota(plot: Calendar) {
   if plot.crops.size >= max_crops {
     fail error.conflict("That plot has as many crops as are allowed.", code: "too_many_crops")
   }
+}
+
+data BloomRow is Row {
+  species_id: Int,
+  variety_id: Int?,
+  flowers_from: Date,
+  flowers_until: Date,
+  square: Point,
+  isolation_m: Isolation?,
+}
+
+fn BloomRow.bloom(self) -> Bloom {
+  Bloom {
+    species_id: @species_id,
+    variety_id: @variety_id,
+    flowering: Span.of_dates(@flowers_from, @flowers_until),
+    square: @square,
+    isolation_m: @isolation_m,
+  }
+}
+
+// Returns every crop, whoever's it is, that could cross with one of these varieties if that were
+// sown here from today on. It looks in a box around the plot, so it may return a few more.
+pub fn neighbors_of(edit tx: Tx, ground: Ground, varieties: [Variety], today: Date) -> List<Bloom> {
+  species_ids = Set.of(varieties.map(variety => variety.species_id)).keys()
+  reach = varieties.map(variety => variety.needs.isolation_m).max() else return []
+  here = ground.square
+  rows = tx.all<BloomRow>("""
+    select species_id, variety_id, flowers_from, flowers_until, x, y, z, isolation_m
+    from (
+      select plot_id, species_id, variety_id, flowers_from, flowers_until, isolation_m
+      from {access.any_commitments()}
+      union all
+      select plot_id, species_id, variety_id, flowers_from, flowers_until, null
+      from {access.any_plantings()}
+    ) crop
+    join {access.any_plots()} on plot.id = crop.plot_id
+    where species_id = any({species_ids}) and flowers_until >= {today}
+      and greatest(abs(x - {here.x}), abs(y - {here.y}), abs(z - {here.z}))
+        <= greatest(isolation_m, {reach}) + {place.margin}
+    """)
+  rows.map(row => row.bloom())
 }
