@@ -166,6 +166,53 @@ pub fn delete_commitment(user: MaybeStaff<Text>, id: Int) -> sql.Statement {
   "delete from {own_commitments(user.caller)} where id = {id}"
 }
 
+// ## Warnings
+
+pub type Warnings {}
+Warnings is tables.Shared { name = "warning" }
+
+pub data Warning is Json, Row {
+  id: Int,
+  variety_id: Int,  // whose seed is at risk
+  at_risk_from: Date,
+  at_risk_until: Date,
+
+  // Each of these is there only if the reader may see that row.
+  commitment_id: Int?,
+  planting_id: Int?,
+}
+
+fn warnings_about(
+  commitments: sql.Rows<Commitments>,
+  plantings: sql.Rows<Plantings>,
+) -> sql.Rows<Warning> {
+  warnings = Warnings.rows().where_any([
+    "commitment_id in (select id from {commitments})",
+    "planting_id in (select id from {plantings})",
+  ])
+  """
+    select warning.id, warning.variety_id, at_risk_from, at_risk_until,
+      commitment.id as commitment_id, planting.id as planting_id
+    from {warnings}
+    left join {commitments} on commitment.id = warning.commitment_id
+    left join {plantings} on planting.id = warning.planting_id
+    """
+}
+
+pub fn own_warnings(gardener: SignedIn<Text>) -> sql.Rows<Warning> {
+  warnings_about(Commitments.readable(gardener.owner()), Plantings.readable(gardener.owner()))
+}
+
+pub fn visible_warnings(user: MaybeStaff<Text>) -> sql.Rows<Warning> {
+  warnings_about(visible_commitments(user), Plantings.readable(user.caller.owner()))
+}
+
+pub fn warnings_from_own_plantings(
+  gardener: SignedIn<Text>,
+) -> sql.Writable<Warnings, sql.Everyone> {
+  Warnings.rows().where("planting_id in (select id from {Plantings.readable(gardener.owner())})")
+}
+
 // ## Other gardeners' rows
 // These columns are all that one gardener's request can read of another's. They leave out who the
 // gardener is, and the plot's name, address and coordinates. package.stet keeps them to sites.stet.
@@ -181,6 +228,7 @@ pub data AnyPlanting is Row {
 }
 
 pub data AnyCommitment is Row {
+  id: Int,
   plot_id: Int,
   species_id: Int,
   variety_id: Int,

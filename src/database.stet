@@ -110,5 +110,20 @@ pub Migrations is db.Schema {
         create index commitment_by_variety on commitment (variety_id, ripe_on)
         """,
     ),
+    db.step(
+      "create_warning",
+      """
+        create table warning (
+          id bigserial primary key,
+          commitment_id bigint not null references commitment on delete cascade,
+          planting_id bigint references planting on delete set null,
+          variety_id bigint not null references variety,
+          at_risk_from date not null,
+          at_risk_until date not null,
+          check (at_risk_from <= at_risk_until));
+        create index warning_by_commitment on warning (commitment_id);
+        create index warning_by_planting on warning (planting_id)
+        """,
+    ),
   ]
 }

@@ -15,6 +15,7 @@ import ./commitments
 import ./database
 import ./plantings
 import ./plots
+import ./warnings
 
 fn add_routes(edit router: http.Router<Text>) {
   accounts.add_routes(edit router)
@@ -22,6 +23,7 @@ fn add_routes(edit router: http.Router<Text>) {
   plots.add_routes(edit router)
   plantings.add_routes(edit router)
   commitments.add_routes(edit router)
+  warnings.add_routes(edit router)
   router.health("/healthz", () => true)
 }
 

@@ -1,17 +1,21 @@
 // A gardener's planting plan: what they grow for the table, and not to renew the library's seed.
 import error
+import format
 import json { Json }
 import sql { Row }
 import time { Date }
 import server/db { Page, Tx }
 import server/http { Created, SignedIn }
+import server/rate
 import server/row
 import server/verbs { Verbs }
-import ./access { Species, Variety }
+import ./access { Species, Variety, Warning }
 import ./api { Paging }
 import ./calendar { Crop, Span }
+import ./crossing { Bloom }
 import ./growing { Area }
 import ./sites
+import ./warnings
 
 pub fn add_routes(edit router: http.Router<Text>) {
   router.read("GET /plantings", list_plantings)
@@ -48,7 +52,26 @@ data NewPlanting is Json {
   flowers_until: Date? = none,
 }
 
-fn create_planting(gardener: SignedIn<Text>, edit tx: Tx, new: NewPlanting) -> Created<Planting> {
+data Planted is Json { planting: format.Flat<Planting>, warnings: List<Warning> }
+
+// A warning can outlast its planting, so the quota on crops doesn't limit how many there are. This
+// caller's rate limit does.
+check Planter { gardener: SignedIn<Text> }
+
+Planter is verbs.Caller<Text> {
+  checks = []
+
+  fn enter(by: SignedIn<Text>, _request: http.Request) {
+    rate.enforce(rate.Rate { name: "plantings", n: 1_000, per: 1h }, by.id)
+  }
+
+  fn admit(take by: SignedIn<Text>, _given: (), edit _tx: verbs.NoDatabase) -> Planter {
+    Planter { gardener: by }
+  }
+}
+
+fn create_planting(planter: Planter, edit tx: Tx, new: NewPlanting) -> Created<Planted> {
+  gardener = planter.gardener
   today = api.today()
   (flowers_from, flowers_until) = checked_flowering(new, today)
   ground = sites.own_ground(edit tx, gardener, new.plot_id)
@@ -60,14 +83,24 @@ fn create_planting(gardener: SignedIn<Text>, edit tx: Tx, new: NewPlanting) -> C
     fail error.conflict("The plot hasn't that much room on those dates.", code: "no_room")
   }
 
-  Created(row.required(tx.execute_one<Planting>("""
+  planting = row.required(tx.execute_one<Planting>("""
     insert into {access.own_plantings(gardener)} (
       plot_id, species_id, variety_id, area_m2, sow_on, clear_on, flowers_from, flowers_until)
     values (
       {ground.id}, {new.species_id}, {new.variety_id}, {new.area_m2}, {new.sow_on}, {new.clear_on},
       {flowers_from}, {flowers_until})
     returning *
-    """)))
+    """))
+  bloom = Bloom {
+    species_id: new.species_id,
+    variety_id: new.variety_id,
+    flowering: Span.of_dates(flowers_from, flowers_until),
+    square: ground.square,
+    isolation_m: none,
+  }
+
+  raised = warnings.raise(edit tx, gardener, planting.id, bloom)
+  Created(Planted { planting: format.Flat(planting), warnings: raised })
 }
 
 // A planting may be in the ground already, but it can't be over.
@@ -97,5 +130,6 @@ fn check_species(edit tx: Tx, new: NewPlanting) {
 }
 
 fn remove_planting(gardener: SignedIn<Text>, edit tx: Tx, id: Int) {
+  warnings.end(edit tx, gardener, id, api.today())
   tx.must_change("delete from {access.own_plantings(gardener)} where id = {id}")
 }

@@ -68,7 +68,6 @@ fn BloomRow.bloom(self) -> Bloom {
 pub fn neighbors_of(edit tx: Tx, ground: Ground, varieties: [Variety], today: Date) -> List<Bloom> {
   species_ids = Set.of(varieties.map(variety => variety.species_id)).keys()
   reach = varieties.map(variety => variety.needs.isolation_m).max() else return []
-  here = ground.square
   rows = tx.all<BloomRow>("""
     select species_id, variety_id, flowers_from, flowers_until, x, y, z, isolation_m
     from (
@@ -80,8 +79,28 @@ pub fn neighbors_of(edit tx: Tx, ground: Ground, varieties: [Variety], today: Da
     ) crop
     join {access.any_plots()} on plot.id = crop.plot_id
     where species_id = any({species_ids}) and flowers_until >= {today}
-      and greatest(abs(x - {here.x}), abs(y - {here.y}), abs(z - {here.z}))
-        <= greatest(isolation_m, {reach}) + {place.margin}
+      and {least_gap_to(ground.square)} <= greatest(isolation_m, {reach})
     """)
   rows.map(row => row.bloom())
+}
+
+data CommitmentRow is Row { id: Int, crop: BloomRow }
+
+// Returns every commitment that `source` could threaten, each with its id, and maybe a few more.
+pub fn commitments_near(edit tx: Tx, source: Bloom) -> List<(Int, Bloom)> {
+  (from, until) = source.flowering.dates()
+  rows = tx.all<CommitmentRow>("""
+    select commitment.id, species_id, variety_id, flowers_from, flowers_until, x, y, z, isolation_m
+    from {access.any_commitments()}
+    join {access.any_plots()} on plot.id = commitment.plot_id
+    where species_id = {source.species_id} and flowers_until >= {from} and flowers_from <= {until}
+      and {least_gap_to(source.square)} <= isolation_m
+    order by commitment.id
+    """)
+  rows.map(row => (row.id, row.crop.bloom()))
+}
+
+// This is never more than the gap that place.stet allows for between two squares.
+fn least_gap_to(square: Point) -> sql.Fragment<Point> {
+  "greatest(abs(x - {square.x}), abs(y - {square.y}), abs(z - {square.z})) - {place.margin}"
 }

@@ -1,0 +1,63 @@
+// A planting that threatens a commitment is accepted, since the library can't forbid it and needs
+// to know of it. Both gardeners are warned instead. A commitment is only approved if nothing
+// threatens it, so new plantings are the only source of warnings.
+import sql { Row }
+import time { Date }
+import server/db { Page, Tx }
+import server/http { MaybeStaff, SignedIn }
+import server/verbs { Verbs }
+import ./access { Warning }
+import ./api { Paging }
+import ./crossing { Bloom }
+import ./sites
+
+pub fn add_routes(edit router: http.Router<Text>) { router.read("GET /warnings", list_warnings) }
+
+data Filter is http.Query { commitment_id: Int? = none }
+
+fn list_warnings(user: MaybeStaff<Text>, filter: Filter, paging: Paging) -> Page<Warning> {
+  var rows = access.visible_warnings(user)
+  if filter.commitment_id is some(id) { rows = rows.where("commitment_id = {id}") }
+  db.page<Warning>(rows, "id desc", paging.page())
+}
+
+data NewWarning is Row {
+  commitment_id: Int,
+  planting_id: Int,
+  variety_id: Int,
+  at_risk_from: Date,
+  at_risk_until: Date,
+}
+
+// Saves a warning for each commitment that a new planting threatens, and returns them as its
+// gardener sees them.
+pub fn raise(
+  edit tx: Tx,
+  gardener: SignedIn<Text>,
+  planting_id: Int,
+  source: Bloom,
+) -> List<Warning> {
+  var raised = List<NewWarning>()
+  for (commitment_id, target) in sites.commitments_near(edit tx, source) {
+    days = crossing.threat(source, target) else continue
+    (at_risk_from, at_risk_until) = days.dates()
+    variety_id = target.variety_id else panic("a commitment is to one of the library's varieties")
+    raised.push(NewWarning { commitment_id, planting_id, variety_id, at_risk_from, at_risk_until })
+  }
+
+  _ = tx.insert_all(access.warnings_from_own_plantings(gardener), raised)
+  tx.all<Warning>("""
+    select * from {access.own_warnings(gardener)} where planting_id = {planting_id} order by id
+    """)
+}
+
+// Taking a planting away ends its threat, but can't call back pollen that it has shed already. So a
+// warning that has begun stays, and ends today.
+pub fn end(edit tx: Tx, gardener: SignedIn<Text>, planting_id: Int, today: Date) {
+  warnings = access.warnings_from_own_plantings(gardener)
+  tx.execute("delete from {warnings} where planting_id = {planting_id} and at_risk_from > {today}")
+  tx.execute("""
+    update {warnings} set at_risk_until = {today}
+    where planting_id = {planting_id} and at_risk_until > {today}
+    """)
+}

@@ -1,0 +1,109 @@
+import keys
+import tasks
+import server/scenarios { TestClient }
+import ./scenes {
+  Plan, add_gardener, add_plot, add_species, add_variety, added, commit, librarian, plant,
+  with_server,
+}
+
+with scenarios, Keys, keys.KeyChecks = scenes.server_keys()
+
+// Ann's squash flowers from June 20 to July 20. Bo's plan, 800 m away, flowers from July 10.
+data Neighbors { ann: TestClient, bo: TestClient, plan: Plan }
+
+fn neighbors() -> Neighbors {
+  (ann, bo, squash) = (add_gardener("ann"), add_gardener("bo"), add_species())
+  _ = added(commit(ann, add_plot(ann), add_variety(squash, "Delicata")))
+  plot_id = add_plot(bo, north_m: 800)
+  Neighbors { ann, bo, plan: Plan { plot_id, species_id: squash, flowers_from: "2027-07-10" } }
+}
+
+fn warnings_of(user: TestClient) -> Text { user.get("/warnings").json_at("items") }
+
+const shared_part: Str =
+  `"id":1,"variety_id":1,"at_risk_from":"2027-07-10","at_risk_until":"2027-07-20"`
+
+test "each side is warned, and is told only of its own crop" {
+  with_server(() => {
+    Neighbors { ann, bo, plan } = neighbors()
+    expect plant(bo, plan).json_at("warnings") == "[\{{shared_part},\"planting_id\":1}]"
+    expect warnings_of(bo) == "[\{{shared_part},\"planting_id\":1}]"
+    expect warnings_of(ann) == "[\{{shared_part},\"commitment_id\":1}]"
+    expect warnings_of(librarian()) == warnings_of(ann)
+    expect warnings_of(add_gardener("cy")) == "[]"
+
+    expect librarian().get("/warnings?commitment_id=1").int_at("items.size") == 1
+    expect librarian().get("/warnings?commitment_id=2").int_at("items.size") == 0
+    expect bo.get("/warnings?commitment_id=1").int_at("items.size") == 0
+  })
+}
+
+test "a gardener is warned of their own planting" {
+  with_server(() => {
+    Neighbors { ann, bo: _, plan } = neighbors()
+    _ = added(plant(ann, Plan { ..copy plan, plot_id: 1 }))
+    expect warnings_of(ann) == "[\{{shared_part},\"commitment_id\":1,\"planting_id\":1}]"
+  })
+}
+
+test "a harmless planting warns nobody" {
+  with_server(() => {
+    Neighbors { ann, bo, plan } = neighbors()
+    for harmless in [
+      Plan { ..copy plan, flowers_from: "2027-07-21" },
+      Plan { ..copy plan, flowers_from: none, flowers_until: "2027-06-19" },
+      Plan { ..copy plan, variety_id: 1 },
+      Plan { ..copy plan, species_id: add_species("Zea mays") },
+      Plan { ..copy plan, plot_id: add_plot(bo, north_m: 1_150) },
+    ] {
+      expect plant(bo, harmless).int_at("warnings.size") == 0
+    }
+
+    expect warnings_of(ann) == "[]"
+  })
+}
+
+test "a warning goes if its planting is removed in time" {
+  with_server(() => {
+    Neighbors { ann, bo, plan } = neighbors()
+    id = added(plant(bo, plan))
+    expect ann.delete("/plantings/{id}").status() == 404
+    scenes.skip_to("2027-07-09")
+    expect warnings_of(ann) != "[]"
+    expect bo.delete("/plantings/{id}").status() == 204
+    expect warnings_of(ann) == "[]"
+  })
+}
+
+test "a warning outlasts a planting that has shed pollen, and its plot" {
+  with_server(() => {
+    Neighbors { ann, bo, plan } = neighbors()
+    id = added(plant(bo, plan))
+    scenes.skip_to("2027-07-10")
+    expect bo.delete("/plantings/{id}").status() == 204
+    expect bo.delete("/plots/{plan.plot_id}").status() == 204
+    expect ann.get("/warnings").text_at("items.0.at_risk_until") == "2027-07-10"
+  })
+}
+
+test "a planting that's registered late still warns of the days that are past" {
+  with_server(() => {
+    Neighbors { ann, bo, plan } = neighbors()
+    scenes.skip_to("2027-08-15")
+    _ = added(plant(bo, plan))
+    expect warnings_of(ann) == "[\{{shared_part},\"commitment_id\":1}]"
+  })
+}
+
+test "a commitment that races a planting is either refused or warned" {
+  with_server(() => {
+    (ann, bo, squash) = (add_gardener("ann"), add_gardener("bo"), add_species())
+    (plot_id, delicata) = (add_plot(ann), add_variety(squash, "Delicata"))
+    plan = Plan { plot_id: add_plot(bo), species_id: squash }
+    _ = simulate(only: [], () => tasks.map_index(2, i => {
+      if i == 0 { added(plant(bo, plan)) } else { commit(ann, plot_id, delicata).status() }
+    }))
+
+    expect ann.get("/warnings").int_at("items.size") == ann.get("/commitments").int_at("items.size")
+  })
+}
