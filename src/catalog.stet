@@ -94,7 +94,8 @@ fn is_being_renewed(edit tx: Tx, librarian: Staff<Text>, variety_id: Int) -> Boo
     is not none
 }
 
-// A mistyped year in the future would keep a variety at the end of every list of offers.
+// A mistyped year would keep a variety at one end of every list of offers.
 fn check_stock_date(harvested_on: Date) {
   if harvested_on > api.today() { fail api.invalid("stock_harvested_on", "is in the future") }
+  if harvested_on < api.earliest_date { fail api.invalid("stock_harvested_on", "is before 1900") }
 }

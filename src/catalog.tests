@@ -42,6 +42,7 @@ test "a variety that makes no sense is refused" {
       (`"days_to_maturity":120`, `"days_to_maturity":79`),
       (`"isolation_m":800`, `"isolation_m":0`),
       ("2020-09-01", "2027-03-02"),
+      ("2020-09-01", "0020-09-01"),
     ] {
       expect librarian().post("/varieties", body.replace(good, bad)).status() == 400
     }

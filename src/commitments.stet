@@ -10,7 +10,7 @@ import server/verbs { Verbs }
 import ./access { Variety }
 import ./api { Paging }
 import ./growing { Area, PlantCount }
-import ./renewal { Approval, Proposal, Refusal, Site }
+import ./renewal { Approval, Refusal, Site }
 import ./sites
 
 pub fn add_routes(edit router: http.Router<Text>) {
@@ -57,13 +57,7 @@ fn create_commitment(
 
   neighbors = sites.neighbors_of(edit tx, ground, [variety], today)
   site = Site { plot, square: ground.square, neighbors }
-  proposal = Proposal {
-    species_id: variety.species_id,
-    variety_id: variety.id.value,
-    needs: variety.needs,
-    plants: new.plants else variety.needs.min_plants,
-  }
-
+  proposal = sites.proposal_for(variety, new.plants else variety.needs.min_plants)
   approval = renewal.approve(site, proposal, new.sow_on.day_number()) catch reason {
     fail explain(reason)
   }

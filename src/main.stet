@@ -13,6 +13,7 @@ import ./accounts
 import ./catalog
 import ./commitments
 import ./database
+import ./offers
 import ./plantings
 import ./plots
 import ./warnings
@@ -24,6 +25,7 @@ fn add_routes(edit router: http.Router<Text>) {
   plantings.add_routes(edit router)
   commitments.add_routes(edit router)
   warnings.add_routes(edit router)
+  offers.add_routes(edit router)
   router.health("/healthz", () => true)
 }
 

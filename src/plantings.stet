@@ -105,7 +105,7 @@ fn create_planting(planter: Planter, edit tx: Tx, new: NewPlanting) -> Created<P
 
 // A planting may be in the ground already, but it can't be over.
 fn checked_flowering(new: NewPlanting, today: Date) -> (Date, Date) {
-  if new.sow_on.year < 1900 { fail api.invalid("sow_on", "is before 1900") }
+  if new.sow_on < api.earliest_date { fail api.invalid("sow_on", "is before 1900") }
   if new.clear_on < new.sow_on { fail api.invalid("clear_on", "is before sow_on") }
   if new.clear_on < today { fail api.invalid("clear_on", "is in the past") }
 

@@ -83,6 +83,30 @@ pub fn approve(site: Site, proposal: Proposal, sown: time.DayNumber) -> Approval
   }
 }
 
+// Returns the first day on which `approve` would accept the proposal.
+pub fn earliest_sowing(site: Site, proposal: Proposal) -> Int? {
+  claim match result {
+    some(first) => is_safe(site, proposal, first) and every day: Int {
+      if day < first { not is_safe(site, proposal, day) }
+    }
+    none => every day: Int { not is_safe(site, proposal, day) }
+  }
+
+  if proposal.plants < proposal.needs.min_plants { return none }
+  var sown: Int = site.plot.today
+  while sown <= site.plot.today + max_days_until_sowing {
+    invariant sown >= site.plot.today
+    invariant every day: Int {
+      if day < sown { not is_safe(site, proposal, day) }
+    }
+
+    found = obstacle(site, proposal, sown) else return sown
+    sown = found.until + 1
+  }
+
+  none
+}
+
 pub fn Proposal.in_ground(self, sown: Int) -> Span {
   Span { first: sown, last: sown + @needs.days_to_maturity }
 }

@@ -7,8 +7,9 @@ import server/http { SignedIn }
 import ./access { Variety }
 import ./calendar { Calendar, Crop, Span }
 import ./crossing { Bloom }
-import ./growing { Area, Isolation }
+import ./growing { Area, Isolation, PlantCount }
 import ./place { Point }
+import ./renewal { Proposal }
 import ./season { Season }
 
 pub data Ground is Row { id: Int, square: Point, area_m2: Area, season: Season }
@@ -41,6 +42,15 @@ const max_crops = 500  // for each plot, not counting those that have been clear
 pub fn check_crop_quota(plot: Calendar) {
   if plot.crops.size >= max_crops {
     fail error.conflict("That plot has as many crops as are allowed.", code: "too_many_crops")
+  }
+}
+
+pub fn proposal_for(variety: Variety, plants: PlantCount) -> Proposal {
+  Proposal {
+    species_id: variety.species_id,
+    variety_id: variety.id.value,
+    needs: variety.needs,
+    plants,
   }
 }
 
