@@ -1,5 +1,6 @@
 // The tables.
 import server/db
+import server/db_rules
 import server/idempotency_sql
 
 pub type Migrations {}
@@ -125,5 +126,34 @@ pub Migrations is db.Schema {
         create index warning_by_planting on warning (planting_id)
         """,
     ),
+
+    // renewal.stet decides what's approved. These rules stop a commit if it was given the wrong
+    // rows to decide from, or if something else adds a commitment. 170 is `place.margin`.
+    db_rules.on_insert(
+      "relatives_are_kept_apart",
+      "commitment",
+      """
+        not exists (
+          select 1 from commitment other
+          join plot there on there.id = other.plot_id
+          join plot here on here.id = new.plot_id
+          where other.species_id = new.species_id and other.variety_id <> new.variety_id
+            and other.flowers_from <= new.flowers_until and other.flowers_until >= new.flowers_from
+            and (here.x - there.x) ^ 2 + (here.y - there.y) ^ 2 + (here.z - there.z) ^ 2
+              <= (greatest(other.isolation_m, new.isolation_m) + 170) ^ 2)
+        """,
+    ),
+    db_rules.on_insert(
+      "commitment_meets_its_needs",
+      "commitment",
+      """
+        exists (
+          select 1 from variety join plot on plot.id = new.plot_id
+          where variety.id = new.variety_id and variety.species_id = new.species_id
+            and variety.isolation_m = new.isolation_m and variety.min_plants <= new.plants
+            and new.area_m2 = new.plants * variety.area_per_plant_m2 and new.area_m2 <= plot.area_m2)
+        """,
+    ),
+    db_rules.on_update("commitment_never_changes", "commitment", "false"),
   ]
 }
