@@ -1,0 +1,85 @@
+// Tests of the whole server, which find its routes by themselves.
+import keys
+import server/access_test { Customer }
+import server/request_search
+import server/scenarios { anonymous }
+import server/two_worlds
+import ./scenes {
+  Plan, add_gardener, add_plot, add_species, add_variety, added, commit, librarian, plant,
+  plot_body, with_server,
+}
+
+with scenarios, Keys, keys.KeyChecks = scenes.server_keys()
+
+// Each gardener has a species of their own, since neighbors rightly affect each other otherwise.
+fn set_up_gardener(name: Str) -> Customer {
+  (gardener, species_id) = (add_gardener(name), add_species(name))
+  (variety_id, _) = (add_variety(species_id, "Delicata"), add_variety(species_id, "Acorn"))
+  body = plot_body(area_m2: 40).replace("Quince", name)
+  plot_id = added(gardener.post("/plots", body))
+  _ = added(gardener.post("/plots", body.replace("7.0002", "8.0002")))
+  for _ in 0..2 { _ = added(commit(gardener, plot_id, variety_id)) }
+  for _ in 0..2 { _ = added(plant(gardener, Plan { plot_id, species_id })) }
+  for list in ["plots", "plantings", "commitments", "warnings", "offers"] {
+    _ = gardener.get("/{list}?after={gardener.get("/{list}?limit=1").text_at("next")}")
+  }
+
+  Customer { people: [gardener] }
+}
+
+test "each route keeps gardeners apart" {
+  set_time_limit(5m)
+  access_test.run(with_server, set_up_gardener, [
+    :shared("/species"),
+    :shared("/varieties/*"),
+    :shared_reply("GET /offers"),  // It shows the catalog. The next test covers the rest of it.
+    :shared_input("POST /commitments", "variety_id"),
+    :shared_input("POST /plantings", "species_id"),
+    :shared_input("POST /plantings", "variety_id"),
+    :untested("/accounts/*"),  // Only a librarian can call these, as accounts.tests shows.
+  ])
+}
+
+// Ann's plot is at one corner of a square or the other. Bo and she threaten each other's seed, and
+// he probes from plots on both sides of the distance at which that stops.
+test "nothing that others are sent depends on a plot's address, or its place in its square" {
+  set_time_limit(5m)
+  two_worlds.run(with_server, worlds => {
+    (ann, bo, squash) = (add_gardener("ann"), add_gardener("bo"), add_species())
+    (delicata, acorn) = (add_variety(squash, "Delicata"), add_variety(squash, "Acorn"))
+    plot_id = added(
+      worlds.secretly_either(
+        owner: ann,
+        outsiders: [bo, librarian(), anonymous()],
+        () => ann.post("/plots", plot_body(north_m: -40)),
+        () => ann.post(
+          "/plots",
+          plot_body(north_m: 60).replace("12 Quince", "7 Medlar").replace("7.0002", "7.0003"),
+        ),
+      )
+    )
+    _ = added(commit(ann, plot_id, delicata))
+    _ = added(commit(bo, add_plot(bo), acorn, "2027-06-01"))
+    late = Plan { plot_id, species_id: squash, flowers_from: "2027-07-21" }
+    expect plant(ann, late).int_at("warnings.size") == 1
+
+    var warned = Set<Bool>()
+    for north_m in 750..1_100 by 50 {
+      probe = add_plot(bo, north_m)
+      _ = commit(bo, probe, acorn)
+      early = Plan { plot_id: probe, species_id: squash, flowers_until: "2027-07-20" }
+      warned.add(plant(bo, early).json_at("warnings").contains("\"variety_id\":{delicata}"))
+    }
+
+    expect warned.size == 2
+  })
+}
+
+fn set_up_with_librarian(name: Str) -> Customer {
+  Customer { ..set_up_gardener(name), staff: [librarian()] }
+}
+
+test "no sequence of requests gets a 500" (seed: request_search.Seed) {
+  set_time_limit(5m)
+  request_search.run(with_server, seed, set_up_with_librarian)
+}
