@@ -1,0 +1,129 @@
+#!/usr/bin/env python3
+"""Runs two copies of the built server on one database. Races them, and fills a gardener's quotas."""
+import json
+import os
+import subprocess
+import time
+import urllib.error
+import urllib.request
+from concurrent.futures import ThreadPoolExecutor
+from datetime import datetime, timedelta, timezone
+
+LIBRARIAN = "the-librarians-token-for-scripts"
+PORTS = [int(os.environ["PORT"]), int(os.environ["PORT"]) + 1]
+TODAY = datetime.now(timezone.utc).date()
+
+
+def day(days_from_now):
+    return str(TODAY + timedelta(days_from_now))
+
+
+def call(token, path, body=None, copy=0):
+    request = urllib.request.Request(
+        f"http://127.0.0.1:{PORTS[copy % 2]}{path}",
+        data=None if body is None else json.dumps(body).encode(),
+        headers={"authorization": f"Bearer {token}", "content-type": "application/json"},
+    )
+    try:
+        with urllib.request.urlopen(request, timeout=60) as reply:
+            return reply.status, json.load(reply)
+    except urllib.error.HTTPError as refusal:
+        return refusal.code, json.load(refusal)
+
+
+def add(token, path, body):
+    status, reply = call(token, path, body)
+    assert status == 201, (path, status, reply)
+    return reply
+
+
+def add_gardener():
+    account = add(LIBRARIAN, "/accounts", {"name": "gardener", "role": "gardener"})
+    return add(LIBRARIAN, f"/accounts/{account['id']}/token", {})["token"]
+
+
+def add_plot(gardener, latitude, area_m2=1_000_000):
+    season = {"opens_on": "01-01", "closes_on": "12-31"}
+    plot = {"name": "n" * 100, "address": "a" * 300, "area_m2": area_m2, "season": season}
+    return add(gardener, "/plots", {**plot, "latitude": latitude, "longitude": 7})["id"]
+
+
+def add_variety(species_id, name):
+    needs = {
+        "min_plants": 1_000_000,
+        "area_per_plant_m2": 0.5,
+        "days_to_first_flower": 0,
+        "days_to_last_flower": 730,
+        "days_to_maturity": 730,
+        "isolation_m": 50_000,
+    }
+    variety = {"species_id": species_id, "name": name, "stock_harvested_on": "2020-09-01"}
+    return add(LIBRARIAN, "/varieties", {**variety, "needs": needs})["id"]
+
+
+def race_for_one_neighborhood():
+    species_id = add(LIBRARIAN, "/species", {"name": "Beta vulgaris"})["id"]
+    entrants = [(add_gardener(), add_variety(species_id, f"Beet {i}")) for i in range(8)]
+    for latitude in range(10):
+        plots = [add_plot(gardener, latitude) for gardener, _ in entrants]
+
+        def commit(i):
+            gardener, variety_id = entrants[i]
+            body = {"plot_id": plots[i], "variety_id": variety_id, "sow_on": day(10)}
+            status, reply = call(gardener, "/commitments", body, copy=i)
+            return "approved" if status == 201 else reply.get("code", str(status))
+
+        with ThreadPoolExecutor(8) as pool:
+            outcomes = sorted(pool.map(commit, range(8)))
+        assert outcomes == ["approved"] + ["would_cross"] * 7, outcomes
+
+
+def fill_the_quotas():
+    species_id = add(LIBRARIAN, "/species", {"name": "Zea mays"})["id"]
+    for i in range(300):
+        add_variety(species_id, f"Corn {i}")
+    gardener = add_gardener()
+    plots = [add_plot(gardener, 45) for _ in range(20)]
+
+    def planting(plot_id, i):
+        dates = {"sow_on": day(2), "clear_on": "9999-12-31", "flowers_until": day(2 + i % 300)}
+        return {"plot_id": plot_id, "species_id": species_id, "area_m2": 1, **dates}
+
+    for i in range(500):
+        add(gardener, "/plantings", planting(plots[0], i))
+    assert call(gardener, "/plantings", planting(plots[0], 0))[1]["code"] == "too_many_crops"
+    for i in range(499):
+        add(gardener, "/plantings", planting(plots[1], i))
+    assert call(gardener, "/plantings", planting(plots[2], 0))[0] == 429
+
+    # Each planting ends a day after the last, so the search tries every day until they're over.
+    status, page = call(gardener, "/offers?after=2020-09-01_8")
+    assert status == 200 and len(page["items"]) == 100, (status, page)
+    for offer in page["items"]:
+        assert [plot["sow_on"] for plot in offer["plots"]] == [day(302)] * 20, offer
+
+
+def wait_until_up(port):
+    for _ in range(600):
+        try:
+            return urllib.request.urlopen(f"http://127.0.0.1:{port}/healthz").close()
+        except OSError:
+            time.sleep(0.1)
+    raise TimeoutError("the server didn't start")
+
+
+servers = [
+    subprocess.Popen(
+        [os.environ["PROGRAM"]], env={**os.environ, "PORT": str(port), "LIBRARIAN_TOKEN": LIBRARIAN}
+    )
+    for port in PORTS
+]
+try:
+    for port in PORTS:
+        wait_until_up(port)
+    race_for_one_neighborhood()
+    fill_the_quotas()
+finally:
+    for server in servers:
+        server.terminate()
+        server.wait()
