@@ -1,5 +1,7 @@
 // The varieties that a gardener could safely renew, with the oldest stock first.
+import error
 import json { Json }
+import tasks
 import time { Date }
 import server/db { Page, Tx }
 import server/http { SignedIn }
@@ -32,6 +34,9 @@ fn list_offers(gardener: SignedIn<Text>, edit tx: Tx, wanted: Wanted) -> Page<Of
 
   var items = List<Offer>()
   for variety in varieties {
+    // A large catalog in a crowded town would otherwise run past a request's CPU limit.
+    if not tasks.yield_now() { fail error.stopped("the search for offers was stopped") }
+
     plots = gardens.filter_map(garden => garden.opening_for(variety))
     if plots.is_empty() { continue }
     if items.size == wanted.limit {
