@@ -22,3 +22,11 @@ test "a new token ends the last one" {
     expect ann.post("/accounts/2/token", "").status() == 401
   })
 }
+
+test "only a librarian can see who has an account" {
+  with_server(() => {
+    expect add_gardener("ann").get("/accounts").status() == 403
+    expect librarian().get("/accounts").json_at("items.1")
+      == `{"id":2,"name":"ann","role":"gardener"}`
+  })
+}
