@@ -88,6 +88,7 @@ pub proof fn squares_miss_nothing(
   require are_within(plot, other_plot, meters)
   claim may_be_within(square, other_square, meters)
 
+  // Go from one center to its plot, on to the other plot, and then to its center.
   triangle(square, plot, other_plot, blur, meters)
   triangle(square, other_plot, other_square, blur + meters, blur)
 }

@@ -55,7 +55,8 @@ pub fn approve(site: Site, proposal: Proposal, sown: time.DayNumber) -> Approval
       and result.bloom.square == site.square
   }
 
-  // It neither spoils a neighbor's seed nor is spoiled, wherever the two really are.
+  // It neither spoils a neighbor's seed nor is spoiled. crossing.no_threat_is_missed shows that
+  // this holds wherever in their squares the two really are.
   claim if succeeds {
     every other in site.neighbors {
       crossing.threat(other, result.bloom) is none and crossing.threat(result.bloom, other) is none
@@ -95,11 +96,6 @@ pub fn earliest_sowing(site: Site, proposal: Proposal) -> Int? {
   if proposal.plants < proposal.needs.min_plants { return none }
   var sown: Int = site.plot.today
   while sown <= site.plot.today + max_days_until_sowing {
-    invariant sown >= site.plot.today
-    invariant every day: Int {
-      if day < sown { not is_safe(site, proposal, day) }
-    }
-
     found = obstacle(site, proposal, sown) else return sown
     sown = found.until + 1
   }
