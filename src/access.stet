@@ -6,6 +6,7 @@ import keys
 import sql { Row }
 import time { Date }
 import server/auth
+import server/db
 import server/http { MaybeStaff, SignedIn, Staff }
 import server/row_ids { Id }
 import server/tables
@@ -164,6 +165,26 @@ pub fn delete_commitment(user: MaybeStaff<Text>, id: Int) -> sql.Statement {
   }
 
   "delete from {own_commitments(user.caller)} where id = {id}"
+}
+
+// The planting that a withdrawn commitment leaves behind.
+pub data Leftover is Row {
+  gardener_id: Int,
+  plot_id: Int,
+  species_id: Int,
+  variety_id: Int,
+  area_m2: growing.Area,
+  sow_on: Date,
+  clear_on: Date,
+  flowers_from: Date,
+  flowers_until: Date,
+}
+
+pub fn add_leftover(edit tx: db.Tx, user: MaybeStaff<Text>, plants: Leftover) {
+  match user.staff {
+    some(librarian) => tx.insert(Plantings.whole().for_staff(librarian), plants)
+    none => tx.insert(own_plantings(user.caller), plants)
+  }
 }
 
 // ## Warnings

@@ -7,7 +7,7 @@ import server/db { Page, Tx }
 import server/http { Created, MaybeStaff, SignedIn }
 import server/row
 import server/verbs { Verbs }
-import ./access { Variety }
+import ./access { Leftover, Variety }
 import ./api { Paging }
 import ./growing { Area, PlantCount }
 import ./renewal { Approval, Refusal, Site }
@@ -94,6 +94,14 @@ fn save(edit tx: Tx, gardener: SignedIn<Text>, plot_id: Int, approval: Approval)
     """))
 }
 
+// Plants that are in the ground go on shedding pollen, so they stay on record as a planting, until
+// their gardener removes that. It needs no warnings, as it threatens no more than it did.
 fn withdraw(user: MaybeStaff<Text>, edit tx: Tx, id: Int) {
+  today = api.today()
+  still_growing = tx.one<Leftover>("""
+    select *, ripe_on as clear_on from {access.visible_commitments(user)}
+    where id = {id} and {today} between sow_on and ripe_on
+    """)
+  if still_growing is some(plants) { access.add_leftover(edit tx, user, plants) }
   tx.must_change(access.delete_commitment(user, id))
 }

@@ -81,6 +81,23 @@ test "a neighbor's planting rules out every variety but its own" {
   })
 }
 
+test "a commitment that's withdrawn after sowing is in the way until its plants are removed" {
+  with_server(() => {
+    (ann, bo, squash) = (add_gardener("ann"), add_gardener("bo"), add_species())
+    (delicata, acorn) = (add_variety(squash, "Delicata"), add_variety(squash, "Acorn"))
+    (id, plot_id) = (added(commit(ann, add_plot(ann), delicata)), add_plot(bo))
+    scenes.skip_to("2027-05-01")
+    expect bo.delete("/commitments/{id}").status() == 404
+    withdrawer = if each(true, false) { ann } else { librarian() }
+    expect withdrawer.delete("/commitments/{id}").status() == 204
+    expect refusal_code(commit(bo, plot_id, acorn)) == "would_cross"
+
+    expect ann.get("/plantings").text_at("items.0.clear_on") == "2027-08-29"
+    expect ann.delete("/plantings/1").status() == 204
+    _ = added(commit(bo, plot_id, acorn))
+  })
+}
+
 test "a variety's needs can't change under a commitment" {
   with_server(() => {
     (ann, delicata) = (add_gardener("ann"), add_variety(add_species(), "Delicata"))
