@@ -28,3 +28,27 @@
 4. When a new planting threatens my commitment, I'm warned, and so is whoever planted it.
 5. No other gardener is shown my address or coordinates, or can change what I've registered.
 6. I'm offered just the varieties that I could safely renew, with the oldest stock first.
+
+## Other rules
+- Dates are in UTC, and a range of dates includes both ends. Exactly the required distance is too close.
+- Between two commitments, the larger distance counts. Against a planting, only the commitment's does.
+- A planting with no `variety_id` is taken to cross with every variety of its species. One with no
+  flowering dates is taken to flower for as long as it's in the ground.
+- A planting is never refused for being a threat, but is refused (`no_room`) if it would overfill its
+  plot. It may be in the ground already, but can't be over.
+- A warning names the variety at risk and the days, and only the reader's own side of the pair. A
+  librarian sees every commitment and warning, but no plots or plantings of others.
+- Removing a planting removes its warnings. One that has begun stays with the commitment, and ends that
+  day. Withdrawing a commitment removes all of its warnings.
+- A commitment that's withdrawn between its sowing day and ripeness becomes a planting, until its
+  gardener removes that.
+- Each offer stands alone, so taking one may rule out others. Stock of the same age is in the order
+  it was entered.
+- A variety's needs can't change (`in_use`) while it has a commitment that isn't past its ripe day.
+  Its species never changes, and its stock can't be dated in the future.
+- A plot can't be changed. It can be removed once its crops are over, and they go with it.
+- Species' names are unique whatever their case and spacing. Varieties' are unique in their species.
+- A gardener may have 20 plots, with 500 current crops in each, and may send each server 1,000
+  plantings an hour.
+- A variety may need up to 730 days, 50 km and a million plants. An area is 0.01 to a million square
+  meters, in hundredths. No stock or sowing is dated before 1900.

@@ -1,3 +1,79 @@
 # Who Can Save This Seed
 
-A seed library's HTTP service, on Postgres. SPEC.md says what it's for.
+A seed library's HTTP service, on Postgres. A librarian lists varieties and what each needs.
+Gardeners register plots and planting plans, are offered the varieties that they could safely renew,
+and commit to some. Both sides are warned when a new planting threatens a commitment. NOTES.md has the
+open questions and the smaller rules.
+
+## Running it
+`stet build` writes tmp/main, which needs Postgres 14 or later. This runs it on a development
+database. To use your own, set DATABASE_URL. HOST and PORT default to 127.0.0.1 and 8080.
+
+    export LIBRARIAN_TOKEN=$(openssl rand -hex 16)
+    kit/bin/with-database tmp/main &
+
+Once it's listening, the librarian adds a variety and a gardener:
+
+    as() { curl -s -w '\n' -H "Authorization: Bearer $1" "127.0.0.1:8080$2" "${@:3}"; }
+    as $LIBRARIAN_TOKEN /species --json '{"name": "Cucurbita pepo"}'
+    as $LIBRARIAN_TOKEN /varieties --json '{"species_id": 1, "name": "Delicata",
+      "stock_harvested_on": "2020-09-01", "needs": {"min_plants": 20, "area_per_plant_m2": 0.5,
+      "days_to_first_flower": 50, "days_to_last_flower": 80, "days_to_maturity": 120, "isolation_m": 800}}'
+    as $LIBRARIAN_TOKEN /accounts --json '{"name": "Ann", "role": "gardener"}'
+    ANN=$(as $LIBRARIAN_TOKEN /accounts/2/token -X POST | cut -d'"' -f4)
+
+Ann registers a plot and takes up the offer. Then she plans some other squash, and is warned:
+
+    as $ANN /plots --json '{"name": "Back garden", "address": "12 Quince Lane", "latitude": 45.07,
+      "longitude": 7.68, "area_m2": 40, "season": {"opens_on": "05-01", "closes_on": "09-30"}}'
+    as $ANN /offers
+    SOW=$(as $ANN /offers | grep -o '"sow_on":"[^"]*"')
+    as $ANN /commitments --json '{"plot_id": 1, "variety_id": 1, '$SOW'}'
+    as $ANN /plantings --json '{"plot_id": 1, "species_id": 1, "area_m2": 4, '$SOW',
+      "clear_on": "2099-01-01"}'
+    as $ANN /warnings
+
+## Routes
+| Route | Who | What |
+|-|-|-|
+| `GET`, `POST /accounts` | librarian | A `role` is `gardener` or `librarian` |
+| `POST /accounts/:id/token` | librarian | A new token, which ends the last |
+| `GET /species`, `GET /varieties` | any account | The catalog |
+| `POST /species`, `POST /varieties` | librarian | |
+| `PATCH /varieties/:id` | librarian | Changes `name`, `needs` or `stock_harvested_on`, as when fresh seed comes in |
+| `GET`, `POST /plots`, `DELETE /plots/:id` | its gardener | `address` is optional |
+| `GET`, `POST /plantings`, `DELETE /plantings/:id` | its gardener | `variety_id`, `flowers_from` and `flowers_until` are optional. A new one's reply has its `warnings` |
+| `GET /offers` | any account | Oldest stock first, with the first safe sowing day in each of the caller's plots |
+| `POST /commitments` | its gardener | `plants` defaults to the minimum. A refusal is 409, with the `code` `too_few_plants`, `out_of_season`, `no_room` or `would_cross` |
+| `GET /commitments`, `DELETE /commitments/:id` | its gardener, librarian | |
+| `GET /warnings` | both gardeners, librarian | Newest first. `?commitment_id=` narrows them |
+
+A list has `items`, and a `next` to pass as `?after=` if there are more. `?limit=` is at most 100. A
+write that's repeated with the same `idempotency-key` header is done once, apart from a new token.
+
+## What's proved
+These hold for the decisions in renewal.stet, crossing.stet and calendar.stet, given the crops that were
+loaded. Loading the right ones, saving the answer, and reading a season's dates are only tested.
+- A commitment is approved exactly when it has the minimum number of plants, is sown within 365 days,
+  is in season and has room for every plant on each day until it's ripe, and no relative flowers at
+  the same time within either one's distance, plus a margin for privacy.
+- That margin never hides a threat, wherever in their squares two plots lie.
+- A crop counts as a threat to a commitment on exactly the days when both flower, if it's a relative
+  within the commitment's distance plus that margin.
+- A planting fits exactly when it overfills its plot on no day of the coming three years.
+- The sowing day that's found for an offer is the first that would be approved, and none is found
+  only if none would be.
+
+## What's checked as it runs
+- Each new plot is within 85 m of its square's center, which the proof about the margin relies on.
+- The database refuses a commitment that could cross with another, or has too few plants.
+
+## What's only tested
+- Turning coordinates into meters, including at the poles and the date line.
+- That approvals, warnings and the order of offers agree with a slow model of the spec.
+- That requests at the same time, even to two servers, can't get around a rule.
+- That nothing sent to another gardener or a librarian depends on a plot's address or its place in its
+  square, and that gardeners can't read or change each other's plots, plantings or commitments.
+
+With 5,000 varieties and 40,000 plantings nearby, a page of offers for 20 plots took 1.4 s, and a
+commitment or a planting under 20 ms.
