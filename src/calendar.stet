@@ -8,10 +8,14 @@ import ./season { Season }
 pub data Span { first: Int, last: Int } where first <= last
 
 pub fn Span.of_dates(first: Date, last: Date) -> Span {
+  claim result.dates() == (first, last)
+
   Span { first: first.day_number(), last: last.day_number() }
 }
 
 pub fn Span.dates(self) -> (Date, Date) {
+  claim result.0.day_number() == @first and result.1.day_number() == @last
+
   (Date.from_day_number(@first), Date.from_day_number(@last))
 }
 
@@ -53,7 +57,7 @@ pub type Calendar {
   claim every i in 0..=horizon { @taken[i] == taken_on(@crops, @today + i) }
 
 pub spec fn is_in_season(open: Season, day: Int) -> Bool {
-  time.DayNumber.of(day) is some(number) and open.has(Date.from_day_number(number))
+  time.DayNumber.of(day) is some(number) and open.covers(Date.from_day_number(number))
 }
 
 pub spec fn taken_on(crops: [Crop], day: Int) -> Int {

@@ -12,10 +12,10 @@ pub data Proposal { species_id: Int, variety_id: Int, needs: Needs, plants: Plan
 
 pub type Refusal = too_few_plants | bad_sowing_day | out_of_season | no_room | would_cross
 
-// The rules, in the spec's words.
+// The rules, in the spec's words. The 365 is written out, so that it doesn't follow the code's.
 pub spec fn is_safe(site: Site, proposal: Proposal, sown: Int) -> Bool {
   proposal.plants >= proposal.needs.min_plants
-    and site.plot.today <= sown <= site.plot.today + max_days_until_sowing
+    and site.plot.today <= sown <= site.plot.today + 365
     and every day in sown..=sown + proposal.needs.days_to_maturity {
       calendar.is_in_season(site.plot.season, day)
         and site.plot.has_room_on(day, proposal.plants * proposal.needs.area_per_plant_m2.units)

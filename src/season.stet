@@ -22,7 +22,28 @@ pub MonthDay is FromText {
 // Both days are in it. It may run over the new year, as it does in the south.
 pub data Season is Json, Row { opens_on: MonthDay, closes_on: MonthDay }
 
+// A number that reads like the date, such as 20270415, so that a later date has a larger one.
+spec fn digits(year: Int, month: Int, day: Int) -> Int { year * 10_000 + month * 100 + day }
+
+spec fn MonthDay.in_year(self, year: Int) -> Int { digits(year, @month, @day) }
+
+// Whether the season that opens in `year` has opened by this date, and hasn't closed since.
+spec fn Season.is_running(self, year: Int, date: Date) -> Bool {
+  opened = @opens_on.in_year(year)
+  now = digits(date.year, date.month, date.day)
+  opened <= now
+    and not opened <= @closes_on.in_year(year) < now
+    and not opened <= @closes_on.in_year(year + 1) < now
+}
+
+// What it means to be in season, for the claims. It's worded differently from `has` on purpose.
+pub spec fn Season.covers(self, date: Date) -> Bool {
+  @is_running(date.year, date) or @is_running(date.year - 1, date)
+}
+
 pub fn Season.has(self, date: Date) -> Bool {
+  claim result == @covers(date)
+
   opens = (@opens_on.month, @opens_on.day)
   closes = (@closes_on.month, @closes_on.day)
   day = (date.month, date.day)

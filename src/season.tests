@@ -22,3 +22,16 @@ test "a season may end on a leap day" {
 }
 
 expect MonthDay.read(each("02-30", "13-01", "4-15", "", "2027-04-15")) is none
+
+test "every day of a leap year reads as itself, and is written as it was read" {
+  for date in Date { year: 2028, month: 1, day: 1 }.through(Date {
+    year: 2028,
+    month: 12,
+    day: 31,
+  }) {
+    text = "{date}".trim_prefix("2028-")
+    parsed = MonthDay.read(text) else panic("that's a day of the year")
+    expect parsed == MonthDay { month: date.month, day: date.day }
+    expect "{parsed}" == text
+  }
+}
