@@ -35,7 +35,7 @@
 - A planting with no `variety_id` is taken to cross with every variety of its species. One with no
   flowering dates is taken to flower for as long as it's in the ground.
 - A planting is never refused for being a threat, but is refused (`no_room`) if it would overfill its
-  plot. It may be in the ground already, but can't be over.
+  plot on any of its days, even a past one. It may be in the ground already, but can't be over.
 - A warning names the variety at risk and the days, and only the reader's own side of the pair. A
   librarian sees every commitment and warning, but no plots or plantings of others.
 - Removing a planting removes its warnings. One that has begun stays with the commitment, and ends that

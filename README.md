@@ -60,7 +60,7 @@ loaded. Loading the right ones, saving the answer, and reading a season's dates 
 - That margin never hides a threat, wherever in their squares two plots lie.
 - A crop counts as a threat to a commitment on exactly the days when both flower, if it's a relative
   within the commitment's distance plus that margin.
-- A planting fits exactly when it overfills its plot on no day of the coming three years.
+- A planting fits exactly when it overfills its plot on none of its days, past or future.
 - The sowing day that's found for an offer is the first that would be approved, and none is found
   only if none would be.
 

@@ -87,8 +87,6 @@ fn room_taken(crops: [Crop], day: Int) -> Int {
   crops.sum(crop => if crop.in_ground.has(day) { crop.area.units } else { 0 })
 }
 
-pub fn Calendar.days(self) -> Span { Span { first: @today, last: @today + horizon } }
-
 pub fn Calendar.last_day_out_of_season(self, span: Span) -> Int? {
   require @today <= span.first, span.last <= @today + horizon
   claim match result {
@@ -117,12 +115,41 @@ pub fn Calendar.last_day_without_room(self, span: Span, room: Int) -> Int? {
   none
 }
 
-// Whether a crop can be added without crowding the others, on any day that the calendar has.
-pub fn Calendar.fits(self, crop: Crop) -> Bool {
-  claim result == every day in @today..=@today + horizon {
-    if crop.in_ground.has(day) { @has_room_on(day, crop.area.units) }
+// Whether a crop can be added to a plot without crowding the others on any of its days. A
+// planting's days may begin before a calendar's and outlast them.
+pub fn fits(crop: Crop, others: [Crop], area: Area) -> Bool {
+  claim result == every day in crop.in_ground.first..=crop.in_ground.last {
+    taken_on(others, day) + crop.area.units <= area.units
   }
 
-  coming = crop.in_ground.overlap(@days()) else return true
-  @last_day_without_room(coming, crop.area.units) is none
+  limit = area.units - crop.area.units
+  if room_taken(others, crop.in_ground.first) > limit { return false }
+  for other in others {
+    sown = other.in_ground.first
+    if crop.in_ground.has(sown) and room_taken(others, sown) > limit { return false }
+  }
+
+  prove every day in crop.in_ground.first..=crop.in_ground.last {
+    taken_on(others, day) <= limit
+  } by {
+    sowing_days_are_fullest(others, crop.in_ground.first, day, limit)
+  }
+
+  true
+}
+
+// A plot only gets fuller on a day when something is sown, so no other day needs a look.
+proof fn sowing_days_are_fullest(crops: [Crop], first: Int, day: Int, limit: Int) {
+  require first <= day, taken_on(crops, first) <= limit
+  require every crop in crops {
+    if first < crop.in_ground.first <= day { taken_on(crops, crop.in_ground.first) <= limit }
+  }
+
+  claim taken_on(crops, day) <= limit
+  decreases day - first
+
+  if first < day and every crop in crops { crop.in_ground.first != day } {
+    sowing_days_are_fullest(crops, first, day - 1, limit)
+    prove taken_on(crops, day) <= taken_on(crops, day - 1)
+  }
 }

@@ -53,7 +53,7 @@ fn create_commitment(
   ground = sites.own_ground(edit tx, gardener, new.plot_id)
   variety = error.found(tx.find<Variety>(access.varieties(), new.variety_id))
   plot = sites.calendar_of(edit tx, gardener, ground, today)
-  sites.check_crop_quota(plot)
+  sites.check_crop_quota(plot.crops, today)
 
   neighbors = sites.neighbors_of(edit tx, ground, [variety], today)
   site = Site { plot, square: ground.square, neighbors }

@@ -77,9 +77,10 @@ fn create_planting(planter: Planter, edit tx: Tx, new: NewPlanting) -> Created<P
   ground = sites.own_ground(edit tx, gardener, new.plot_id)
   check_species(edit tx, new)
 
-  plot = sites.calendar_of(edit tx, gardener, ground, today)
-  sites.check_crop_quota(plot)
-  if not plot.fits(Crop { in_ground: Span.of_dates(new.sow_on, new.clear_on), area: new.area_m2 }) {
+  others = sites.crops_of(edit tx, gardener, ground, since: min(new.sow_on, today))
+  sites.check_crop_quota(others, today)
+  crop = Crop { in_ground: Span.of_dates(new.sow_on, new.clear_on), area: new.area_m2 }
+  if not calendar.fits(crop, others, ground.area_m2) {
     fail error.conflict("The plot hasn't that much room on those dates.", code: "no_room")
   }
 

@@ -1,7 +1,8 @@
 import keys
 import server/scenarios
 import ./scenes {
-  Plan, add_gardener, add_plot, add_species, add_variety, added, plant, refusal_code, with_server,
+  Plan, add_gardener, add_plot, add_species, add_variety, added, commit, plant, refusal_code,
+  with_server,
 }
 
 with scenarios, Keys, keys.KeyChecks = scenes.server_keys()
@@ -30,6 +31,28 @@ test "plantings can't overfill a plot" {
     expect refusal_code(plant(ann, Plan { ..copy plan, area_m2: 41 })) == "no_room"
     _ = added(plant(ann, Plan { ..copy plan, area_m2: 40 }))
     _ = added(plant(ann, Plan { ..copy plan, sow_on: "2027-10-01", clear_on: "9999-12-31" }))
+  })
+}
+
+test "plantings can't overfill a plot in the far future" {
+  with_server(() => {
+    ann = add_gardener("ann")
+    plan = Plan { plot_id: add_plot(ann), species_id: add_species(), area_m2: 60 }
+    _ = added(plant(ann, Plan { ..copy plan, sow_on: "2031-05-01", clear_on: "2031-09-30" }))
+    expect refusal_code(plant(ann, Plan { ..copy plan, clear_on: "2031-05-01" })) == "no_room"
+    _ = added(plant(ann, Plan { ..copy plan, clear_on: "2031-04-30" }))
+  })
+}
+
+test "a planting that's registered late can't crowd a commitment's past days" {
+  with_server(() => {
+    ann = add_gardener("ann")
+    plan = Plan { plot_id: add_plot(ann, area_m2: 15), species_id: add_species("Zea mays") }
+    _ = added(commit(ann, plan.plot_id, add_variety(add_species(), "Delicata")))
+    _ = added(plant(ann, Plan { ..copy plan, clear_on: "2027-05-31" }))
+    scenes.skip_to("2027-06-15")
+    expect refusal_code(plant(ann, Plan { ..copy plan, sow_on: "2027-05-31" })) == "no_room"
+    _ = added(plant(ann, Plan { ..copy plan, sow_on: "2027-06-01" }))
   })
 }
 

@@ -21,26 +21,27 @@ pub fn own_ground(edit tx: Tx, gardener: SignedIn<Text>, plot_id: Int) -> Ground
 
 data CropRow is Row { sow_on: Date, clear_on: Date, area_m2: Area }
 
-// The calendar has the crops that are in the ground today, or will be.
-pub fn calendar_of(edit tx: Tx, gardener: SignedIn<Text>, ground: Ground, today: Date) -> Calendar {
+// Returns the plot's crops that are in the ground on the day `since`, or later.
+pub fn crops_of(edit tx: Tx, gardener: SignedIn<Text>, ground: Ground, since: Date) -> List<Crop> {
   rows = tx.all<CropRow>("""
     select sow_on, clear_on, area_m2 from {access.own_plantings(gardener)}
-    where plot_id = {ground.id} and clear_on >= {today}
+    where plot_id = {ground.id} and clear_on >= {since}
     union all
     select sow_on, ripe_on, area_m2 from {access.own_commitments(gardener)}
-    where plot_id = {ground.id} and ripe_on >= {today}
+    where plot_id = {ground.id} and ripe_on >= {since}
     """)
-  crops = rows.map(row => {
-    Crop { in_ground: Span.of_dates(row.sow_on, row.clear_on), area: row.area_m2 }
-  })
+  rows.map(row => Crop { in_ground: Span.of_dates(row.sow_on, row.clear_on), area: row.area_m2 })
+}
 
+pub fn calendar_of(edit tx: Tx, gardener: SignedIn<Text>, ground: Ground, today: Date) -> Calendar {
+  crops = crops_of(edit tx, gardener, ground, today)
   Calendar(today.day_number(), ground.season, ground.area_m2, crops)
 }
 
 const max_crops = 500  // for each plot, not counting those that have been cleared
 
-pub fn check_crop_quota(plot: Calendar) {
-  if plot.crops.size >= max_crops {
+pub fn check_crop_quota(crops: [Crop], today: Date) {
+  if crops.count(crop => crop.in_ground.last >= today.day_number()) >= max_crops {
     fail error.conflict("That plot has as many crops as are allowed.", code: "too_many_crops")
   }
 }
