@@ -155,5 +155,73 @@ pub Migrations is db.Schema {
         """,
     ),
     db_rules.on_update("commitment_never_changes", "commitment", "false"),
+
+    // The sowing day may be a day out either way, since midnight can fall between a server's look
+    // at its clock and the database's.
+    db_rules.on_insert(
+      "commitment_has_its_dates",
+      "commitment",
+      """
+        exists (
+          select 1 from variety
+          where variety.id = new.variety_id
+            and new.flowers_from = new.sow_on + variety.days_to_first_flower
+            and new.flowers_until = new.sow_on + variety.days_to_last_flower
+            and new.ripe_on = new.sow_on + variety.days_to_maturity)
+        and new.sow_on - (now() at time zone 'UTC')::date between -1 and 366
+        """,
+    ),
+    db_rules.on_insert(
+      "commitment_is_in_season",
+      "commitment",
+      """
+        not exists (
+          select 1 from plot, (
+            select to_char((new.sow_on + days)::timestamp, 'MM-DD') as month_day
+            from generate_series(0, new.ripe_on - new.sow_on) days) growing
+          where plot.id = new.plot_id and case
+            when plot.opens_on <= plot.closes_on
+              then growing.month_day not between plot.opens_on and plot.closes_on
+            else growing.month_day > plot.closes_on and growing.month_day < plot.opens_on end)
+        """,
+    ),
+
+    // These two take the crops that share a day with the new one, and keep a running total of their
+    // areas as each is sown and cleared.
+    db_rules.on_insert(
+      "commitment_has_room",
+      "commitment",
+      """
+        (select area_m2 from plot where plot.id = new.plot_id) >= all (
+          select sum(step.change) over (order by step.on_day)
+          from (
+            select sow_on, clear_on, area_m2 from planting
+            where plot_id = new.plot_id and clear_on >= new.sow_on and sow_on <= new.ripe_on
+            union all
+            select sow_on, ripe_on, area_m2 from commitment
+            where plot_id = new.plot_id and ripe_on >= new.sow_on and sow_on <= new.ripe_on
+          ) crop,
+          lateral (values (crop.sow_on, crop.area_m2), (crop.clear_on + 1, -crop.area_m2))
+            step (on_day, change))
+        """,
+    ),
+    db_rules.on_insert(
+      "planting_has_room",
+      "planting",
+      """
+        (select area_m2 from plot where plot.id = new.plot_id) >= all (
+          select sum(step.change) over (order by step.on_day)
+          from (
+            select sow_on, clear_on, area_m2 from planting
+            where plot_id = new.plot_id and clear_on >= new.sow_on and sow_on <= new.clear_on
+            union all
+            select sow_on, ripe_on, area_m2 from commitment
+            where plot_id = new.plot_id and ripe_on >= new.sow_on and sow_on <= new.clear_on
+          ) crop,
+          lateral (values (crop.sow_on, crop.area_m2), (crop.clear_on + 1, -crop.area_m2))
+            step (on_day, change))
+        """,
+    ),
+    db_rules.on_update("planting_never_changes", "planting", "false"),
   ]
 }

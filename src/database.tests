@@ -1,43 +1,151 @@
+// Each rule is sent the writes at both sides of its limit, straight to the database, as a route
+// with a bug might send them. Days are counted from 2027-05-01, when the plots' season opens.
 import keys
 import sql
-import server/scenarios
+import server/scenarios { TestClient }
 import server/test_db
-import ./scenes { add_gardener, add_plot, add_species, add_variety, added, commit, with_server }
+import ./scenes {
+  add_gardener, add_plot, add_species, add_variety, added, commit, plot_body, with_server,
+}
 
 with scenarios, Keys, keys.KeyChecks = scenes.server_keys()
 
-// Sends a statement straight to the database, as a route with a bug might.
-fn is_saved(statement: sql.Statement) -> Bool {
+// Sends the statements in one transaction. Returns "saved", or the name of the rule that it broke.
+fn outcome(statements: [sql.Statement]) -> Text {
   with db.Pool = db.new_pool(), db.Db = test_db.of_scene() {
-    db.transaction(tx => tx.execute(statement)) catch _ { return false }
+    db.transaction(tx => {
+      for statement in statements { tx.execute(statement) }
+    }) catch e {
+      return "{e.log_tag()}"
+    }
   }
 
-  true
+  "saved"
 }
 
-fn copy_of_first(plot_id: Int, variety_id: Int, plants: Int) -> sql.Statement {
+// Ann has plot 1, and the library has two varieties of species 1.
+const delicata = 1
+const acorn = 2
+
+fn set_up() -> TestClient {
+  (ann, squash) = (add_gardener("ann"), add_species())
+  _ = (add_variety(squash, "Delicata"), add_variety(squash, "Acorn"), add_plot(ann))
+  ann
+}
+
+data Commitment {
+  plot_id: Int = 1,
+  variety_id: Int = delicata,
+  plants: Int = 20,
+  sown: Int = 0,
+  days_to: (Int, Int, Int) = (50, 80, 120),  // its first flower, last flower and maturity
+}
+
+fn Commitment.insert(self) -> sql.Statement {
   """
     insert into commitment (
       gardener_id, plot_id, species_id, variety_id, plants, area_m2, isolation_m,
       sow_on, flowers_from, flowers_until, ripe_on)
-    select gardener_id, {plot_id}, species_id, {variety_id}, {plants}::int, {plants}::int * 0.5,
-      isolation_m, sow_on, flowers_from, flowers_until, ripe_on
-    from commitment where id = 1
+    select 2, {@plot_id}, 1, {@variety_id}, {@plants}::int, {@plants}::int * 0.5, 800,
+      sown, sown + {@days_to.0}::int, sown + {@days_to.1}::int, sown + {@days_to.2}::int
+    from (select date '2027-05-01' + {@sown}::int as sown) sowing
     """
 }
 
+fn Commitment.send(self) -> Text { outcome([@insert()]) }
+
+// It flowers for as long as it's in the ground.
+data Planting {
+  plot_id: Int = 1,
+  species_id: Int = 1,
+  variety_id: Int? = none,
+  area_m2: Int = 1,
+  days: (Int, Int),
+}
+
+fn Planting.insert(self) -> sql.Statement {
+  """
+    insert into planting (
+      gardener_id, plot_id, species_id, variety_id, area_m2,
+      sow_on, flowers_from, flowers_until, clear_on)
+    select 2, {@plot_id}, {@species_id}, {@variety_id}, {@area_m2}::int, first, first, last, last
+    from (
+      select date '2027-05-01' + {@days.0}::int as first, date '2027-05-01' + {@days.1}::int as last
+    ) days
+    """
+}
+
+fn Planting.send(self) -> Text { outcome([@insert()]) }
+
 test "the database itself refuses an unsafe commitment" {
   with_server(() => {
-    (ann, squash) = (add_gardener("ann"), add_species())
-    (delicata, acorn) = (add_variety(squash, "Delicata"), add_variety(squash, "Acorn"))
-    _ = added(commit(ann, add_plot(ann), delicata))
-    (near, far) = (add_plot(ann, north_m: 800), add_plot(ann, north_m: -1_150))
+    ann = set_up()
+    _ = added(commit(ann, 1, delicata))
+    near = Commitment { plot_id: add_plot(ann, north_m: 800), variety_id: acorn }
+    far = Commitment { plot_id: add_plot(ann, north_m: -1_150), variety_id: acorn }
 
-    expect not is_saved(copy_of_first(near, acorn, plants: 20))
-    expect not is_saved(copy_of_first(far, acorn, plants: 19))
-    expect not is_saved(copy_of_first(far, acorn, plants: 201))
-    expect not is_saved("update commitment set isolation_m = 1")
-    expect is_saved(copy_of_first(far, acorn, plants: 20))
-    expect is_saved(copy_of_first(near, delicata, plants: 20))
+    expect near.send() == "relatives_are_kept_apart"
+    expect Commitment { ..near, sown: 30 }.send() == "relatives_are_kept_apart"
+    expect Commitment { ..far, plants: 19 }.send() == "commitment_meets_its_needs"
+    expect Commitment { ..far, plants: 201 }.send() == "commitment_meets_its_needs"
+    expect outcome(["update commitment set isolation_m = 1"]) == "commitment_never_changes"
+    expect far.send() == "saved"
+    expect Commitment { ..near, variety_id: delicata }.send() == "saved"
+  })
+}
+
+test "the database refuses a commitment with other dates than its variety's" {
+  with_server(() => {
+    _ = set_up()
+    for days_to in [(51, 80, 120), (50, 79, 120), (50, 80, 119)] {
+      expect Commitment { days_to }.send() == "commitment_has_its_dates"
+    }
+
+    // This is day 11, and 365 days on is day 376. The database allows a day more at each end.
+    scenes.skip_to("2027-05-12")
+    for sown in [9, 378] {
+      expect Commitment { sown }.send() == "commitment_has_its_dates"
+    }
+
+    for sown in [10, 377] { expect Commitment { sown }.send() == "saved" }
+  })
+}
+
+test "the database refuses a commitment with any day out of season" {
+  with_server(() => {
+    ann = set_up()
+    for sown in [-1, 33] {
+      expect Commitment { sown }.send() == "commitment_is_in_season"
+    }
+
+    for sown in [0, 32] { expect Commitment { sown }.send() == "saved" }
+
+    // This season runs over the new year, and only leaves out September 30, which is day 152.
+    southern = plot_body().replace("05-01", "10-01").replace("09-30", "09-29")
+    plot_id = added(ann.post("/plots", southern))
+    for sown in [32, 100, 152] {
+      expect Commitment { plot_id, sown }.send() == "commitment_is_in_season"
+    }
+
+    for sown in [31, 153] { expect Commitment { plot_id, sown }.send() == "saved" }
+  })
+}
+
+test "the database refuses a crop that would overfill its plot on any day" {
+  with_server(() => {
+    ann = set_up()
+    corn = Planting { species_id: add_species("Zea mays"), area_m2: 60, days: (-9, 0) }
+    for days in [(-9, 0), (1, 9), (121, 130)] { expect Planting { ..corn, days }.send() == "saved" }
+    expect Commitment { plants: 81 }.send() == "commitment_has_room"
+    expect Commitment { plants: 80 }.send() == "saved"
+    expect Commitment {}.send() == "commitment_has_room"
+
+    for days in [(-20, 0), (9, 20), (-999, 9_999)] {
+      expect Planting { ..corn, area_m2: 1, days }.send() == "planting_has_room"
+    }
+
+    expect Planting { ..corn, days: (10, 120) }.send() == "saved"
+    expect Commitment { plot_id: add_plot(ann) }.send() == "saved"
+    expect outcome(["update planting set area_m2 = 99"]) == "planting_never_changes"
   })
 }
