@@ -223,5 +223,87 @@ pub Migrations is db.Schema {
         """,
     ),
     db_rules.on_update("planting_never_changes", "planting", "false"),
+
+    // Every threat has its warning. That's so when a crop is added, and it stays so, since no crop
+    // changes and a warning is left alone while its threat lasts.
+    //
+    // These are plain triggers. As db_rules they'd make each planting wait its turn behind all
+    // other writes, which cut the writes a second to a third. So when writes overlap, they rely on
+    // those being serializable, as the server's are. They raise db_rules' code, so the log names
+    // them.
+    db.step(
+      "create_threat",
+      """
+        create view threat as
+          select commitment.id as commitment_id, planting.id as planting_id, commitment.variety_id,
+            greatest(commitment.flowers_from, planting.flowers_from) as at_risk_from,
+            least(commitment.flowers_until, planting.flowers_until) as at_risk_until
+          from commitment
+          join planting on planting.species_id = commitment.species_id
+          join plot here on here.id = commitment.plot_id
+          join plot there on there.id = planting.plot_id
+          where planting.variety_id is distinct from commitment.variety_id
+            and planting.flowers_from <= commitment.flowers_until
+            and planting.flowers_until >= commitment.flowers_from
+            and (here.x - there.x) ^ 2 + (here.y - there.y) ^ 2 + (here.z - there.z) ^ 2
+              <= (commitment.isolation_m + 170) ^ 2
+        """,
+    ),
+    db.step(
+      "commitment_is_not_threatened",
+      """
+        create function check_new_commitment() returns trigger language plpgsql as $$ begin
+          if exists (select 1 from threat where commitment_id = new.id) then
+            raise 'a planting threatens it' using errcode = '23R01', constraint = tg_name;
+          end if;
+          return null;
+        end $$;
+        create constraint trigger commitment_is_not_threatened after insert on commitment
+          initially deferred for each row execute function check_new_commitment()
+        """,
+    ),
+    db.step(
+      "create_unwarned_threat",
+      """
+        create view unwarned_threat as
+          select * from threat where not exists (
+            select 1 from warning
+            where warning.planting_id = threat.planting_id
+              and warning.commitment_id = threat.commitment_id
+              and warning.variety_id = threat.variety_id
+              and warning.at_risk_from = threat.at_risk_from
+              and warning.at_risk_until = threat.at_risk_until)
+        """,
+    ),
+    db.step(
+      "planting_has_its_warnings",
+      """
+        create function check_new_planting() returns trigger language plpgsql as $$ begin
+          if exists (select 1 from unwarned_threat where planting_id = new.id) then
+            raise 'it lacks a warning' using errcode = '23R01', constraint = tg_name;
+          end if;
+          return null;
+        end $$;
+        create constraint trigger planting_has_its_warnings after insert on planting
+          initially deferred for each row execute function check_new_planting()
+        """,
+    ),
+    db.step(
+      "warning_lasts_as_long_as_its_threat",
+      """
+        create function check_old_warning() returns trigger language plpgsql as $$ begin
+          if exists (
+            select 1 from unwarned_threat
+            where planting_id = old.planting_id and commitment_id = old.commitment_id
+          ) then
+            raise 'its threat is still there' using errcode = '23R01', constraint = tg_name;
+          end if;
+          return null;
+        end $$;
+        create constraint trigger warning_lasts_as_long_as_its_threat
+          after update or delete on warning
+          initially deferred for each row execute function check_old_warning()
+        """,
+    ),
   ]
 }

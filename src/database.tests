@@ -77,6 +77,16 @@ fn Planting.insert(self) -> sql.Statement {
 
 fn Planting.send(self) -> Text { outcome([@insert()]) }
 
+// It's about the newest planting.
+fn warning(commitment_id: Int, days: (Int, Int), variety_id: Int = delicata) -> sql.Statement {
+  """
+    insert into warning (commitment_id, planting_id, variety_id, at_risk_from, at_risk_until)
+    select {commitment_id}, max(id), {variety_id},
+      date '2027-05-01' + {days.0}::int, date '2027-05-01' + {days.1}::int
+    from planting
+    """
+}
+
 test "the database itself refuses an unsafe commitment" {
   with_server(() => {
     ann = set_up()
@@ -147,5 +157,76 @@ test "the database refuses a crop that would overfill its plot on any day" {
     expect Planting { ..corn, days: (10, 120) }.send() == "saved"
     expect Commitment { plot_id: add_plot(ann) }.send() == "saved"
     expect outcome(["update planting set area_m2 = 99"]) == "planting_never_changes"
+  })
+}
+
+test "the database refuses a commitment that a planting could pollinate" {
+  with_server(() => {
+    ann = set_up()
+    (near, far) = (add_plot(ann, north_m: 800), add_plot(ann, north_m: -1_150))
+    for harmless in [
+      Planting { plot_id: near, days: (0, 49) },
+      Planting { plot_id: near, days: (82, 99) },
+      Planting { plot_id: near, days: (0, 99), variety_id: delicata },
+      Planting { plot_id: near, days: (0, 99), species_id: add_species("Zea mays") },
+      Planting { plot_id: far, days: (0, 99) },
+    ] {
+      expect harmless.send() == "saved"
+    }
+
+    for unsafe in [Commitment { variety_id: acorn }, Commitment { sown: 2 }] {
+      expect unsafe.send() == "commitment_is_not_threatened"
+    }
+
+    expect Planting { plot_id: near, days: (0, 50) }.send() == "saved"
+    expect Commitment {}.send() == "commitment_is_not_threatened"
+    expect Commitment { sown: 1 }.send() == "saved"
+  })
+}
+
+test "the database refuses a planting unless each commitment that it threatens is warned" {
+  with_server(() => {
+    ann = set_up()
+    _ = (added(commit(ann, 1, delicata)), added(commit(ann, 1, delicata, "2027-05-11")))
+    plot_id = add_plot(ann, north_m: 800)
+    planting = Planting { plot_id, days: (70, 85) }.insert()
+    (first, second) = (warning(1, (70, 80)), warning(2, (70, 85)))
+    incomplete: List<List<sql.Statement>> = [
+      [planting],
+      [planting, first],
+      [planting, second],
+      [planting, first, warning(2, (71, 85))],
+      [planting, first, warning(2, (70, 84))],
+      [planting, first, warning(2, (70, 85), variety_id: acorn)],
+    ]
+    for statements in incomplete { expect outcome(statements) == "planting_has_its_warnings" }
+
+    expect outcome([planting, first, second]) == "saved"
+    expect outcome([planting]) == "planting_has_its_warnings"
+    expect Planting { plot_id, days: (91, 99) }.send() == "saved"
+  })
+}
+
+test "the database keeps a warning until one of its crops is removed" {
+  with_server(() => {
+    ann = set_up()
+    _ = added(commit(ann, 1, delicata))
+    expect outcome([Planting { days: (0, 99) }.insert(), warning(1, (50, 80))]) == "saved"
+    changes: List<sql.Statement> = [
+      "delete from warning",
+      "update warning set planting_id = null",
+      "update warning set at_risk_until = at_risk_from",
+    ]
+    for change in changes {
+      expect outcome([change]) == "warning_lasts_as_long_as_its_threat"
+    }
+
+    removal: sql.Statement = if each(true, false) {
+      "delete from planting"
+    } else {
+      "delete from commitment"
+    }
+
+    expect outcome(["delete from warning", removal]) == "saved"
   })
 }
