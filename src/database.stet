@@ -2,6 +2,7 @@
 import server/db
 import server/db_rules
 import server/idempotency_sql
+import ./place
 
 pub type Migrations {}
 
@@ -305,5 +306,39 @@ pub Migrations is db.Schema {
           initially deferred for each row execute function check_old_warning()
         """,
     ),
+
+    // The rules above judge a plot by its square, so this works out where it really is. 85 is
+    // `place.blur`.
+    db_rules.on_insert(
+      "plot_is_in_its_square",
+      "plot",
+      """
+        (select (new.x - earth.radius * cosd(new.latitude) * cosd(new.longitude)) ^ 2
+            + (new.y - earth.radius * cosd(new.latitude) * sind(new.longitude)) ^ 2
+            + (new.z - earth.radius * 0.99330562 * sind(new.latitude)) ^ 2
+          from (select 6378137 / sqrt(1 - 0.00669438 * sind(new.latitude) ^ 2) as radius) earth)
+        <= 85 ^ 2
+        """,
+    ),
+    db_rules.on_update("plot_never_changes", "plot", "false"),
+    db_rules.on_update(
+      "variety_keeps_its_needs_while_in_use",
+      "variety",
+      """
+        new.species_id = old.species_id and (
+          (new.min_plants, new.area_per_plant_m2, new.isolation_m,
+            new.days_to_first_flower, new.days_to_last_flower, new.days_to_maturity)
+          = (old.min_plants, old.area_per_plant_m2, old.isolation_m,
+            old.days_to_first_flower, old.days_to_last_flower, old.days_to_maturity)
+          or not exists (
+            select 1 from commitment
+            where commitment.variety_id = new.id
+              and commitment.ripe_on > (now() at time zone 'UTC')::date))
+        """,
+    ),
   ]
 }
+
+// A step that has run can't follow a constant. To change these, add steps that replace the rules
+// and the view that have them.
+claim place.margin == 170 and place.blur == 85

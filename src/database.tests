@@ -4,6 +4,7 @@ import keys
 import sql
 import server/scenarios { TestClient }
 import server/test_db
+import ./place
 import ./scenes {
   add_gardener, add_plot, add_species, add_variety, added, commit, plot_body, with_server,
 }
@@ -37,6 +38,7 @@ data Commitment {
   plot_id: Int = 1,
   variety_id: Int = delicata,
   plants: Int = 20,
+  isolation_m: Int = 800,
   sown: Int = 0,
   days_to: (Int, Int, Int) = (50, 80, 120),  // its first flower, last flower and maturity
 }
@@ -46,8 +48,8 @@ fn Commitment.insert(self) -> sql.Statement {
     insert into commitment (
       gardener_id, plot_id, species_id, variety_id, plants, area_m2, isolation_m,
       sow_on, flowers_from, flowers_until, ripe_on)
-    select 2, {@plot_id}, 1, {@variety_id}, {@plants}::int, {@plants}::int * 0.5, 800,
-      sown, sown + {@days_to.0}::int, sown + {@days_to.1}::int, sown + {@days_to.2}::int
+    select 2, {@plot_id}, 1, {@variety_id}, {@plants}::int, {@plants}::int * 0.5,
+      {@isolation_m}, sown, sown + {@days_to.0}::int, sown + {@days_to.1}::int, sown + {@days_to.2}::int
     from (select date '2027-05-01' + {@sown}::int as sown) sowing
     """
 }
@@ -228,5 +230,69 @@ test "the database keeps a warning until one of its crops is removed" {
     }
 
     expect outcome(["delete from warning", removal]) == "saved"
+  })
+}
+
+// The place at 0° N, 0° E is this far along the x axis.
+const equator_radius = 6_378_137
+
+// Its square's center is this many meters off along each axis.
+fn plot_at_origin(off: (Int, Int, Int)) -> sql.Statement {
+  """
+    insert into plot (gardener_id, name, latitude, longitude, x, y, z, area_m2, opens_on, closes_on)
+    values (2, 'Raft', 0, 0, {equator_radius + off.0}, {off.1}, {off.2}, 100, '05-01', '09-30')
+    """
+}
+
+test "the database refuses a plot that's outside its square, or is changed" {
+  with_server(() => {
+    _ = set_up()
+    for off in [(place.blur + 1, 0, 0), (0, place.blur, 1), (1, 0, -place.blur)] {
+      expect outcome([plot_at_origin(off)]) == "plot_is_in_its_square"
+    }
+
+    expect outcome([plot_at_origin((0, place.blur, 0))]) == "saved"
+    expect outcome(["update plot set area_m2 = 1"]) == "plot_never_changes"
+  })
+}
+
+test "the database has the server's margin, to the meter" {
+  with_server(() => {
+    ann = set_up()
+    plot_id = add_plot(ann, north_m: 1_000)
+    reach = scenes.least_isolation_between(1, plot_id)
+    just_short = add_variety(1, "Just short", reach - 1)
+    just_enough = add_variety(1, "Just enough", reach)
+    (neighbor, rule) = each(
+      (Commitment { variety_id: acorn }.insert(), "relatives_are_kept_apart"),
+      (Planting { days: (0, 99) }.insert(), "commitment_is_not_threatened"),
+    )
+    expect outcome([neighbor]) == "saved"
+    expect Commitment { plot_id, variety_id: just_enough, isolation_m: reach }.send() == rule
+    expect Commitment { plot_id, variety_id: just_short, isolation_m: reach - 1 }.send() == "saved"
+  })
+}
+
+test "the database keeps a variety's needs until its commitments are ripe" {
+  with_server(() => {
+    _ = added(commit(set_up(), 1, delicata))
+    changes: List<sql.Statement> = [
+      "update variety set min_plants = 21",
+      "update variety set area_per_plant_m2 = 1",
+      "update variety set days_to_first_flower = 49",
+      "update variety set days_to_last_flower = 81",
+      "update variety set days_to_maturity = 121",
+      "update variety set isolation_m = 801",
+    ]
+    scenes.skip_to("2027-08-28")
+    for change in changes {
+      expect outcome([change]) == "variety_keeps_its_needs_while_in_use"
+    }
+
+    scenes.skip_to("2027-08-29")
+    expect outcome(changes) == "saved"
+
+    _ = add_species("Zea mays")
+    expect outcome(["update variety set species_id = 2"]) == "variety_keeps_its_needs_while_in_use"
   })
 }

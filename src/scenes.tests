@@ -8,6 +8,7 @@ import server/scenarios { Reply, TestClient, as_user, kill, start, wait }
 import server/test_db
 import ./database
 import ./main
+import ./place
 
 const librarian_token: Str = "the librarian's token for tests"
 
@@ -100,6 +101,17 @@ pub fn plot_body(north_m: Int = 0, area_m2: Int = 100) -> Text {
 
 pub fn add_plot(gardener: TestClient, north_m: Int = 0, area_m2: Int = 100) -> Int {
   added(gardener.post("/plots", plot_body(north_m, area_m2)))
+}
+
+// Returns the smallest required distance at which the server would count two plots as too close.
+pub fn least_isolation_between(plot_id: Int, other_id: Int) -> Int {
+  squares = test_db.rows("select x, y, z from plot order by id").map(row => {
+    row.map(axis => axis?.to_int() else panic("that's a number"))
+  })
+
+  (here, there) = (squares[plot_id - 1], squares[other_id - 1])
+  squared = [0, 1, 2].sum(axis => (here[axis] - there[axis]).pow(2))
+  (squared - 1).isqrt() + 1 - place.margin
 }
 
 pub data Plan is Json {
