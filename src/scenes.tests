@@ -87,16 +87,25 @@ pub fn add_variety(
   added(librarian().post("/varieties", body))
 }
 
-// Plots lie on a line that runs north, and their season is from May 1 to September 30.
-pub fn plot_body(north_m: Int = 0, area_m2: Int = 100) -> Text {
+// `at` is a latitude and a longitude.
+pub fn plot_body_at(
+  at: (F64, F64),
+  area_m2: Int = 100,
+  season: (Str, Str) = ("05-01", "09-30"),
+) -> Text {
   json.object()
     .put("name", "Back garden")
     .put("address", "12 Quince Lane")
-    .put("latitude", 45.0004 + F64(north_m) / 111_132.0)
-    .put("longitude", 7.0002)
+    .put("latitude", at.0)
+    .put("longitude", at.1)
     .put("area_m2", area_m2)
-    .object("season", json.object().put("opens_on", "05-01").put("closes_on", "09-30"))
+    .object("season", json.object().put("opens_on", season.0).put("closes_on", season.1))
     .finish()
+}
+
+// These plots lie on a line that runs north, and their season is from May 1 to September 30.
+pub fn plot_body(north_m: Int = 0, area_m2: Int = 100) -> Text {
+  plot_body_at((45.0004 + F64(north_m) / 111_132.0, 7.0002), area_m2)
 }
 
 pub fn add_plot(gardener: TestClient, north_m: Int = 0, area_m2: Int = 100) -> Int {

@@ -1,4 +1,6 @@
 // Loads what the rules need to know about a plot.
+part sites_proofs
+
 import error
 import sql { Row }
 import time { Date }
@@ -9,7 +11,7 @@ import ./calendar { Calendar, Crop, Span }
 import ./crossing { Bloom }
 import ./growing { Area, Isolation, PlantCount }
 import ./place { Point }
-import ./renewal { Proposal }
+import ./renewal { Proposal, Site }
 import ./season { Season }
 
 pub data Ground is Row { id: Int, square: Point, area_m2: Area, season: Season }
@@ -47,6 +49,9 @@ pub fn check_crop_quota(crops: [Crop], today: Date) {
 }
 
 pub fn proposal_for(variety: Variety, plants: PlantCount) -> Proposal {
+  claim result.species_id == variety.species_id and result.variety_id == variety.id.value
+  claim result.needs == variety.needs and result.plants == plants
+
   Proposal {
     species_id: variety.species_id,
     variety_id: variety.id.value,
