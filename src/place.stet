@@ -93,6 +93,23 @@ pub proof fn squares_miss_nothing(
   triangle(square, other_plot, other_square, blur + meters, blur)
 }
 
+// The price of the squares is that plots up to 340 m beyond the distance can look too close. Those
+// that are any further never do.
+pub proof fn squares_cost_at_most_340_m(
+  plot: Point,
+  square: Point,
+  other_plot: Point,
+  other_square: Point,
+  meters: Isolation,
+) {
+  require are_within(plot, square, blur), are_within(other_square, other_plot, blur)
+  require may_be_within(square, other_square, meters)
+  claim are_within(plot, other_plot, meters + 340)
+
+  triangle(plot, square, other_square, blur, meters + margin)
+  triangle(plot, other_square, other_plot, blur + meters + margin, blur)
+}
+
 proof fn triangle(a: Point, b: Point, c: Point, first: Int, second: Int) {
   require first >= 0, second >= 0, are_within(a, b, first), are_within(b, c, second)
   claim are_within(a, c, first + second)

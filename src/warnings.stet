@@ -29,6 +29,42 @@ data NewWarning is Row {
   at_risk_until: Date,
 }
 
+// Whether this warns the commitment with this id of a real threat, on just the days that it lasts.
+spec fn NewWarning.tells_of(self, source: Bloom, id: Int, target: Bloom) -> Bool {
+  @commitment_id == id
+    and target.variety_id == some(@variety_id)
+    and crossing.is_in_reach(source, target)
+    and @at_risk_from.day_number() == max(source.flowering.first, target.flowering.first)
+    and @at_risk_until.day_number() == min(source.flowering.last, target.flowering.last)
+    and @at_risk_from.day_number() <= @at_risk_until.day_number()
+}
+
+fn warnings_for(planting_id: Int, source: Bloom, commitments: [(Int, Bloom)]) -> List<NewWarning> {
+  // Each commitment that's threatened is warned, and there are no other warnings.
+  claim every near in commitments {
+    if crossing.threat(source, near.1) is not none {
+      any warning in result { warning.tells_of(source, near.0, near.1) }
+    }
+  }
+
+  claim every warning in result {
+    warning.planting_id == planting_id
+      and any near in commitments { warning.tells_of(source, near.0, near.1) }
+  }
+
+  claim result.size == commitments.count(near => crossing.threat(source, near.1) is not none)
+
+  var raised = List<NewWarning>()
+  for (commitment_id, target) in commitments {
+    days = crossing.threat(source, target) else continue
+    (at_risk_from, at_risk_until) = days.dates()
+    variety_id = target.variety_id else panic("a commitment is to one of the library's varieties")
+    raised.push(NewWarning { commitment_id, planting_id, variety_id, at_risk_from, at_risk_until })
+  }
+
+  raised
+}
+
 // Saves a warning for each commitment that a new planting threatens, and returns them as its
 // gardener sees them.
 pub fn raise(
@@ -37,14 +73,7 @@ pub fn raise(
   planting_id: Int,
   source: Bloom,
 ) -> List<Warning> {
-  var raised = List<NewWarning>()
-  for (commitment_id, target) in sites.commitments_near(edit tx, source) {
-    days = crossing.threat(source, target) else continue
-    (at_risk_from, at_risk_until) = days.dates()
-    variety_id = target.variety_id else panic("a commitment is to one of the library's varieties")
-    raised.push(NewWarning { commitment_id, planting_id, variety_id, at_risk_from, at_risk_until })
-  }
-
+  raised = warnings_for(planting_id, source, sites.commitments_near(edit tx, source))
   _ = tx.insert_all(access.warnings_from_own_plantings(gardener), raised)
   tx.all<Warning>("""
     select * from {access.own_warnings(gardener)} where planting_id = {planting_id} order by id
