@@ -10,7 +10,7 @@ import ./access { Variety }
 import ./api
 import ./calendar { Calendar }
 import ./crossing { Bloom }
-import ./renewal { Site }
+import ./renewal { Proposal, Site }
 import ./sites { Ground }
 
 pub fn add_routes(edit router: http.Router<Text>) { router.query("GET /offers", list_offers) }
@@ -29,17 +29,50 @@ fn list_offers(gardener: SignedIn<Text>, edit tx: Tx, wanted: Wanted) -> Page<Of
   for ground in tx.all<Ground>("select * from {access.own_plots(gardener)} order by id") {
     plot = sites.calendar_of(edit tx, gardener, ground, today)
     neighbors = sites.neighbors_of(edit tx, ground, varieties, today)
-    gardens.push(Garden { ground, plot, by_species: neighbors.group_by(crop => crop.species_id) })
+    gardens.push(Garden(ground, plot, neighbors))
+  }
+
+  first_page(varieties, gardens, wanted.limit)
+}
+
+spec fn can_renew(gardens: [Garden], variety: Variety) -> Bool {
+  any garden in gardens {
+    any day: Int { garden.is_safe(variety, day) }
+  }
+}
+
+fn first_page(varieties: [Variety], gardens: [Garden], limit: PageSize) -> Page<Offer> {
+  spec renewable = varieties.filter(variety => can_renew(gardens, variety))
+
+  // The page has the first of the varieties that could be renewed, in their order, and no others.
+  claim if succeeds {
+    result.items.size == min(renewable.size, limit)
+      and every at, offer in result.items { offer.variety == renewable[at] }
+  }
+
+  claim if succeeds {
+    result.next
+      == if renewable.size > limit { some("{Cursor.at(renewable[limit - 1])}") } else { none }
+  }
+
+  claim if succeeds {
+    every offer in result.items {
+      offer.plots == gardens.filter_map(garden => garden.opening_for(offer.variety))
+    }
   }
 
   var items = List<Offer>()
-  for variety in varieties {
+  for done, variety in varieties {
+    invariant items.size <= limit
+    invariant items.map(offer => offer.variety)
+      == varieties[..done].filter(tried => can_renew(gardens, tried))
+
     // A large catalog in a crowded town would otherwise run past a request's CPU limit.
     if not tasks.yield_now() { fail error.stopped("the search for offers was stopped") }
 
     plots = gardens.filter_map(garden => garden.opening_for(variety))
     if plots.is_empty() { continue }
-    if items.size == wanted.limit {
+    if items.size == limit {
       return Page { next: "{Cursor.at(items[items.size - 1].variety)}", items }
     }
 
@@ -60,10 +93,52 @@ fn oldest_first(edit tx: Tx, after: Cursor?) -> List<Variety> {
 
 data Garden { ground: Ground, plot: Calendar, by_species: Map<Int, List<Bloom>> }
 
-fn Garden.opening_for(self, variety: Variety) -> Opening? {
+fn Garden.new(ground: Ground, take plot: Calendar, neighbors: [Bloom]) -> Garden {
+  claim result.ground == ground
+
+  // Looking at one species' neighbors gives the answer that looking at them all would.
+  claim every variety: Variety {
+    every day: Int {
+      result.is_safe(variety, day) == renewal.is_safe(
+        Site { plot: old plot, square: ground.square, neighbors },
+        smallest_proposal(variety),
+        day,
+      )
+    }
+  }
+
+  Garden { ground, plot, by_species: neighbors.group_by(crop => crop.species_id) }
+}
+
+fn smallest_proposal(variety: Variety) -> Proposal {
+  claim result.plants == variety.needs.min_plants and result.needs == variety.needs
+  claim result.species_id == variety.species_id and result.variety_id == variety.id.value
+
+  sites.proposal_for(variety, variety.needs.min_plants)
+}
+
+fn Garden.site_for(self, variety: Variety) -> Site {
   neighbors: [Bloom] = @by_species.get(variety.species_id) else []
-  site = Site { plot: @plot, square: @ground.square, neighbors }
-  proposal = sites.proposal_for(variety, variety.needs.min_plants)
+  Site { plot: @plot, square: @ground.square, neighbors }
+}
+
+spec fn Garden.is_safe(self, variety: Variety, sown: Int) -> Bool {
+  renewal.is_safe(@site_for(variety), smallest_proposal(variety), sown)
+}
+
+fn Garden.opening_for(self, variety: Variety) -> Opening? {
+  claim match result {
+    some(opening) => opening.plot_id == @ground.id
+      and @is_safe(variety, opening.sow_on.day_number())
+      and opening.ripe_on.day_number()
+        == opening.sow_on.day_number() + variety.needs.days_to_maturity
+      and every day: Int {
+        if day < opening.sow_on.day_number() { not @is_safe(variety, day) }
+      }
+    none => every day: Int { not @is_safe(variety, day) }
+  }
+
+  (site, proposal) = (@site_for(variety), smallest_proposal(variety))
   (sow_on, ripe_on) = proposal.in_ground(try renewal.earliest_sowing(site, proposal)).dates()
   Opening { plot_id: @ground.id, sow_on, ripe_on }
 }
