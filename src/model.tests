@@ -1,97 +1,138 @@
 // Compares the server with a slow model that's written from the spec, and calls none of its code.
-// The model knows true distances. They're never within 340 m above a variety's, where the server
-// may be more cautious. Days are counted from 2027-03-01, when a scene begins.
-import json
+// Each run has a neighborhood of its own, with its own seasons and varieties. Those are quick to
+// ripen, so that dates often meet. Days are counted from 2027-03-01, when a scene begins, and a
+// plot's, a species' or a variety's id is its position plus one.
+import json { Json }
 import keys
-import random
-import time
-import server/scenarios { TestClient }
+import random { Rng }
+import time { Date }
+import server/scenarios { Reply, TestClient }
 import ./scenes {
-  Plan, add_gardener, add_plot, add_species, add_variety, commit, plant, with_server,
+  Plan, add_gardener, add_species, added, commit, librarian, plant, plot_body_at, with_server,
 }
 
 with scenarios, Keys, keys.KeyChecks = scenes.server_keys()
 
-// Ids are positions in these lists, plus one. The varieties have the other needs of `variety_body`.
-data Plot { gardener: Int, north_m: Int, area: Int }
-data Variety { species: Int, isolation_m: Int, stock_year: Int }
+// ## The model
 
-const plots: List<Plot> = [
-  Plot { gardener: 0, north_m: 0, area: 25 },
-  Plot { gardener: 1, north_m: 1_000, area: 30 },
-  Plot { gardener: 1, north_m: 2_000, area: 14 },
-  Plot { gardener: 0, north_m: 3_000, area: 20 },
-]
+data Plot { gardener: Int, at: (F64, F64), area: Int, season: List<(Int, Int)> }
 
-const varieties: List<Variety> = [
-  Variety { species: 0, isolation_m: 100, stock_year: 2021 },
-  Variety { species: 0, isolation_m: 1_005, stock_year: 2019 },
-  Variety { species: 0, isolation_m: 2_005, stock_year: 2024 },
-  Variety { species: 1, isolation_m: 1_005, stock_year: 2020 },
-]
+data Needs is Json {
+  min_plants: Int,
+  area_per_plant_m2: Int,
+  days_to_first_flower: Int,
+  days_to_last_flower: Int,
+  days_to_maturity: Int,
+  isolation_m: Int,
+}
+
+data Variety { species: Int, stock_year: Int, needs: Needs }
 
 data Crop {
+  id: Int = 0,
   plot: Int,
   species: Int,
   variety: Int?,
   area: Int,
   in_ground: (Int, Int),
   flowering: (Int, Int),
-  is_for_seed: Bool,
+  isolation_m: Int? = none,  // if it's a commitment
 }
 
-fn date(day: Int) -> Text {
-  "{time.Date { year: 2027, month: 3, day: 1 }.plus_days(day) else panic("that's a date")}"
+data Warning { commitment: Crop, planting: Crop?, days: (Int, Int) }
+
+data Model {
+  today: Int = 0,
+  plots: List<Plot>,
+  varieties: List<Variety>,
+  crops: List<Crop> = [],
+  warnings: List<Warning> = [],
 }
 
-fn seed_crop(plot: Int, variety: Int, sown: Int) -> Crop {
-  Crop {
-    plot,
-    species: varieties[variety].species,
-    variety,
-    area: 10,
-    in_ground: (sown, sown + 120),
-    flowering: (sown + 50, sown + 80),
-    is_for_seed: true,
-  }
+fn date(day: Int) -> Date {
+  Date { year: 2027, month: 3, day: 1 }.plus_days(day) else panic("that's a date")
 }
 
-fn spoils(source: Crop, target: Crop) -> Bool {
-  variety = target.variety else return false
-  target.is_for_seed
+fn month_and_day(of: Date) -> (Int, Int) { (of.month, of.day) }
+
+// Lists a season's days, by walking through a leap year.
+fn season_from(opens: Date, days: Int) -> List<(Int, Int)> {
+  year = Date { year: 2028, month: 1, day: 1 }.through(Date { year: 2028, month: 12, day: 31 })
+    .map(day => month_and_day(day))
+  first = year.find(month_and_day(opens)) else panic("a leap year has every day")
+  List.filled_by(days, i => year[(first + i) % 366])
+}
+
+fn Model.spoils(self, source: Crop, target: Crop) -> Bool {
+  target.isolation_m is some(meters)
     and source.species == target.species
     and source.variety != target.variety
-    and (plots[source.plot].north_m - plots[target.plot].north_m).abs()
-      <= varieties[variety].isolation_m
     and max(source.flowering.0, target.flowering.0) <= min(source.flowering.1, target.flowering.1)
+    and scenes.haversine(@plots[source.plot].at, @plots[target.plot].at) <= F64(meters)
 }
 
-fn has_room(crops: [Crop], new: Crop) -> Bool {
+fn Model.has_room(self, new: Crop) -> Bool {
   for day in new.in_ground.0..=new.in_ground.1 {
     there =
-      crops.filter(crop => crop.plot == new.plot and crop.in_ground.0 <= day <= crop.in_ground.1)
-    if there.sum(crop => crop.area) + new.area > plots[new.plot].area { return false }
+      @crops.filter(crop => crop.plot == new.plot and crop.in_ground.0 <= day <= crop.in_ground.1)
+    if there.sum(crop => crop.area) + new.area > @plots[new.plot].area { return false }
   }
 
   true
 }
 
-// The season is days 61 to 213, and next year's begins too late to be offered.
-fn is_safe(crops: [Crop], new: Crop) -> Bool {
-  new.in_ground.0 >= 61
-    and new.in_ground.1 <= 213
-    and not crops.any(crop => spoils(crop, new) or spoils(new, crop))
-    and has_room(crops, new)
+fn Model.seed_crop(self, plot: Int, variety: Int, sown: Int, plants: Int) -> Crop {
+  Variety { species, stock_year: _, needs } = @varieties[variety]
+  Crop {
+    plot,
+    species,
+    variety,
+    area: plants * needs.area_per_plant_m2,
+    in_ground: (sown, sown + needs.days_to_maturity),
+    flowering: (sown + needs.days_to_first_flower, sown + needs.days_to_last_flower),
+    isolation_m: needs.isolation_m,
+  }
 }
 
-fn expected_offers(crops: [Crop], gardener: Int) -> List<Text> {
+// Returns "added", or why a commitment is refused.
+fn Model.verdict(self, plot: Int, variety: Int, sown: Int, plants: Int) -> Literal {
+  if plants < @varieties[variety].needs.min_plants { return "too_few_plants" }
+  if sown < @today or sown > @today + 365 { return "invalid" }
+  new = @seed_crop(plot, variety, sown, plants)
+  for day in new.in_ground.0..=new.in_ground.1 {
+    if not @plots[plot].season.has(month_and_day(date(day))) { return "out_of_season" }
+  }
+
+  if not @has_room(new) { return "no_room" }
+  if @crops.any(crop => @spoils(crop, new) or @spoils(new, crop)) { return "would_cross" }
+  "added"
+}
+
+fn Model.add(edit self, new: Crop) {
+  for commitment in @crops.filter(crop => @spoils(new, crop)).sorted_by(crop => crop.id) {
+    days =
+      (max(new.flowering.0, commitment.flowering.0), min(new.flowering.1, commitment.flowering.1))
+    @warnings.push(Warning { commitment, planting: new, days })
+  }
+
+  @crops.push(new)
+}
+
+fn Model.remove(edit self, gone: Crop) {
+  @crops.retain(crop => crop != gone)
+  @warnings.retain(warning => warning.commitment != gone and warning.planting != gone)
+}
+
+fn Model.offers(self, gardener: Int) -> List<Text> {
   var lines = List<Text>()
-  for variety in [0, 1, 2, 3].sorted_by(variety => varieties[variety].stock_year) {
-    for plot in 0..plots.size {
-      if plots[plot].gardener != gardener { continue }
-      for sown in 0..=365 {
-        if is_safe(crops, seed_crop(plot, variety, sown)) {
-          lines.push("{variety + 1} in {plot + 1} on {date(sown)}")
+  for variety in List.filled_by(@varieties.size, i => i).sorted_by(i => @varieties[i].stock_year) {
+    needs = @varieties[variety].needs
+    for plot in 0..@plots.size {
+      if @plots[plot].gardener != gardener { continue }
+      for sown in @today..=@today + 365 {
+        if @verdict(plot, variety, sown, needs.min_plants) == "added" {
+          ripe = sown + needs.days_to_maturity
+          lines.push("{variety + 1} in {plot + 1} from {date(sown)} to {date(ripe)}")
           break
         }
       }
@@ -101,101 +142,240 @@ fn expected_offers(crops: [Crop], gardener: Int) -> List<Text> {
   lines
 }
 
-fn offers(gardener: TestClient) -> List<Text> {
-  var lines = List<Text>()
-  page = json.parse(gardener.get("/offers").body)
-  for offer in page.at("items").items() {
-    id = offer.at("variety").at("id").int()
-    for plot in offer.at("plots").items() {
-      lines.push("{id} in {plot.at("plot_id").int()} on {plot.at("sow_on").text()}")
+// Any other field in a warning fails the test.
+data Seen is Json {
+  id: Int = 0,
+  variety_id: Int?,
+  at_risk_from: Date,
+  at_risk_until: Date,
+  commitment_id: Int? = none,
+  planting_id: Int? = none,
+}
+
+// The reader is a gardener, or none for a librarian.
+fn Model.warnings_for_reader(self, reader: Int?) -> List<Seen> {
+  @warnings.reversed().filter_map(warning => {
+    is_keeper = reader is none or reader == @plots[warning.commitment.plot].gardener
+    own_planting = if warning.planting is some(crop) and reader == @plots[crop.plot].gardener {
+      some(crop.id)
+    } else {
+      none
     }
-  }
 
-  lines
-}
-
-fn expected_warnings(crops: [Crop], gardener: Int) -> Int {
-  crops.sum(source => crops.count(target => {
-    spoils(source, target) and [source, target].any(crop => plots[crop.plot].gardener == gardener)
-  }))
-}
-
-fn random_planting(edit rng: random.Rng, plot: Int) -> Crop {
-  (variety, sown) = (rng.below(varieties.size), 20 + rng.below(170))
-  first_flower = sown + rng.below(20)
-  last_flower = first_flower + rng.below(20)
-  Crop {
-    plot,
-    species: varieties[variety].species,
-    variety: if rng.below(3) == 0 { none } else { variety },
-    area: 1 + rng.below(8),
-    in_ground: (sown, last_flower + rng.below(20)),
-    flowering: (first_flower, last_flower),
-    is_for_seed: false,
-  }
-}
-
-fn register(gardener: TestClient, crop: Crop) -> scenarios.Reply {
-  (plot_id, variety_id) = (crop.plot + 1, crop.variety.map(variety => variety + 1))
-  if crop.is_for_seed and variety_id is some(id) {
-    return commit(gardener, plot_id, id, date(crop.in_ground.0))
-  }
-
-  plant(gardener, Plan {
-    plot_id,
-    species_id: crop.species + 1,
-    variety_id,
-    area_m2: crop.area,
-    sow_on: date(crop.in_ground.0),
-    clear_on: date(crop.in_ground.1),
-    flowers_from: date(crop.flowering.0),
-    flowers_until: date(crop.flowering.1),
+    if not is_keeper and own_planting is none { return none }
+    Seen {
+      variety_id: warning.commitment.variety.map(variety => variety + 1),
+      at_risk_from: date(warning.days.0),
+      at_risk_until: date(warning.days.1),
+      commitment_id: if is_keeper { warning.commitment.id } else { none },
+      planting_id: own_planting,
+    }
   })
 }
 
+// ## Making up a neighborhood
+
+// This is up to about 2 km from the center, in any direction.
+fn random_place(edit rng: Rng, center: (F64, F64)) -> (F64, F64) {
+  latitude = center.0 + (rng.float() - 0.5) * 0.03
+  longitude = center.1 + (rng.float() - 0.5) * min(0.03 / center.0.to_radians().cos(), 360.0)
+  (latitude, if longitude > 180.0 { longitude - 360.0 } else { longitude })
+}
+
+// The server may be cautious for 340 m, and the model's distances may be 0.6% out. So a variety's
+// distance is picked just above or below a gap between two plots, and clear of that doubt for all.
+fn random_isolation(edit rng: Rng, plots: [Plot]) -> Int {
+  gaps = plots.flat_map(a => plots.map(b => scenes.haversine(a.at, b.at)))
+  edges = gaps.flat_map(gap => [gap * 1.006 + 2.0, gap * 0.994 - 342.0])
+  clear = edges.filter_map(meters => meters.floor().to_int(1, 50_000)).filter(meters => {
+    gaps.all(gap => F64(meters) > gap * 1.006 or F64(meters) < gap * 0.994 - 340.0)
+  })
+
+  clear[rng.below(clear.size)]
+}
+
+fn random_needs(edit rng: Rng, plots: [Plot]) -> Needs {
+  first_flower = rng.below(5)
+  last_flower = first_flower + rng.below(8)
+  Needs {
+    min_plants: 2 + rng.below(3),
+    area_per_plant_m2: 1 + rng.below(3),
+    days_to_first_flower: first_flower,
+    days_to_last_flower: last_flower,
+    days_to_maturity: last_flower + rng.below(5),
+    isolation_m: random_isolation(edit rng, plots),
+  }
+}
+
+fn random_model(edit rng: Rng, center: (F64, F64), today: Int) -> Model {
+  var plots = List<Plot>(), varieties = List<Variety>()
+  for gardener in [0, 1, 2, 0, 1] {
+    days = if rng.below(4) == 0 { 366 } else { 15 + rng.below(60) }
+    season = season_from(date(today - 20 + rng.below(30)), days)
+    at = random_place(edit rng, center)
+    plots.push(Plot { gardener, at, area: 8 + rng.below(20), season })
+  }
+
+  for species in [0, 0, 0, 1] {
+    stock_year = 2020 + rng.below(3)
+    varieties.push(Variety { species, stock_year, needs: random_needs(edit rng, plots) })
+  }
+
+  Model { today, plots, varieties }
+}
+
+fn Model.random_planting(self, edit rng: Rng) -> Crop {
+  (variety, sown) = (rng.below(@varieties.size), @today - 8 + rng.below(20))
+  first_flower = sown + rng.below(5)
+  last_flower = first_flower + rng.below(12)
+  Crop {
+    plot: rng.below(@plots.size),
+    species: @varieties[variety].species,
+    variety: if rng.below(3) == 0 { none } else { variety },
+    area: 1 + rng.below(8),
+    in_ground: (sown, last_flower + rng.below(5)),
+    flowering: (first_flower, last_flower),
+  }
+}
+
+// ## Taking each step in both
+
+data Run { model: Model, gardeners: List<TestClient>, rng: Rng }
+
+fn Run.new(take model: Model, take rng: Rng) -> Run {
+  gardeners = ["ann", "bo", "cy"].map(name => add_gardener(name))
+  _ = (add_species(), add_species("Zea mays"))
+  for plot in model.plots {
+    ends = [plot.season[0], plot.season[plot.season.size - 1]].map(
+      ((month, day)) => "{month.zero_pad(2)}-{day.zero_pad(2)}"
+    )
+    body = plot_body_at(plot.at, plot.area, (ends[0], ends[1]))
+    _ = added(gardeners[plot.gardener].post("/plots", body))
+  }
+
+  for i, variety in model.varieties {
+    body = json.object()
+      .put("species_id", variety.species + 1)
+      .put("name", "V{i}")
+      .put("stock_harvested_on", "{variety.stock_year}-09-01")
+      .put("needs", variety.needs)
+    _ = added(librarian().post("/varieties", body.finish()))
+  }
+
+  Run { model, gardeners, rng }
+}
+
+fn Run.owner(self, plot: Int) -> TestClient { @gardeners[@model.plots[plot].gardener] }
+
+fn verdict_of(reply: Reply) -> Text {
+  match reply.status() {
+    201 => "added"
+    400 => "invalid"
+    else => scenes.refusal_code(reply)
+  }
+}
+
+fn Run.try_commitment(edit self) {
+  (plot, variety) = (@rng.below(@model.plots.size), @rng.below(@model.varieties.size))
+  sown = @model.today + if @rng.below(10) == 0 { 365 + @rng.below(2) } else { @rng.below(14) - 1 }
+  least = @model.varieties[variety].needs.min_plants
+  asked = if @rng.below(3) == 0 { some(least - 1 + @rng.below(4)) } else { none }
+  reply = commit(@owner(plot), plot + 1, variety + 1, "{date(sown)}", asked)
+
+  plants = asked else least
+  expect verdict_of(reply) == @model.verdict(plot, variety, sown, plants)
+  if reply.status() == 201 {
+    @model.add(Crop { ..@model.seed_crop(plot, variety, sown, plants), id: added(reply) })
+  }
+}
+
+fn Run.try_planting(edit self) {
+  new = @model.random_planting(edit @rng)
+  reply = plant(@owner(new.plot), Plan {
+    plot_id: new.plot + 1,
+    species_id: new.species + 1,
+    variety_id: new.variety.map(variety => variety + 1),
+    area_m2: new.area,
+    sow_on: "{date(new.in_ground.0)}",
+    clear_on: "{date(new.in_ground.1)}",
+    flowers_from: "{date(new.flowering.0)}",
+    flowers_until: "{date(new.flowering.1)}",
+  })
+
+  is_over = new.in_ground.1 < @model.today
+  expect verdict_of(reply)
+    == if is_over { "invalid" } else if @model.has_room(new) { "added" } else { "no_room" }
+  if reply.status() != 201 { return }
+
+  id = added(reply)
+  @model.add(Crop { ..new, id })
+  expected = @model.warnings_for_reader(@model.plots[new.plot].gardener)
+  expect seen_in(reply, "warnings") == expected.filter(seen => seen.planting_id == id).reversed()
+}
+
+fn Run.remove_crop(edit self) {
+  gone = @rng.choice(@model.crops) else return
+  if gone.in_ground.0 <= @model.today { return }
+  list = if gone.isolation_m is none { "plantings" } else { "commitments" }
+  expect @owner(gone.plot).delete("/{list}/{gone.id}").status() == 204
+  @model.remove(gone)
+}
+
+// The model doesn't number its warnings.
+fn seen_in(reply: Reply, field: Str) -> List<Seen> {
+  json.decode_strict<List<Seen>>(reply.json_at(field)).map(seen => Seen { ..seen, id: 0 })
+}
+
+fn offers(gardener: TestClient, limit: Int) -> List<Text> {
+  var lines = List<Text>(), after = ""
+  loop {
+    page = json.parse(gardener.get("/offers?limit={limit}&after={after}").body)
+    for offer in page.at("items").items() {
+      id = offer.at("variety").at("id").int()
+      for plot in offer.at("plots").items() {
+        days = "from {plot.at("sow_on").text()} to {plot.at("ripe_on").text()}"
+        lines.push("{id} in {plot.at("plot_id").int()} {days}")
+      }
+    }
+
+    after = page.at("next").opt_text() else return lines
+  }
+}
+
+fn Run.compare(edit self) {
+  for who, gardener in @gardeners {
+    expect seen_in(gardener.get("/warnings"), "items") == @model.warnings_for_reader(who)
+  }
+
+  expect seen_in(librarian().get("/warnings"), "items") == @model.warnings_for_reader(none)
+  who = @rng.below(@gardeners.size)
+  expect offers(@gardeners[who], limit: 2 + @rng.below(3)) == @model.offers(who)
+}
+
+const centers: List<(F64, F64)> = [
+  (45.0, 7.0),
+  (0.0, 0.0),
+  (0.0, 90.0),
+  (-33.9, -70.6),
+  (-16.8, 180.0),
+  (89.98, 0.0),
+]
+
 test "approvals, warnings and offers agree with the model" {
   set_time_limit(2m)
-  var rng = random.new(each(1, 2, 3))
+  seed = each(0..centers.size)
   with_server(() => {
-    gardeners = [add_gardener("ann"), add_gardener("bo")]
-    species_ids = [add_species(), add_species("Zea mays")]
-    for plot in plots {
-      _ = add_plot(gardeners[plot.gardener], plot.north_m, plot.area)
-    }
-
-    for i, variety in varieties {
-      stock = "{variety.stock_year}-09-01"
-      _ = add_variety(species_ids[variety.species], "V{i}", variety.isolation_m, stock)
-    }
-
-    var crops = List<Crop>(), paths = List<Text>()
+    var rng = random.new(u64(seed))
+    model = random_model(edit rng, centers[seed], today: 0)
+    var run = Run(model, rng)
     for _ in 0..70 {
-      if rng.below(10) < crops.size - 3 {
-        at = rng.below(crops.size)
-        owner = plots[crops.remove(at).plot].gardener
-        expect gardeners[owner].delete(paths.remove(at)).status() == 204
-      } else {
-        plot = rng.below(plots.size)
-        new = if rng.below(2) == 0 {
-          random_planting(edit rng, plot)
-        } else {
-          seed_crop(plot, rng.below(varieties.size), 59 + rng.below(37))
-        }
-
-        is_allowed = if new.is_for_seed { is_safe(crops, new) } else { has_room(crops, new) }
-        reply = register(gardeners[plots[plot].gardener], new)
-        expect reply.status() == if is_allowed { 201 } else { 409 }
-        if is_allowed {
-          paths.push(
-            "/{if new.is_for_seed { "commitments" } else { "plantings" }}/{reply.int_at("id")}"
-          )
-          crops.push(new)
-        }
+      match run.rng.below(10) {
+        0..=4 => run.try_commitment()
+        5..=7 => run.try_planting()
+        else => run.remove_crop()
       }
 
-      who = rng.below(2)
-      expect offers(gardeners[who]) == expected_offers(crops, who)
-      expect gardeners[who].get("/warnings").int_at("items.size") == expected_warnings(crops, who)
+      run.compare()
     }
   })
 }

@@ -1,12 +1,5 @@
 import random
-
-// The distance over a spherical earth, which is within 0.6% of the true one.
-fn haversine(from: (F64, F64), to: (F64, F64)) -> F64 {
-  (north, east) = ((to.0 - from.0).to_radians(), (to.1 - from.1).to_radians())
-  h = (north / 2.0).sin().powi(2)
-    + from.0.to_radians().cos() * to.0.to_radians().cos() * (east / 2.0).sin().powi(2)
-  2.0 * 6_371_000.0 * h.sqrt().asin()
-}
+import ./scenes { haversine }
 
 fn are_close(a: (F64, F64), b: (F64, F64), meters: Isolation) -> Bool {
   may_be_within(square_of(a.0, a.1), square_of(b.0, b.1), meters)

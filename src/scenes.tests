@@ -112,6 +112,14 @@ pub fn add_plot(gardener: TestClient, north_m: Int = 0, area_m2: Int = 100) -> I
   added(gardener.post("/plots", plot_body(north_m, area_m2)))
 }
 
+// The distance over a spherical earth, which is within 0.6% of the true one.
+pub fn haversine(from: (F64, F64), to: (F64, F64)) -> F64 {
+  (north, east) = ((to.0 - from.0).to_radians(), (to.1 - from.1).to_radians())
+  h = (north / 2.0).sin().powi(2)
+    + from.0.to_radians().cos() * to.0.to_radians().cos() * (east / 2.0).sin().powi(2)
+  2.0 * 6_371_000.0 * h.sqrt().asin()
+}
+
 // Returns the smallest required distance at which the server would count two plots as too close.
 pub fn least_isolation_between(plot_id: Int, other_id: Int) -> Int {
   squares = test_db.rows("select x, y, z from plot order by id").map(row => {
