@@ -118,9 +118,32 @@ fn Model.add(edit self, new: Crop) {
   @crops.push(new)
 }
 
+// Pollen that has been shed can't be called back.
 fn Model.remove(edit self, gone: Crop) {
+  today = @today
   @crops.retain(crop => crop != gone)
-  @warnings.retain(warning => warning.commitment != gone and warning.planting != gone)
+  @warnings.retain(warning => {
+    warning.commitment != gone and (warning.planting != gone or warning.days.0 <= today)
+  })
+
+  for edit warning in @warnings {
+    if warning.planting != gone { continue }
+    warning.planting = none
+    warning.days.1 = min(warning.days.1, today)
+  }
+}
+
+fn Model.is_current(self, crop: Crop) -> Bool { crop.in_ground.1 >= @today }
+
+// Rules 1, 2 and 4, for everything on record, however it came to be there.
+fn Model.check_rules(self) {
+  for source in @crops {
+    expect @has_room(Crop { ..source, area: 0 })
+    for target in @crops.filter(crop => @spoils(source, crop)) {
+      expect source.isolation_m is none
+      expect @warnings.any(warning => warning.planting == source and warning.commitment == target)
+    }
+  }
 }
 
 fn Model.offers(self, gardener: Int) -> List<Text> {
@@ -315,10 +338,41 @@ fn Run.try_planting(edit self) {
 
 fn Run.remove_crop(edit self) {
   gone = @rng.choice(@model.crops) else return
-  if gone.in_ground.0 <= @model.today { return }
-  list = if gone.isolation_m is none { "plantings" } else { "commitments" }
-  expect @owner(gone.plot).delete("/{list}/{gone.id}").status() == 204
+  owner = @owner(gone.plot)
   @model.remove(gone)
+  if gone.isolation_m is none {
+    expect owner.delete("/plantings/{gone.id}").status() == 204
+    return
+  }
+
+  withdrawer = if @rng.below(2) == 0 { librarian() } else { owner }
+  expect withdrawer.delete("/commitments/{gone.id}").status() == 204
+  if gone.in_ground.0 <= @model.today <= gone.in_ground.1 {
+    plantings = owner.get("/plantings")
+    id = plantings.int_at("items.{plantings.int_at("items.size") - 1}.id")
+    @model.add(Crop { ..gone, id, isolation_m: none })
+  }
+}
+
+fn Run.try_new_needs(edit self) {
+  variety = @rng.below(@model.varieties.size)
+  needs = random_needs(edit @rng, @model.plots)
+  reply = librarian().patch("/varieties/{variety + 1}", json.object().put("needs", needs).finish())
+  is_in_use = @model.crops.any(crop => {
+    crop.variety == variety and crop.isolation_m is not none and @model.is_current(crop)
+  })
+
+  if is_in_use and needs != @model.varieties[variety].needs {
+    expect scenes.refusal_code(reply) == "in_use"
+  } else {
+    expect reply.status() == 200
+    @model.varieties[variety].needs = needs
+  }
+}
+
+fn Run.pass_days(edit self, days: Int) {
+  scenarios.move_clock(24h * days)
+  @model.today += days
 }
 
 // The model doesn't number its warnings.
@@ -342,7 +396,21 @@ fn offers(gardener: TestClient, limit: Int) -> List<Text> {
   }
 }
 
+fn listed_crops(gardener: TestClient, list: Str, last_day: Str) -> List<Text> {
+  json.parse(gardener.get("/{list}").body).at("items").items().map(crop => {
+    dates = ["sow_on", "flowers_from", "flowers_until", last_day].map(name => crop.at(name).text())
+    place = "{crop.at("area_m2").float()} m² in {crop.at("plot_id").int()}"
+    "{crop.at("id").int()}: {place} of {crop.at("variety_id").opt_int() else 0} {dates.join(" ")}"
+  })
+}
+
+fn Crop.as_listed(self) -> Text {
+  dates = [@in_ground.0, @flowering.0, @flowering.1, @in_ground.1].map(day => "{date(day)}")
+  "{@id}: {@area} m² in {@plot + 1} of {(@variety else -1) + 1} {dates.join(" ")}"
+}
+
 fn Run.compare(edit self) {
+  @model.check_rules()
   for who, gardener in @gardeners {
     expect seen_in(gardener.get("/warnings"), "items") == @model.warnings_for_reader(who)
   }
@@ -350,29 +418,41 @@ fn Run.compare(edit self) {
   expect seen_in(librarian().get("/warnings"), "items") == @model.warnings_for_reader(none)
   who = @rng.below(@gardeners.size)
   expect offers(@gardeners[who], limit: 2 + @rng.below(3)) == @model.offers(who)
+
+  own = @model.crops.filter(crop => @model.plots[crop.plot].gardener == who)
+  expect listed_crops(@gardeners[who], "plantings", "clear_on")
+    == own.filter(crop => crop.isolation_m is none).map(crop => crop.as_listed())
+  expect listed_crops(@gardeners[who], "commitments", "ripe_on")
+    == own.filter(crop => crop.isolation_m is not none).map(crop => crop.as_listed())
 }
 
-const centers: List<(F64, F64)> = [
-  (45.0, 7.0),
-  (0.0, 0.0),
-  (0.0, 90.0),
-  (-33.9, -70.6),
-  (-16.8, 180.0),
-  (89.98, 0.0),
+// A run lasts about a month. One that begins on day 290 sees in the new year, and day 365 is
+// February 29.
+const settings: List<((F64, F64), Int)> = [
+  ((45.0, 7.0), 0),
+  ((0.0, 0.0), 290),
+  ((0.0, 90.0), 350),
+  ((-33.9, -70.6), 290),
+  ((-16.8, 180.0), 350),
+  ((89.98, 0.0), 715),
 ]
 
 test "approvals, warnings and offers agree with the model" {
   set_time_limit(2m)
-  seed = each(0..centers.size)
+  seed = each(0..2 * settings.size)
+  (center, first_day) = settings[seed % settings.size]
   with_server(() => {
     var rng = random.new(u64(seed))
-    model = random_model(edit rng, centers[seed], today: 0)
+    model = random_model(edit rng, center, first_day)
+    scenarios.move_clock(24h * first_day)
     var run = Run(model, rng)
-    for _ in 0..70 {
-      match run.rng.below(10) {
-        0..=4 => run.try_commitment()
-        5..=7 => run.try_planting()
-        else => run.remove_crop()
+    for _ in 0..120 {
+      match run.rng.below(20) {
+        0..=7 => run.try_commitment()
+        8..=12 => run.try_planting()
+        13..=15 => run.remove_crop()
+        16 => run.try_new_needs()
+        else => run.pass_days(1 + run.rng.below(3))
       }
 
       run.compare()
