@@ -6,7 +6,7 @@ import server/scenarios { anonymous }
 import server/two_worlds
 import ./scenes {
   Plan, add_gardener, add_plot, add_species, add_variety, added, commit, librarian, plant,
-  plot_body, with_server,
+  plot_body, plot_body_at, with_server,
 }
 
 with scenarios, Keys, keys.KeyChecks = scenes.server_keys()
@@ -72,6 +72,37 @@ test "nothing that others are sent depends on a plot's address, or its place in 
     }
 
     expect warned.size == 2
+  })
+}
+
+// The test above would miss a reply that gave away the square, its distance or its direction. Here
+// Ann is 600 m north of Bo or 300 m west of him, and either is too close. Nothing else that's hers
+// alone is the same either.
+test "a warning or a refusal says nothing of which square the other plot is in" {
+  set_time_limit(5m)
+  two_worlds.run(with_server, worlds => {
+    (ann, bo, squash) = (add_gardener("ann"), add_gardener("bo"), add_species())
+    (delicata, acorn) = (add_variety(squash, "Delicata"), add_variety(squash, "Acorn"))
+    west = plot_body_at((45.0004, 6.9964), area_m2: 70, season: ("04-01", "10-31"))
+    plot_id = added(
+      worlds.secretly_either(
+        owner: ann,
+        outsiders: [bo, librarian(), anonymous()],
+        () => ann.post("/plots", plot_body(north_m: 600)),
+        () => ann.post("/plots", west.replace("12 Quince", "7 Medlar").replace("Back", "Front")),
+      )
+    )
+    _ = added(commit(ann, plot_id, delicata))
+    near = add_plot(bo)
+    expect scenes.refusal_code(commit(bo, near, acorn)) == "would_cross"
+    _ = added(commit(bo, near, acorn, "2027-06-01"))
+
+    late = Plan { plot_id, species_id: squash, flowers_from: "2027-07-21" }
+    expect plant(ann, late).int_at("warnings.size") == 1
+    expect plant(bo, Plan { plot_id: near, species_id: squash }).int_at("warnings.size") == 2
+    expect scenes.refusal_code(commit(bo, near, acorn, "2027-06-01")) == "would_cross"
+    expect bo.delete("/plots/{plot_id}").status() == 404
+    expect bo.delete("/plots/{add_plot(bo)}").status() == 204
   })
 }
 
