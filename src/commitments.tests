@@ -134,6 +134,40 @@ test "when a planting and a commitment want the same room at once, only one gets
   })
 }
 
+test "a commitment that races a change of needs either meets the new ones or stops them" {
+  with_server(() => {
+    (ann, delicata) = (add_gardener("ann"), add_variety(add_species(), "Delicata"))
+    (plot_id, more_plants) = (add_plot(ann), `{"needs": {"min_plants": 30}}`)
+    replies = simulate(only: [], () => tasks.map_index(2, i => {
+      if i == 0 {
+        commit(ann, plot_id, delicata)
+      } else {
+        librarian().patch("/varieties/{delicata}", more_plants)
+      }
+    }))
+
+    outcome = (replies[0].int_at("plants"), replies[1].status())
+    expect outcome == (30, 200) or outcome == (20, 409)
+  })
+}
+
+test "sown plants are in the way even as their commitment is withdrawn" {
+  with_server(() => {
+    (ann, bo, squash) = (add_gardener("ann"), add_gardener("bo"), add_species())
+    (delicata, acorn) = (add_variety(squash, "Delicata"), add_variety(squash, "Acorn"))
+    (id, plot_id) = (added(commit(ann, add_plot(ann), delicata)), add_plot(bo))
+    scenes.skip_to("2027-05-01")
+    statuses = simulate(only: [], () => tasks.map_index(3, i => match i {
+      0 => ann.delete("/commitments/{id}").status()
+      1 => librarian().delete("/commitments/{id}").status()
+      else => commit(bo, plot_id, acorn).status()
+    }))
+
+    expect statuses[..2].sorted() == [204, 404] and statuses[2] == 409
+    expect ann.get("/plantings").int_at("items.size") == 1
+  })
+}
+
 test "a retry doesn't commit twice, even if a reply is lost" {
   with_server(() => {
     (ann, delicata) = (add_gardener("ann"), add_variety(add_species(), "Delicata"))

@@ -78,6 +78,32 @@ def race_for_one_neighborhood():
         assert outcomes == ["approved"] + ["would_cross"] * 7, outcomes
 
 
+def race_plantings_against_commitments():
+    """A commitment is refused unless it came before every planting, and then each one warns it."""
+    species_id = add(LIBRARIAN, "/species", {"name": "Brassica oleracea"})["id"]
+    variety_id = add_variety(species_id, "Kale")
+    gardeners = [add_gardener() for _ in range(6)]
+    for latitude in range(20):
+        plots = [add_plot(gardener, latitude) for gardener in gardeners]
+
+        def send(i):
+            crop = {"plot_id": plots[i], "sow_on": day(10)}
+            if i < 4:
+                return call(gardeners[i], "/commitments", {**crop, "variety_id": variety_id}, copy=i)
+            crop.update(species_id=species_id, area_m2=1, clear_on=day(20))
+            return call(gardeners[i], "/plantings", crop, copy=i)
+
+        with ThreadPoolExecutor(6) as pool:
+            replies = list(pool.map(send, range(6)))
+        assert [status for status, _ in replies[4:]] == [201, 201], replies
+        for gardener, (status, reply) in zip(gardeners, replies[:4]):
+            if status == 201:
+                warnings = call(gardener, f"/warnings?commitment_id={reply['id']}")[1]["items"]
+                assert len(warnings) == 2, (replies, warnings)
+            else:
+                assert reply.get("code") == "would_cross", replies
+
+
 def fill_the_quotas():
     species_id = add(LIBRARIAN, "/species", {"name": "Zea mays"})["id"]
     for i in range(300):
@@ -123,6 +149,7 @@ try:
         wait_until_up(port)
     race_for_one_neighborhood()
     fill_the_quotas()
+    race_plantings_against_commitments()
 finally:
     for server in servers:
         server.terminate()
