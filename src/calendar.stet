@@ -150,6 +150,5 @@ proof fn sowing_days_are_fullest(crops: [Crop], first: Int, day: Int, limit: Int
 
   if first < day and every crop in crops { crop.in_ground.first != day } {
     sowing_days_are_fullest(crops, first, day - 1, limit)
-    prove taken_on(crops, day) <= taken_on(crops, day - 1)
   }
 }

@@ -106,7 +106,10 @@ pub proof fn squares_cost_at_most_340_m(
   require may_be_within(square, other_square, meters)
   claim are_within(plot, other_plot, meters + 340)
 
+  // Go from one plot to its center, and on to the other center.
   triangle(plot, square, other_square, blur, meters + margin)
+
+  // From there, go on to the other plot.
   triangle(plot, other_square, other_plot, blur + meters + margin, blur)
 }
 

@@ -57,12 +57,6 @@ pub proof fn no_neighbor_is_left_out(
     if place.are_within(everywhere.square, crop.square, meters + place.margin) {
       least_gap(everywhere.square, crop.square) <= meters
     }
-  } by {
-    box_holds_ball(
-      everywhere.square,
-      crop.square,
-      max(variety.needs.isolation_m, crop.isolation_m else 0),
-    )
   }
 }
 
