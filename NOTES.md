@@ -6,6 +6,8 @@
   by the square of about 110 m that each lies in. A persistent gardener can find that square, and in
   open country it may hold one house. The price is caution: plots up to about 340 m beyond the
   required distance can be treated as too close, even if one gardener has both.
+- **Is a librarian trusted with addresses?** None is shown to one. But a librarian hands out tokens, so
+  can sign in as any gardener and read their plots. The gardener's own token then stops working.
 - **Which plants can cross?** We take it to be different varieties of one species, from a list that
   the librarian keeps. Species that cross with each other have to be entered as one.
 - **When does a variety flower?** The spec has the librarian enter no flowering dates and no spacing,

@@ -52,28 +52,53 @@ A list has `items`, and a `next` to pass as `?after=` if there are more. `?limit
 write that's repeated with the same `idempotency-key` header is done once, apart from a new token.
 
 ## What's proved
-These hold for the decisions in renewal.stet, crossing.stet and calendar.stet, given the crops that were
-loaded. Loading the right ones, saving the answer, and reading a season's dates are only tested.
+The proofs are about decisions, given the rows that were loaded. None can see into SQL, so they stop
+where a row is read or saved.
 - A commitment is approved exactly when it has the minimum number of plants, is sown within 365 days,
   is in season and has room for every plant on each day until it's ripe, and no relative flowers at
   the same time within either one's distance, plus a margin for privacy.
-- That margin never hides a threat, wherever in their squares two plots lie.
-- A crop counts as a threat to a commitment on exactly the days when both flower, if it's a relative
-  within the commitment's distance plus that margin.
+- A day is in season exactly when the season has opened, and hasn't closed since.
+- If two plots are within 85 m of their squares' centers, the margin never hides a threat, and never
+  makes one of a plot that's over 340 m beyond the distance.
+- A new planting raises one warning for each commitment that it threatens, and no others. That's a
+  relative within the commitment's distance plus the margin, for just the days when both flower.
 - A planting fits exactly when it overfills its plot on none of its days, past or future.
-- The sowing day that's found for an offer is the first that would be approved, and none is found
-  only if none would be.
+- A page of offers has just the first varieties that would be approved in one of the gardener's plots,
+  in the order that they were loaded, each with its first such day in each plot.
+- The conditions by which crops are loaded leave out none that could change an approval, a warning or
+  a day's room. That's proved of a copy of each in sites_proofs.stet. That the SQL agrees is only tested.
 
 ## What's checked as it runs
-- Each new plot is within 85 m of its square's center, which the proof about the margin relies on.
-- The database refuses a commitment that could cross with another, or has too few plants.
+The server checks that each new plot is within 85 m of its square's center. The database checks that
+again, with its own arithmetic. It doesn't use the server's queries, and refuses to commit:
+- A commitment that could cross with another, or that a planting could pollinate.
+- A commitment with too few plants, a day out of season, or other dates or another distance than its
+  variety's. Nor may it be sown over a day outside the coming 365, by the database's clock.
+- A planting or a commitment that overfills its plot on any day, with all else that grows there.
+- A planting that lacks a warning, with the right days, for a commitment that it threatens. Nor can
+  such a warning be removed or shortened while both crops are there.
+- Any change to a plot, a planting or a commitment, or to a variety's needs before its commitments
+  are ripe.
+
+A refusal there means a bug, so the request gets 500 and the log names the rule. Rows that were saved
+before a rule was added aren't checked. If another program writes to the database, it has to be
+serializable, or it could race past the checks on plantings' threats and warnings.
 
 ## What's only tested
-- Turning coordinates into meters, including at the poles and the date line.
-- That approvals, warnings and the order of offers agree with a slow model of the spec.
+- Turning coordinates into meters, including at the poles and the date line, and reading a season's
+  dates.
+- That the queries load the right crops, to the meter and the day, and the oldest stock first. An
+  offer saves nothing, so the database's checks don't stand behind one.
+- That approvals, refusals, offers and each reader's warnings agree with a slow model of the spec, in
+  made-up neighborhoods around the world, as the days pass and crops are removed. That's all that
+  checks who is shown a warning, what's left of one, and what a withdrawn commitment leaves behind,
+  apart from some examples.
 - That requests at the same time, even to two servers, can't get around a rule.
 - That nothing sent to another gardener or a librarian depends on a plot's address or its place in its
-  square, and that gardeners can't read or change each other's plots, plantings or commitments.
+  square, or on which square it's in, beyond whether it's too close. How long a reply takes isn't
+  compared.
+- That gardeners can't read or change each other's plots, plantings or commitments.
 
-With 5,000 varieties and 40,000 plantings nearby, a page of offers for 20 plots took 1.4 s, and a
-commitment or a planting under 20 ms.
+With 5,000 varieties of 100 species and 40,000 plantings within 30 km, a page of offers for 20 plots
+took 0.3 s, a commitment about 5 ms and a planting 2 ms. Sixteen callers at once made about 680 writes
+a second. Before the database checked plantings, warnings, seasons and room, they made 940.
