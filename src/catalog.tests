@@ -31,6 +31,13 @@ test "a species or a variety is listed once" {
   })
 }
 
+test "a species can't be listed again with a space left out" {
+  with_server(() => {
+    _ = add_species("Sweet corn")
+    expect refusal_code(librarian().post("/species", `{"name": "Sweetcorn"}`)) == "name_taken"
+  })
+}
+
 test "a variety that makes no sense is refused" {
   with_server(() => {
     squash = add_species()
