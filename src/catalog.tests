@@ -1,5 +1,12 @@
+import json
 import keys
-import server/scenarios
+import sql
+import tasks
+import server/db { Schema }
+import server/scenarios { Reply }
+import server/test_db
+import ./database
+import ./main
 import ./scenes {
   add_gardener, add_species, add_variety, librarian, refusal_code, variety_body, with_server,
 }
@@ -34,7 +41,45 @@ test "a species or a variety is listed once" {
 test "a species can't be listed again with a space left out" {
   with_server(() => {
     _ = add_species("Sweet corn")
-    expect refusal_code(librarian().post("/species", `{"name": "Sweetcorn"}`)) == "name_taken"
+    expect refusal_code(list_species_named("Sweetcorn")) == "name_taken"
+  })
+}
+
+fn list_species_named(name: Str) -> Reply {
+  librarian().post("/species", json.object().put("name", name).finish())
+}
+
+// Nothing, four kinds of space, and what text that's pasted from elsewhere can hide.
+const gaps: List<Text> = ["", " ", "\t", "\u{a0}", "\u{2009}", "\u{ad}", "\u{200b}", "\u{feff}"]
+
+test "a species is the same whatever its case and gaps, and only then" {
+  with_server(() => {
+    _ = add_species("Maïs doux")
+    for letters in ["Maïsdoux", "MAI\u{308}SDOUX"].map(name => name.char_list()) {
+      for at in 0..=letters.size {
+        for gap in gaps {
+          pieces = [letters[..at], letters[at..]].map(part => part.map(c => "{c}").join(""))
+          expect refusal_code(list_species_named(pieces.join(gap))) == "name_taken"
+        }
+      }
+    }
+
+    for other in ["Maïs", "Mais doux", "Maïs doux 2", "Doux maïs"] { _ = add_species(other) }
+  })
+}
+
+test "a species that an earlier release listed isn't listed again" {
+  stored: List<Sql> = ["insert into species (name, name_key) values ('Sweet corn', 'sweet corn')"]
+  test_db.run(main.main, database.Migrations.steps, inserts: stored, () => {
+    expect refusal_code(list_species_named(each("sweet corn", "Sweetcorn"))) == "name_taken"
+  })
+}
+
+test "when a species is listed in several ways at once, only one is kept" {
+  with_server(() => {
+    names = ["Sweet corn", "Sweetcorn", "SWEET CORN"]
+    statuses = tasks.map_index(3, i => list_species_named(names[i]).status())
+    expect statuses.sorted() == [201, 409, 409]
   })
 }
 
