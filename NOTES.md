@@ -49,7 +49,8 @@
 - A variety's needs can't change (`in_use`) while it has a commitment that isn't past its ripe day.
   Its species never changes, and its stock can't be dated in the future.
 - A plot can't be changed. It can be removed once its crops are over, and they go with it.
-- Species' names are unique whatever their case and spacing. Varieties' are unique in their species.
+- Species' names are unique whatever their case, spacing and invisible characters. Varieties' are
+  unique in their species just as they're typed, so "Delicata" and "delicata" are kept apart as two.
 - A gardener may have 20 plots, with 500 current crops in each, and may send each server 1,000
   plantings an hour.
 - A variety may need up to 730 days, 50 km and a million plants. An area is 0.01 to a million square

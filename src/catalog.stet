@@ -25,16 +25,26 @@ fn list_species(_: SignedIn<Text>, paging: Paging) -> Page<Species> {
 
 data NewSpecies is Json { name: Name }
 
-// A species that was entered twice would hide crosses, so names that differ only in case or spacing
-// count as the same.
+// A species that was entered twice would hide crosses, so names that differ only in case, spacing
+// or invisible characters have the same key.
+fn species_key(name: Str) -> Text {
+  visible = unicode.split_where(name, c => c.is_space() or unicode.is_default_ignorable(c))
+  unicode.name_key(visible.join(""))
+}
+
 fn create_species(librarian: Staff<Text>, edit tx: Tx, new: NewSpecies) -> Created<Species> {
-  name_key = unicode.name_key(unicode.words(new.name).join(" "))
-  added = tx.execute_one<Species>("""
+  // This goes by the names, since a stored key may have been made by an earlier rule.
+  name_key = species_key(new.name)
+  listed = tx.all<Text>("select name from {access.species()}")
+  if listed.any(name => species_key(name) == name_key) {
+    fail error.conflict("That species is already listed.", code: "name_taken")
+  }
+
+  Created(row.required(tx.execute_one<Species>("""
     insert into {access.editable_species(librarian)} (name, name_key)
     values ({new.name}, {name_key})
-    on conflict (name_key) do nothing returning *
-    """)
-  Created(added else fail error.conflict("That species is already listed.", code: "name_taken"))
+    returning *
+    """)))
 }
 
 fn list_varieties(_: SignedIn<Text>, paging: Paging) -> Page<Variety> {
