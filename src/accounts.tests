@@ -23,6 +23,12 @@ test "a new token ends the last one" {
   })
 }
 
+test "the first librarian's token can't be replaced, since it's a setting" {
+  with_server(() => {
+    expect scenes.refusal_code(librarian().post("/accounts/1/token", "")) == "token_is_a_setting"
+  })
+}
+
 test "only a librarian can see who has an account" {
   with_server(() => {
     expect add_gardener("ann").get("/accounts").status() == 403
