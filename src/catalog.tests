@@ -2,11 +2,7 @@ import json
 import keys
 import sql
 import tasks
-import server/db { Schema }
 import server/scenarios { Reply }
-import server/test_db
-import ./database
-import ./main
 import ./scenes {
   add_gardener, add_species, add_variety, librarian, refusal_code, variety_body, with_server,
 }
@@ -70,7 +66,7 @@ test "a species is the same whatever its case and gaps, and only then" {
 
 test "a species that an earlier release listed isn't listed again" {
   stored: List<Sql> = ["insert into species (name, name_key) values ('Sweet corn', 'sweet corn')"]
-  test_db.run(main.main, database.Migrations.steps, inserts: stored, () => {
+  scenes.with_upgraded_server(stored, () => {
     expect refusal_code(list_species_named(each("sweet corn", "Sweetcorn"))) == "name_taken"
   })
 }

@@ -2,6 +2,7 @@
 // and clock. Each scene begins on 2027-03-01.
 import json { Json }
 import keys { FakeKeys }
+import sql
 import time
 import server/db { Schema }
 import server/scenarios { Reply, TestClient, as_user, kill, start, wait }
@@ -18,6 +19,11 @@ pub fn server_keys() -> FakeKeys {
 }
 
 pub fn with_server(scene: fn()) { test_db.run(main.main, database.Migrations.steps, scene) }
+
+// The server starts on the first release's tables, with these rows in them, and migrates those.
+pub fn with_upgraded_server(stored: [Sql], scene: fn()) {
+  test_db.run(main.main, database.Migrations.steps[..11], inserts: stored, scene)
+}
 
 // Time passes quickest while the server is off.
 pub fn skip_to(date: Str) {
