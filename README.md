@@ -37,7 +37,7 @@ Ann registers a plot and takes up the offer. Then she plans some other squash, a
 | Route | Who | What |
 |-|-|-|
 | `GET`, `POST /accounts` | librarian | A `role` is `gardener` or `librarian` |
-| `POST /accounts/:id/token` | librarian | A new token, which ends the last |
+| `POST /accounts/:id/token` | librarian | A new token, which ends the last. Account 1's is LIBRARIAN_TOKEN, so change that and restart instead |
 | `GET /species`, `GET /varieties` | any account | The catalog |
 | `POST /species`, `POST /varieties` | librarian | |
 | `PATCH /varieties/:id` | librarian | Changes `name`, `needs` or `stock_harvested_on`, as when fresh seed comes in |

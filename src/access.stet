@@ -22,7 +22,7 @@ pub Role is Json
 pub Role is Row
 
 // The first migration adds this account.
-const first_librarian_id: Str = "1"
+pub const first_librarian_id = 1
 
 data TokenOwner is Row { id: Int, role: Role }
 
@@ -33,7 +33,7 @@ pub fn sign_in(request: http.SignInRequest, librarian_token: keys.Key) -> auth.S
   }
 
   if proof is not none {
-    return auth.by_proof_lookup(proof, _ => :found(copy first_librarian_id, Int(Role.librarian)))
+    return auth.by_proof_lookup(proof, _ => :found("{first_librarian_id}", Int(Role.librarian)))
   }
 
   auth.by_hash(request.bearer(), hash => {

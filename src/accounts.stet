@@ -1,4 +1,5 @@
 // A librarian adds accounts, and hands out their tokens.
+import error
 import json { Json }
 import sql { Row }
 import server/auth
@@ -35,6 +36,10 @@ fn add_account(librarian: Staff<Text>, edit tx: Tx, new: NewAccount) -> Created<
 
 // The account's last token stops working.
 fn replace_token(librarian: Staff<Text>, edit tx: Tx, id: Int) -> http.Response {
+  if id == access.first_librarian_id {
+    fail error.conflict("Change LIBRARIAN_TOKEN to replace that token.", code: "token_is_a_setting")
+  }
+
   token = auth.new_token()
   tx.must_change(
     "update {access.all_accounts(librarian)} set token_hash = {token.hash} where id = {id}"

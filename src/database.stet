@@ -336,6 +336,16 @@ pub Migrations is db.Schema {
               and commitment.ripe_on > (now() at time zone 'UTC')::date))
         """,
     ),
+
+    // The first librarian's token is a setting, and a stored one would outlast a change to that.
+    db.step(
+      "first_librarian_has_no_stored_token",
+      """
+        update account set token_hash = null where id = 1;
+        alter table account add constraint first_librarian_has_no_stored_token
+          check (id <> 1 or token_hash is null)
+        """,
+    ),
   ]
 }
 
