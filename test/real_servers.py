@@ -1,5 +1,5 @@
 #!/usr/bin/env python3
-"""Runs two copies of the built server on one database. Races them, and fills a gardener's quotas."""
+"""Runs two copies of the built server on one database. Races them, and fills quotas and the catalog."""
 import json
 import os
 import subprocess
@@ -48,16 +48,16 @@ def add_plot(gardener, latitude, area_m2=1_000_000):
     return add(gardener, "/plots", {**plot, "latitude": latitude, "longitude": 7})["id"]
 
 
-def add_variety(species_id, name):
+def add_variety(species_id, name, stock_harvested_on="2020-09-01", days_to_last_flower=730):
     needs = {
         "min_plants": 1_000_000,
         "area_per_plant_m2": 0.5,
         "days_to_first_flower": 0,
-        "days_to_last_flower": 730,
+        "days_to_last_flower": days_to_last_flower,
         "days_to_maturity": 730,
         "isolation_m": 50_000,
     }
-    variety = {"species_id": species_id, "name": name, "stock_harvested_on": "2020-09-01"}
+    variety = {"species_id": species_id, "name": name, "stock_harvested_on": stock_harvested_on}
     return add(LIBRARIAN, "/varieties", {**variety, "needs": needs})["id"]
 
 
@@ -129,6 +129,28 @@ def fill_the_quotas():
         assert [plot["sow_on"] for plot in offer["plots"]] == [day(302)] * 20, offer
 
 
+def search_a_busy_town():
+    """Neighbors have a relative in flower on every day, so each variety is tried and ruled out."""
+    species_id = add(LIBRARIAN, "/species", {"name": "Solanum lycopersicum"})["id"]
+    for i in range(5_000):
+        add_variety(species_id, f"Tomato {i}", "2021-09-01", days_to_last_flower=30)
+
+    # They register their plantings in the order that they'll sow them.
+    for first in [0, 1_000]:
+        neighbor = add_gardener()
+        plots = [add_plot(neighbor, -45) for _ in range(20)]
+        for i in range(1_000):
+            sown = (first + i) // 5
+            crop = {"plot_id": plots[i // 50], "species_id": species_id, "area_m2": 1}
+            add(neighbor, "/plantings", {**crop, "sow_on": day(sown), "clear_on": day(sown + 14)})
+
+    gardener = add_gardener()
+    for _ in range(20):
+        add_plot(gardener, -45)
+    reply = call(gardener, "/offers?after=2021-01-01_0")
+    assert reply == (200, {"items": []}), reply
+
+
 def wait_until_up(port):
     for _ in range(600):
         try:
@@ -150,6 +172,7 @@ try:
     race_for_one_neighborhood()
     fill_the_quotas()
     race_plantings_against_commitments()
+    search_a_busy_town()
 finally:
     for server in servers:
         server.terminate()
