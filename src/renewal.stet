@@ -5,7 +5,8 @@ import ./crossing { Bloom }
 import ./growing { Needs, PlantCount }
 import ./place { Point }
 
-// `neighbors` has every crop that could cross with what's proposed, including the plot's own.
+// `neighbors` has every crop that could cross with what's proposed, including the plot's own. Any
+// order gives the same answers, but a search is only sure to be quick if they're `in_flowering_order`.
 pub data Site { plot: read Calendar, square: Point, neighbors: [Bloom] }
 
 pub data Proposal { species_id: Int, variety_id: Int, needs: Needs, plants: PlantCount }
@@ -120,6 +121,12 @@ fn Proposal.bloom(self, square: Point, sown: Int) -> Bloom {
   }
 }
 
+spec fn in_flowering_order(crops: [Bloom]) -> Bool {
+  every later in 0..crops.size {
+    every earlier in 0..later { crops[earlier].flowering.first <= crops[later].flowering.first }
+  }
+}
+
 // Sowing stays unsafe through the day `until`.
 data Obstacle { reason: Refusal, until: Int }
 
@@ -130,6 +137,13 @@ fn obstacle(site: Site, proposal: Proposal, sown: Int) -> Obstacle? {
     some(found) => found.until >= sown
       and every day in sown..=found.until { not is_safe(site, proposal, day) }
     none => is_safe(site, proposal, sown)
+  }
+
+  // One look at the neighbors gets a search past them all, however many follow on from each other.
+  claim if result is some(found)
+    and found.reason == :would_cross
+    and in_flowering_order(site.neighbors) {
+    every other in site.neighbors { not would_cross(site, proposal, found.until + 1, other) }
   }
 
   in_ground = proposal.in_ground(sown)

@@ -32,8 +32,8 @@ fn set_up_crops() -> List<Bloom> {
   plot_id = added(ann.post("/plots", plot_body_at((-33.9, 151.2))))
   _ = added(commit(ann, plot_id, delicata))
   plan = Plan { plot_id, species_id: squash, flowers_until: "2027-07-20" }
-  _ = added(plant(ann, Plan { ..copy plan, variety_id: acorn, flowers_from: "2027-06-21" }))
   _ = added(plant(ann, Plan { ..copy plan, species_id: corn, flowers_from: "2027-06-22" }))
+  _ = added(plant(ann, Plan { ..copy plan, variety_id: acorn, flowers_from: "2027-06-21" }))
 
   seed_crop = Bloom {
     species_id: squash,
@@ -68,7 +68,7 @@ fn around(center: Point, meters: Int) -> List<Point> {
   points
 }
 
-test "the query for neighbors picks what the proof says it does" {
+test "the query for neighbors picks what the proof says it does, in flowering order" {
   with_server(() => {
     crops = set_up_crops()
     catalog = json.decode<List<Variety>>(librarian().get("/varieties").json_at("items"))
@@ -79,8 +79,7 @@ test "the query for neighbors picks what the proof says it does" {
       for varieties in [catalog[..1], catalog[1..2], catalog[1..]] {
         for today in [june_20 + 30, june_20 + 31] {
           loaded = load_neighbors(ground, varieties, today)
-          expect loaded.sorted_by(crop => crop.flowering.first)
-            == crops.filter(crop => is_neighbor(crop, square, varieties, today))
+          expect loaded == crops.filter(crop => is_neighbor(crop, square, varieties, today))
           sizes.add(loaded.size)
         }
       }
