@@ -6,7 +6,8 @@ import ./growing { Needs, PlantCount }
 import ./place { Point }
 
 // `neighbors` has every crop that could cross with what's proposed, including the plot's own. Any
-// order gives the same answers, but a search is only sure to be quick if they're `in_flowering_order`.
+// order gives the same answers, but a search is only sure to be quick if they're
+// `in_flowering_order`.
 pub data Site { plot: read Calendar, square: Point, neighbors: [Bloom] }
 
 pub data Proposal { species_id: Int, variety_id: Int, needs: Needs, plants: PlantCount }
@@ -123,7 +124,9 @@ fn Proposal.bloom(self, square: Point, sown: Int) -> Bloom {
 
 spec fn in_flowering_order(crops: [Bloom]) -> Bool {
   every later in 0..crops.size {
-    every earlier in 0..later { crops[earlier].flowering.first <= crops[later].flowering.first }
+    every earlier in 0..later {
+      crops[earlier].flowering.first <= crops[later].flowering.first
+    }
   }
 }
 
@@ -141,8 +144,8 @@ fn obstacle(site: Site, proposal: Proposal, sown: Int) -> Obstacle? {
 
   // One look at the neighbors gets a search past them all, however many follow on from each other.
   claim if result is some(found)
-    and found.reason == :would_cross
-    and in_flowering_order(site.neighbors) {
+      and found.reason == :would_cross
+      and in_flowering_order(site.neighbors) {
     every other in site.neighbors { not would_cross(site, proposal, found.until + 1, other) }
   }
 
@@ -156,13 +159,37 @@ fn obstacle(site: Site, proposal: Proposal, sown: Int) -> Obstacle? {
     return Obstacle { reason: :no_room, until }
   }
 
-  bloom = proposal.bloom(site.square, sown)
-  for other in site.neighbors {
+  clear = past_relatives(site, proposal, sown)
+  if clear > sown { Obstacle { reason: :would_cross, until: clear - 1 } } else { none }
+}
+
+// Puts off a sowing until each neighbor that's in its way has finished flowering, in one pass.
+fn past_relatives(site: Site, proposal: Proposal, sown: Int) -> Int {
+  claim result >= sown
+  claim every day in sown..result {
+    any other in site.neighbors { would_cross(site, proposal, day, other) }
+  }
+
+  claim if result == sown or in_flowering_order(site.neighbors) {
+    every other in site.neighbors { not would_cross(site, proposal, result, other) }
+  }
+
+  var clear = sown
+  for done, other in site.neighbors {
+    invariant clear >= sown
+    invariant every day in sown..clear {
+      any passed in site.neighbors { would_cross(site, proposal, day, passed) }
+    }
+
+    invariant if clear == sown or in_flowering_order(site.neighbors) {
+      every at in 0..done { not would_cross(site, proposal, clear, site.neighbors[at]) }
+    }
+
+    bloom = proposal.bloom(site.square, clear)
     if crossing.threat(other, bloom) is not none or crossing.threat(bloom, other) is not none {
-      until = other.flowering.last - proposal.needs.days_to_first_flower
-      return Obstacle { reason: :would_cross, until }
+      clear = other.flowering.last - proposal.needs.days_to_first_flower + 1
     }
   }
 
-  none
+  clear
 }

@@ -80,7 +80,8 @@ fn BloomRow.bloom(self) -> Bloom {
 }
 
 // Returns every crop, whoever's it is, that could cross with one of these varieties if that were
-// sown here from today on. It looks in a box around the plot, so it may return a few more.
+// sown here from today on, in the order of their first flowers. It looks in a box around the plot,
+// so it may return a few more.
 pub fn neighbors_of(edit tx: Tx, ground: Ground, varieties: [Variety], today: Date) -> List<Bloom> {
   species_ids = Set.of(varieties.map(variety => variety.species_id)).keys()
   reach = varieties.map(variety => variety.needs.isolation_m).max() else return []
@@ -97,7 +98,9 @@ pub fn neighbors_of(edit tx: Tx, ground: Ground, varieties: [Variety], today: Da
     where species_id = any({species_ids}) and flowers_until >= {today}
       and {least_gap_to(ground.square)} <= greatest(isolation_m, {reach})
     """)
-  rows.map(row => row.bloom())
+  var blooms = rows.map(row => row.bloom())
+  blooms.sort_by_int(bloom => bloom.flowering.first)
+  blooms
 }
 
 data CommitmentRow is Row { id: Int, crop: BloomRow }
