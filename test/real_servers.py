@@ -132,7 +132,7 @@ def fill_the_quotas():
 def search_a_busy_town():
     """Neighbors have a relative in flower on every day, so each variety is tried and ruled out."""
     species_id = add(LIBRARIAN, "/species", {"name": "Solanum lycopersicum"})["id"]
-    for i in range(5_000):
+    for i in range(2_500):
         add_variety(species_id, f"Tomato {i}", "2021-09-01", days_to_last_flower=30)
 
     # They register their plantings in the order that they'll sow them.
@@ -147,8 +147,15 @@ def search_a_busy_town():
     gardener = add_gardener()
     for _ in range(20):
         add_plot(gardener, -45)
-    reply = call(gardener, "/offers?after=2021-01-01_0")
-    assert reply == (200, {"items": []}), reply
+
+    def search(_):
+        return call(gardener, "/offers?after=2021-01-01_0")
+
+    # With 12 at once, one of a server's four cores has at least three long searches.
+    for callers in [1, 12]:
+        with ThreadPoolExecutor(callers) as pool:
+            replies = list(pool.map(search, range(callers)))
+        assert replies == [(200, {"items": []})] * callers, replies
 
 
 def wait_until_up(port):
