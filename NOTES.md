@@ -53,5 +53,7 @@
   unique in their species just as they're typed, so "Delicata" and "delicata" are kept apart as two.
 - A gardener may have 20 plots, with 500 current crops in each, and may send each server 1,000
   plantings an hour.
+- Each server runs 8 searches for offers at once, and gardeners take turns. A search that has waited
+  20 s gets 503.
 - A variety may need up to 730 days, 50 km and a million plants. An area is 0.01 to a million square
   meters, in hundredths. No stock or sowing is dated before 1900.

@@ -5,6 +5,7 @@ import tasks
 import time { Date }
 import server/db { Page, Tx }
 import server/http { SignedIn }
+import server/slots
 import server/verbs { Verbs }
 import ./access { Variety }
 import ./api
@@ -13,7 +14,10 @@ import ./crossing { Bloom }
 import ./renewal { Proposal, Site }
 import ./sites { Ground }
 
-pub fn add_routes(edit router: http.Router<Text>) { router.query("GET /offers", list_offers) }
+pub fn add_routes(edit router: http.Router<Text>) {
+  // Without a time limit of its own, a long search is stopped if two others are on its core.
+  router.with(http.Options { time_limit: 30s }, group => group.read("GET /offers", list_offers))
+}
 
 // Each offer stands alone, so taking one may rule out others.
 data Offer is Json { variety: Variety, plots: List<Opening> }
@@ -22,7 +26,18 @@ data Opening is Json { plot_id: Int, sow_on: Date, ripe_on: Date }
 type PageSize = Int where 1 <= it <= 100
 data Wanted is http.Query { after: Cursor? = none, limit: PageSize = 100 }
 
-fn list_offers(gardener: SignedIn<Text>, edit tx: Tx, wanted: Wanted) -> Page<Offer> {
+// Gardeners take turns at these, which leaves half of the database's 16 connections for other work.
+const max_searches_at_once = 8
+
+fn list_offers(gardener: SignedIn<Text>, wanted: Wanted) -> Page<Offer> {
+  page = slots.run_when_free("offers", () => max_searches_at_once, 20s, () => {
+    db.snapshot(tx => search(edit tx, gardener, wanted))
+  })
+
+  page else fail error.unavailable("too many searches for offers were waiting")
+}
+
+fn search(edit tx: Tx, gardener: SignedIn<Text>, wanted: Wanted) -> Page<Offer> {
   today = api.today()
   varieties = oldest_first(edit tx, wanted.after)
   var gardens = List<Garden>()
