@@ -177,3 +177,25 @@ test "a retry doesn't commit twice, even if a reply is lost" {
     expect ann.get("/commitments").int_at("items.size") == 1
   })
 }
+
+// Ann's plot has 15 square meters, and her commitment has 10 of them from February 1 to June 1.
+const sown_commitment: Sql = """
+  insert into account (name, role) values ('ann', 'gardener');
+  insert into species (name, name_key) values ('squash', 'squash'), ('corn', 'corn');
+  insert into variety values (default, 1, 'Delicata', '2020-09-01', 20, 0.5, 50, 80, 120, 800);
+  insert into plot values (default, 2, 'Raft', null, 0, 0, 6378137, 0, 0, 15, '01-01', '12-31');
+  insert into commitment values (
+    default, 2, 1, 1, 1, 20, 10, 800, '2027-02-01', '2027-03-23', '2027-04-22', '2027-06-01')
+  """
+
+test "a commitment can be withdrawn though the first release let its plot be overfilled" {
+  // The second was registered late, so its overlap with the first went unseen.
+  crowding: Sql = """
+    insert into planting values
+      (default, 2, 1, 2, null, 5, '2027-02-01', '2027-02-10', '2027-02-01', '2027-02-10'),
+      (default, 2, 1, 2, null, 5, '2027-02-10', '2027-05-01', '2027-02-10', '2027-05-01')
+    """
+  scenes.with_upgraded_server([sown_commitment, crowding], () => {
+    expect librarian().delete("/commitments/1").status() == 204
+  })
+}
