@@ -199,3 +199,33 @@ test "a commitment can be withdrawn though the first release let its plot be ove
     expect librarian().delete("/commitments/1").status() == 204
   })
 }
+
+test "however overfilled a plot is, each crop can be removed, and sown plants stay on record" {
+  // Plantings 1 to 3 each want the whole plot, on the commitment's first, 29th or last day.
+  crowding: Sql = """
+    insert into planting (
+      gardener_id, plot_id, species_id, area_m2, sow_on, clear_on, flowers_from, flowers_until)
+    select 2, 1, 2, 15, day, day, day, day
+    from unnest(array['2027-02-01', '2027-03-01', '2027-06-01']::date[]) day order by day
+    """
+  scenes.with_upgraded_server([sown_commitment, crowding], () => {
+    ann = scenes.with_token("ann", librarian().post("/accounts/2/token", "").text_at("token"))
+    left = each(1..=3)
+    for id in 1..=3 {
+      if id != left { expect ann.delete("/plantings/{id}").status() == 204 }
+    }
+
+    withdrawer = if each(true, false) { ann } else { librarian() }
+    expect withdrawer.delete("/commitments/1").status() == 204
+    plantings = ann.get("/plantings")
+    expect plantings.int_at("items.size") == 2 and plantings.json_at("items.1.area_m2") == "10.00"
+    expect plantings.text_at("items.1.sow_on") == "2027-02-01"
+    expect plantings.text_at("items.1.clear_on") == "2027-06-01"
+
+    for id in [plantings.int_at("items.1.id"), left] {
+      expect ann.delete("/plantings/{id}").status() == 204
+    }
+
+    expect ann.delete("/plots/1").status() == 204
+  })
+}
