@@ -74,7 +74,8 @@ again, with its own arithmetic. It doesn't use the server's queries, and refuses
 - A commitment that could cross with another, or that a planting could pollinate.
 - A commitment with too few plants, a day out of season, or other dates or another distance than its
   variety's. Nor may it be sown over a day outside the coming 365, by the database's clock.
-- A planting or a commitment that overfills its plot on any day, with all else that grows there.
+- A planting or a commitment that overfills its plot on any day, with all else that grows there. What
+  a withdrawn commitment leaves behind may instead take over exactly that commitment's room.
 - A planting that lacks a warning, with the right days, for a commitment that it threatens. Nor can
   such a warning be removed or shortened while both crops are there.
 - Any change to a plot, a planting or a commitment, or to a variety's needs before its commitments

@@ -169,6 +169,7 @@ pub fn delete_commitment(user: MaybeStaff<Text>, id: Int) -> sql.Statement {
 
 // The planting that a withdrawn commitment leaves behind.
 pub data Leftover is Row {
+  withdrawn_commitment_id: Int,
   gardener_id: Int,
   plot_id: Int,
   species_id: Int,

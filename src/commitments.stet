@@ -99,7 +99,8 @@ fn save(edit tx: Tx, gardener: SignedIn<Text>, plot_id: Int, approval: Approval)
 fn withdraw(user: MaybeStaff<Text>, edit tx: Tx, id: Int) {
   today = api.today()
   still_growing = tx.one<Leftover>("""
-    select *, ripe_on as clear_on from {access.visible_commitments(user)}
+    select *, id as withdrawn_commitment_id, ripe_on as clear_on
+    from {access.visible_commitments(user)}
     where id = {id} and {today} between sow_on and ripe_on
     """)
   if still_growing is some(plants) { access.add_leftover(edit tx, user, plants) }

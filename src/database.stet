@@ -346,6 +346,55 @@ pub Migrations is db.Schema {
           check (id <> 1 or token_hash is null)
         """,
     ),
+
+    // The planting that a withdrawn commitment leaves behind takes over just that commitment's
+    // room. So it needs none of its own, even in a plot that was overfilled before there was a
+    // rule.
+    db.step(
+      "planting_matches_its_commitment",
+      """
+        alter table planting add column withdrawn_commitment_id bigint;
+        create function check_leftover() returns trigger language plpgsql as $$ begin
+          if not exists (
+            select 1 from commitment
+            where id = new.withdrawn_commitment_id
+              and (plot_id, area_m2, sow_on, ripe_on)
+                = (new.plot_id, new.area_m2, new.sow_on, new.clear_on)
+          ) then
+            raise 'it has other room' using errcode = '23R01', constraint = tg_name;
+          end if;
+          return null;
+        end $$;
+        create trigger planting_matches_its_commitment after insert on planting
+          for each row when (new.withdrawn_commitment_id is not null)
+          execute function check_leftover()
+        """,
+    ),
+    db_rules.on_insert(
+      "planting_has_or_inherits_room",
+      "planting",
+      """
+        case when new.withdrawn_commitment_id is not null
+          then not exists (select 1 from commitment where id = new.withdrawn_commitment_id)
+            and not exists (
+              select 1 from planting
+              where plot_id = new.plot_id and id <> new.id
+                and withdrawn_commitment_id = new.withdrawn_commitment_id)
+        else (select area_m2 from plot where plot.id = new.plot_id) >= all (
+          select sum(step.change) over (order by step.on_day)
+          from (
+            select sow_on, clear_on, area_m2 from planting
+            where plot_id = new.plot_id and clear_on >= new.sow_on and sow_on <= new.clear_on
+            union all
+            select sow_on, ripe_on, area_m2 from commitment
+            where plot_id = new.plot_id and ripe_on >= new.sow_on and sow_on <= new.clear_on
+          ) crop,
+          lateral (values (crop.sow_on, crop.area_m2), (crop.clear_on + 1, -crop.area_m2))
+            step (on_day, change))
+        end
+        """,
+    ),
+    db_rules.drop("planting_has_room"),
   ]
 }
 

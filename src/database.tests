@@ -153,12 +153,43 @@ test "the database refuses a crop that would overfill its plot on any day" {
     expect Commitment {}.send() == "commitment_has_room"
 
     for days in [(-20, 0), (9, 20), (-999, 9_999)] {
-      expect Planting { ..corn, area_m2: 1, days }.send() == "planting_has_room"
+      expect Planting { ..corn, area_m2: 1, days }.send() == "planting_has_or_inherits_room"
     }
 
     expect Planting { ..corn, days: (10, 120) }.send() == "saved"
     expect Commitment { plot_id: add_plot(ann) }.send() == "saved"
     expect outcome(["update planting set area_m2 = 99"]) == "planting_never_changes"
+  })
+}
+
+// The planting that commitment 1 would leave behind, with some more room, or under another id.
+fn leftover(more_m2: Int = 0, more_days: (Int, Int) = (0, 0), id: Int = 1) -> sql.Statement {
+  """
+    insert into planting (
+      withdrawn_commitment_id, gardener_id, plot_id, species_id, variety_id, area_m2,
+      sow_on, flowers_from, flowers_until, clear_on)
+    select {id}, gardener_id, plot_id, species_id, variety_id, area_m2 + {more_m2}::int,
+      sow_on - {more_days.0}::int, flowers_from, flowers_until, ripe_on + {more_days.1}::int
+    from commitment where id = 1
+    """
+}
+
+test "the database lets a planting take over just the room of a commitment that goes" {
+  with_server(() => {
+    _ = added(commit(set_up(), 1, delicata))
+    withdrawal: sql.Statement = "delete from commitment"
+    for other in [
+      leftover(more_m2: 1),
+      leftover(more_days: (1, 0)),
+      leftover(more_days: (0, 1)),
+      leftover(id: 2),
+    ] {
+      expect outcome([other, withdrawal]) == "planting_matches_its_commitment"
+    }
+
+    expect outcome([leftover()]) == "planting_has_or_inherits_room"
+    expect outcome([leftover(), leftover(), withdrawal]) == "planting_has_or_inherits_room"
+    expect outcome([leftover(), withdrawal]) == "saved"
   })
 }
 

@@ -18,15 +18,16 @@ def day(days_from_now):
     return str(TODAY + timedelta(days_from_now))
 
 
-def call(token, path, body=None, copy=0):
+def call(token, path, body=None, copy=0, method=None):
     request = urllib.request.Request(
         f"http://127.0.0.1:{PORTS[copy % 2]}{path}",
         data=None if body is None else json.dumps(body).encode(),
         headers={"authorization": f"Bearer {token}", "content-type": "application/json"},
+        method=method,
     )
     try:
         with urllib.request.urlopen(request, timeout=60) as reply:
-            return reply.status, json.load(reply)
+            return reply.status, None if reply.status == 204 else json.load(reply)
     except urllib.error.HTTPError as refusal:
         return refusal.code, json.load(refusal)
 
@@ -104,6 +105,24 @@ def race_plantings_against_commitments():
                 assert reply.get("code") == "would_cross", replies
 
 
+def race_withdrawals():
+    """One withdrawal of sown plants succeeds and leaves a planting. The others find nothing."""
+    variety_id = add_variety(add(LIBRARIAN, "/species", {"name": "Allium cepa"})["id"], "Onion")
+    gardener = add_gardener()
+    for _ in range(10):
+        today = str(datetime.now(timezone.utc).date())  # Midnight may have passed since the start.
+        body = {"plot_id": add_plot(gardener, 0), "variety_id": variety_id, "sow_on": today}
+        path = f"/commitments/{add(gardener, '/commitments', body)['id']}"
+
+        def withdraw(i):
+            return call(gardener if i < 2 else LIBRARIAN, path, copy=i, method="DELETE")[0]
+
+        with ThreadPoolExecutor(4) as pool:
+            statuses = sorted(pool.map(withdraw, range(4)))
+        assert statuses == [204, 404, 404, 404], statuses
+    assert len(call(gardener, "/plantings")[1]["items"]) == 10
+
+
 def fill_the_quotas():
     species_id = add(LIBRARIAN, "/species", {"name": "Zea mays"})["id"]
     for i in range(300):
@@ -179,6 +198,7 @@ try:
     race_for_one_neighborhood()
     fill_the_quotas()
     race_plantings_against_commitments()
+    race_withdrawals()
     search_a_busy_town()
 finally:
     for server in servers:
