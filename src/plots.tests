@@ -34,6 +34,12 @@ test "a plot that makes no sense is refused" {
   })
 }
 
+test "a plot may be a hair from the equator" {
+  with_server(() => {
+    _ = scenes.added(add_gardener("ann").post("/plots", scenes.plot_body_at((1e-200, 7.0))))
+  })
+}
+
 test "a gardener has a quota of plots" {
   with_server(() => {
     ann = add_gardener("ann")
