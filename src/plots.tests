@@ -40,6 +40,26 @@ test "a plot may be a hair from the equator" {
   })
 }
 
+// Zero, the ends of the range and the floats beside them, and ever smaller numbers on both sides.
+fn odd_degrees(limit: F64) -> List<F64> {
+  sizes = [limit, limit - 3e-14, 0.0, 1e-9, 1e-80, 1e-160, 1e-300, 5e-324]
+  sizes.flat_map(size => List.filled_by(2, i => if i == 0 { size } else { -size }))
+}
+
+test "a plot can be registered at any coordinates, and keeps them" {
+  with_server(() => {
+    ann = add_gardener("ann")
+    for latitude in odd_degrees(90.0) {
+      for longitude in odd_degrees(180.0) {
+        reply = ann.post("/plots", scenes.plot_body_at((latitude, longitude)))
+        expect ann.delete("/plots/{scenes.added(reply)}").status() == 204
+        expect reply.json_at("latitude").to_float() == latitude
+        expect reply.json_at("longitude").to_float() == longitude
+      }
+    }
+  })
+}
+
 test "a gardener has a quota of plots" {
   with_server(() => {
     ann = add_gardener("ann")
