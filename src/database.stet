@@ -395,6 +395,23 @@ pub Migrations is db.Schema {
         """,
     ),
     db_rules.drop("planting_has_room"),
+
+    // This rounds to a tenth of a millimeter, since Postgres can't square a very small float.
+    db_rules.on_insert(
+      "plot_lies_in_its_square",
+      "plot",
+      """
+        (select (new.x - earth.radius * cosd(spot.north) * cosd(spot.east)) ^ 2
+            + (new.y - earth.radius * cosd(spot.north) * sind(spot.east)) ^ 2
+            + (new.z - earth.radius * 0.99330562 * sind(spot.north)) ^ 2
+          from (
+            select round(new.latitude::numeric, 9)::float8 as north,
+              round(new.longitude::numeric, 9)::float8 as east) spot,
+          lateral (select 6378137 / sqrt(1 - 0.00669438 * sind(spot.north) ^ 2) as radius) earth)
+        <= 85 ^ 2
+        """,
+    ),
+    db_rules.drop("plot_is_in_its_square"),
   ]
 }
 

@@ -279,7 +279,7 @@ test "the database refuses a plot that's outside its square, or is changed" {
   with_server(() => {
     _ = set_up()
     for off in [(place.blur + 1, 0, 0), (0, place.blur, 1), (1, 0, -place.blur)] {
-      expect outcome([plot_at_origin(off)]) == "plot_is_in_its_square"
+      expect outcome([plot_at_origin(off)]) == "plot_lies_in_its_square"
     }
 
     expect outcome([plot_at_origin((0, place.blur, 0))]) == "saved"
