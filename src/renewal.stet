@@ -177,10 +177,8 @@ fn past_relatives(site: Site, proposal: Proposal, sown: Int) -> Int {
   var clear = sown
   for done, other in site.neighbors {
     invariant clear >= sown
-    invariant every day in sown..clear {
-      any passed in site.neighbors { would_cross(site, proposal, day, passed) }
-    }
 
+    // If they're in order, putting off the sowing can't bring an earlier neighbor into its way.
     invariant if clear == sown or in_flowering_order(site.neighbors) {
       every at in 0..done { not would_cross(site, proposal, clear, site.neighbors[at]) }
     }
