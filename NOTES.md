@@ -3,13 +3,17 @@
 ## Open questions about the spec
 - **How much may a gardener learn of where another is?** Any answer that depends on distance lets
   someone home in on a garden, by registering plots around it. So a plot's neighbors are judged only
-  by the square of about 110 m that each lies in. A persistent gardener can find that square, and in
-  open country it may hold one house. The price is caution: plots up to about 340 m beyond the
+  by the square of about 110 m that each lies in. A gardener can find that square with about 30
+  trial plots, unseen by its owner, and in open country it may hold one house. Larger squares or a
+  limit on new plots would make that harder. The price is caution: plots up to about 340 m beyond the
   required distance can be treated as too close, even if one gardener has both.
 - **Is a librarian trusted with addresses?** None is shown to one. But a librarian hands out tokens, so
   can sign in as any gardener and read their plots. The gardener's own token then stops working.
+  To rule that out, gardeners would need a sign-in that a librarian can't reset.
 - **Which plants can cross?** We take it to be different varieties of one species, from a list that
-  the librarian keeps. Species that cross with each other have to be entered as one.
+  the librarian keeps. Species that cross with each other have to be entered as one. One that's listed
+  under two names, such as "Fragaria x ananassa" and "Fragaria × ananassa", hides crosses, and no
+  route merges them.
 - **When does a variety flower?** The spec has the librarian enter no flowering dates and no spacing,
   though its rules need both. So a variety also has its days to first and last flower, and an area
   for each plant.
@@ -19,7 +23,14 @@
 - **Biennials.** Every day from sowing to ripe seed has to be in the plot's season, so a variety that
   overwinters only fits a plot whose season is the whole year.
 - **Large plots.** Distance is measured from the one point that a plot is registered at, so a field
-  is best registered as several plots.
+  is best registered as several plots. Two fields of a square kilometer that touch can be approved
+  for relatives that need 100 m. A cap on a plot's area would stop that, and so would its outline.
+- **May a gardener erase a warning about their own seed?** They can, by withdrawing the commitment, or
+  by removing its plot once the seed is ripe. The librarian then can't tell that the seed which comes
+  back may be crossed. The alternative is to keep ripe commitments and their warnings for good.
+- **May a librarian remove a planting?** None can see or remove another's, short of signing in as its
+  gardener. So one that's mistyped or abandoned blocks its species nearby until its last flower,
+  which may be in the year 9999.
 
 ## Rules that must always hold
 1. Two varieties that can cross are never approved within the required distance while their flowering

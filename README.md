@@ -56,7 +56,8 @@ The proofs are about decisions, given the rows that were loaded. None can see in
 where a row is read or saved.
 - A commitment is approved exactly when it has the minimum number of plants, is sown within 365 days,
   is in season and has room for every plant on each day until it's ripe, and no relative flowers at
-  the same time within either one's distance, plus a margin for privacy.
+  the same time within either one's distance, plus a margin for privacy. A relative is a crop that's
+  listed under the same species, and distance is between the points that plots are registered at.
 - A day is in season exactly when the season has opened, and hasn't closed since.
 - If two plots are within 85 m of their squares' centers, the margin never hides a threat, and never
   makes one of a plot that's over 340 m beyond the distance.
@@ -88,6 +89,8 @@ serializable, or it could race past the checks on plantings' threats and warning
 ## What's only tested
 - Turning coordinates into meters, including at the poles and the date line, and reading a season's
   dates.
+- That a species isn't listed twice with other case or spacing, and that an account has one token.
+- Which reason a refused commitment is given.
 - That the queries load the right crops, to the meter and the day, and the oldest stock first. An
   offer saves nothing, so the database's checks don't stand behind one.
 - That approvals, refusals, offers and each reader's warnings agree with a slow model of the spec, in
@@ -101,5 +104,5 @@ serializable, or it could race past the checks on plantings' threats and warning
 - That gardeners can't read or change each other's plots, plantings or commitments.
 
 With 5,000 varieties of 100 species and 40,000 plantings within 30 km, a page of offers for 20 plots
-took 0.3 s, a commitment about 5 ms and a planting 2 ms. Sixteen callers at once made about 680 writes
-a second. Before the database checked plantings, warnings, seasons and room, they made 940.
+took 0.5 s, or 1.1 s if some variety needs 50 km. A commitment took about 5 ms and a planting 2 ms.
+Sixteen callers at once made about 680 writes a second.
