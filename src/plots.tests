@@ -34,6 +34,14 @@ test "a plot that makes no sense is refused" {
   })
 }
 
+test "a field of a square kilometer has to be registered as several plots" {
+  with_server(() => {
+    reply = add_gardener("ann").post("/plots", plot_body(area_m2: 1_000_000))
+    expect reply.status() == 400 and reply.text_at("field") == "area_m2"
+    expect reply.text_at("error").contains("register it as several")
+  })
+}
+
 test "a plot may be a hair from the equator" {
   with_server(() => {
     _ = scenes.added(add_gardener("ann").post("/plots", scenes.plot_body_at((1e-200, 7.0))))
