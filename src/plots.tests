@@ -1,6 +1,9 @@
 import keys
 import server/scenarios
-import ./scenes { add_gardener, add_plot, librarian, plot_body, refusal_code, with_server }
+import ./scenes {
+  Plan, add_gardener, add_plot, add_species, add_variety, added, commit, librarian, plant,
+  plot_body, refusal_code, with_server,
+}
 
 with scenarios, Keys, keys.KeyChecks = scenes.server_keys()
 
@@ -42,9 +45,47 @@ test "a field of a square kilometer has to be registered as several plots" {
   })
 }
 
+// Each field is a square that's registered at its center, with the next one just north of it.
+test "fields that touch are never both approved for relatives that need 100 m" {
+  with_server(() => {
+    squash = add_species()
+    growers =
+      ["ann", "bo"].map(name => (add_gardener(name), add_variety(squash, name, isolation_m: 100)))
+    for place, side_m in [4, 20, 50, 51, 100, 200, 300, 500, 1_000] {
+      var approved = 0
+      for i, (gardener, variety_id) in growers {
+        reply = gardener.post("/plots", plot_body(place * 10_000 + i * side_m, side_m * side_m))
+        if reply.status() == 400 { continue }
+        if commit(gardener, added(reply), variety_id).status() == 201 { approved += 1 }
+      }
+
+      expect approved == if side_m <= 50 { 1 } else { 0 }
+    }
+  })
+}
+
+test "a new plot may have up to 2,500 square meters, and any larger one is told what to do" {
+  with_server(() => {
+    ann = add_gardener("ann")
+    body = plot_body(area_m2: 1)
+    for area in ["0.01", "2499.99", "2500.00"] {
+      reply = ann.post("/plots", body.replace(`"area_m2":1`, "\"area_m2\":{area}"))
+      expect reply.status() == 201 and reply.json_at("area_m2") == area
+    }
+
+    for area in ["2500.01", "2501", "1000000", "1000000.01", "1000000000000"] {
+      reply = ann.post("/plots", body.replace(`"area_m2":1`, "\"area_m2\":{area}"))
+      expect reply.status() == 400 and reply.text_at("field") == "area_m2"
+      expect reply.text_at("error").contains("register it as several")
+    }
+
+    expect ann.get("/plots").int_at("items.size") == 3
+  })
+}
+
 test "a plot may be a hair from the equator" {
   with_server(() => {
-    _ = scenes.added(add_gardener("ann").post("/plots", scenes.plot_body_at((1e-200, 7.0))))
+    _ = added(add_gardener("ann").post("/plots", scenes.plot_body_at((1e-200, 7.0))))
   })
 }
 
@@ -60,7 +101,7 @@ test "a plot can be registered at any coordinates, and keeps them" {
     for latitude in odd_degrees(90.0) {
       for longitude in odd_degrees(180.0) {
         reply = ann.post("/plots", scenes.plot_body_at((latitude, longitude)))
-        expect ann.delete("/plots/{scenes.added(reply)}").status() == 204
+        expect ann.delete("/plots/{added(reply)}").status() == 204
         expect reply.json_at("latitude").to_float() == latitude
         expect reply.json_at("longitude").to_float() == longitude
       }
@@ -74,5 +115,21 @@ test "a gardener has a quota of plots" {
     for _ in 0..20 { _ = add_plot(ann) }
     expect refusal_code(ann.post("/plots", plot_body())) == "too_many_plots"
     _ = add_plot(add_gardener("bo"))
+  })
+}
+
+test "a large plot that's already registered works as before" {
+  field: Sql = """
+    insert into account (name, role) values ('ann', 'gardener');
+    insert into plot values (default, 2, 'Field', null, 0, 0, 6378137, 0, 0, 1e6, '01-01', '12-31')
+    """
+  scenes.with_upgraded_server([field], () => {
+    ann = scenes.with_token("ann", librarian().post("/accounts/2/token", "").text_at("token"))
+    squash = add_species()
+    delicata = add_variety(squash, "Delicata")
+    expect ann.get("/plots").json_at("items.0.area_m2") == "1000000.00"
+    expect ann.get("/offers").int_at("items.0.plots.0.plot_id") == 1
+    _ = added(commit(ann, 1, delicata, plants: 1_000_000))
+    _ = added(plant(ann, Plan { plot_id: 1, species_id: squash, area_m2: 500_000 }))
   })
 }
