@@ -22,9 +22,6 @@
   Nothing counts packets, and a variety is still offered once someone has taken it on.
 - **Biennials.** Every day from sowing to ripe seed has to be in the plot's season, so a variety that
   overwinters only fits a plot whose season is the whole year.
-- **Large plots.** Distance is measured from the one point that a plot is registered at, so a field
-  is best registered as several plots. Two fields of a square kilometer that touch can be approved
-  for relatives that need 100 m. A cap on a plot's area would stop that, and so would its outline.
 - **May a gardener erase a warning about their own seed?** They can, by withdrawing the commitment, or
   by removing its plot once the seed is ripe. The librarian then can't tell that the seed which comes
   back may be crossed. The alternative is to keep ripe commitments and their warnings for good.
@@ -68,3 +65,4 @@
   20 s gets 503.
 - A variety may need up to 730 days, 50 km and a million plants. An area is 0.01 to a million square
   meters, in hundredths. No stock or sowing is dated before 1900.
+- Only a new plot is held to 2,500 m². A larger one that's already registered works like any other.

@@ -41,7 +41,7 @@ Ann registers a plot and takes up the offer. Then she plans some other squash, a
 | `GET /species`, `GET /varieties` | any account | The catalog |
 | `POST /species`, `POST /varieties` | librarian | |
 | `PATCH /varieties/:id` | librarian | Changes `name`, `needs` or `stock_harvested_on`, as when fresh seed comes in |
-| `GET`, `POST /plots`, `DELETE /plots/:id` | its gardener | `address` is optional |
+| `GET`, `POST /plots`, `DELETE /plots/:id` | its gardener | `address` is optional. A new plot may have up to 2,500 m², so register a field as several |
 | `GET`, `POST /plantings`, `DELETE /plantings/:id` | its gardener | `variety_id`, `flowers_from` and `flowers_until` are optional. A new one's reply has its `warnings` |
 | `GET /offers` | any account | Oldest stock first, with the first safe sowing day in each of the caller's plots |
 | `POST /commitments` | its gardener | `plants` defaults to the minimum. A refusal is 409, with the `code` `too_few_plants`, `out_of_season`, `no_room` or `would_cross` |
@@ -50,6 +50,11 @@ Ann registers a plot and takes up the offer. Then she plans some other squash, a
 
 A list has `items`, and a `next` to pass as `?after=` if there are more. `?limit=` is at most 100. A
 write that's repeated with the same `idempotency-key` header is done once, apart from a new token.
+
+## Limits
+- Distance is between the points that plots are registered at, and not between their edges. A plot
+  that's long and narrow, or a large one from before the limit of 2,500 m², can have plants much
+  nearer to a neighbor than its point is.
 
 ## What's proved
 The proofs are about decisions, given the rows that were loaded. None can see into SQL, so they stop
@@ -90,6 +95,8 @@ serializable, or it could race past the checks on plantings' threats and warning
 - Turning coordinates into meters, including at the poles and the date line, and reading a season's
   dates.
 - That a species isn't listed twice with other case or spacing, and that an account has one token.
+- That a new plot has at most 2,500 m², and that square ones which touch are too close for relatives
+  that need 100 m.
 - Which reason a refused commitment is given.
 - That the queries load the right crops, to the meter and the day, and the oldest stock first. An
   offer saves nothing, so the database's checks don't stand behind one.

@@ -40,12 +40,17 @@ fn list_plots(gardener: SignedIn<Text>, paging: Paging) -> Page<Plot> {
   db.page<Plot>(access.own_plots(gardener), "id", paging.page())
 }
 
+// Distance is measured from a plot's one point, which says too little of where a field's plants
+// are. Plots that were registered before this limit may be larger.
+type NewArea = growing.SquareMeters
+  where 0 < it, it <= 2_500, "is over 2,500 square meters, so register it as several plots"
+
 data NewPlot is Json {
   name: Name,
   address: Address? = none,
   latitude: Latitude,
   longitude: Longitude,
-  area_m2: Area,
+  area_m2: NewArea,
   season: Season,
 }
 

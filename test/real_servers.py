@@ -43,7 +43,7 @@ def add_gardener():
     return add(LIBRARIAN, f"/accounts/{account['id']}/token", {})["token"]
 
 
-def add_plot(gardener, latitude, area_m2=1_000_000):
+def add_plot(gardener, latitude, area_m2=2_500):
     season = {"opens_on": "01-01", "closes_on": "12-31"}
     plot = {"name": "n" * 100, "address": "a" * 300, "area_m2": area_m2, "season": season}
     return add(gardener, "/plots", {**plot, "latitude": latitude, "longitude": 7})["id"]
@@ -51,8 +51,8 @@ def add_plot(gardener, latitude, area_m2=1_000_000):
 
 def add_variety(species_id, name, stock_harvested_on="2020-09-01", days_to_last_flower=730):
     needs = {
-        "min_plants": 1_000_000,
-        "area_per_plant_m2": 0.5,
+        "min_plants": 125_000,
+        "area_per_plant_m2": 0.01,
         "days_to_first_flower": 0,
         "days_to_last_flower": days_to_last_flower,
         "days_to_maturity": 730,
