@@ -3,7 +3,7 @@ import tasks
 import server/scenarios { TestClient }
 import ./scenes {
   Plan, add_gardener, add_plot, add_species, add_variety, added, commit, librarian, plant,
-  with_server,
+  refusal_code, with_server,
 }
 
 with scenarios, Keys, keys.KeyChecks = scenes.server_keys()
@@ -105,5 +105,15 @@ test "a commitment that races a planting is either refused or warned" {
     }))
 
     expect ann.get("/warnings").int_at("items.size") == ann.get("/commitments").int_at("items.size")
+  })
+}
+
+test "a gardener who tidies up can't erase the warning on their ripe seed" {
+  with_server(() => {
+    Neighbors { ann, bo, plan } = neighbors()
+    _ = added(plant(bo, plan))
+    scenes.skip_to("2027-08-30")
+    expect refusal_code(ann.delete(each("/commitments/1", "/plots/1"))) == "has_warning"
+    expect warnings_of(librarian()) == "[\{{shared_part},\"commitment_id\":1}]"
   })
 }
