@@ -1,8 +1,10 @@
 // Tests of the whole server, which find its routes by themselves.
 import keys
+import sql
 import server/access_test { Customer }
 import server/request_search
-import server/scenarios { anonymous }
+import server/scenarios { TestClient, anonymous }
+import server/test_db
 import server/two_worlds
 import ./scenes {
   Plan, add_gardener, add_plot, add_species, add_variety, added, commit, librarian, plant,
@@ -12,8 +14,8 @@ import ./scenes {
 with scenarios, Keys, keys.KeyChecks = scenes.server_keys()
 
 // Each gardener has a species of their own, since neighbors rightly affect each other otherwise.
-fn set_up_gardener(name: Str) -> Customer {
-  (gardener, species_id) = (add_gardener(name), add_species(name))
+fn set_up_crops(gardener: TestClient, name: Str) -> Customer {
+  species_id = add_species(name)
   (variety_id, _) = (add_variety(species_id, "Delicata"), add_variety(species_id, "Acorn"))
   body = plot_body(area_m2: 40).replace("Quince", name)
   plot_id = added(gardener.post("/plots", body))
@@ -24,12 +26,30 @@ fn set_up_gardener(name: Str) -> Customer {
     _ = gardener.get("/{list}?after={gardener.get("/{list}?limit=1").text_at("next")}")
   }
 
-  Customer { people: [gardener] }
+  Customer { people: [gardener], staff: [librarian()] }
 }
 
-test "each route keeps gardeners apart" {
+// The gardener also has warned seed that ripened yesterday, in a plot with nothing growing.
+fn set_up_with_crossed_seed(name: Str) -> Customer {
+  (gardener, species_id) = (add_gardener(name), add_species("Corn of {name}"))
+  variety_id = scenes.add_quick_variety(species_id)
+  plot_id = added(gardener.post("/plots", plot_body_at((46.0, 7.0), season: scenes.all_year)))
+  today = gardener.get("/offers").text_at("items.0.plots.0.sow_on")
+  _ = added(commit(gardener, plot_id, variety_id, today))
+  _ = added(plant(gardener, Plan { plot_id, species_id, sow_on: today, clear_on: today }))
+  scenarios.move_clock(24h)
+
+  warnings_on_ripe_seed: Sql = """
+    select warning.id, commitment_id, at_risk_from, at_risk_until
+    from warning join commitment on commitment.id = commitment_id
+    where ripe_on < current_date order by warning.id
+    """
+  Customer { ..set_up_crops(gardener, name), never_changes: [([gardener], warnings_on_ripe_seed)] }
+}
+
+test "each route keeps gardeners apart, and none lets them hide a warning on ripe seed" {
   set_time_limit(5m)
-  access_test.run(with_server, set_up_gardener, [
+  access_test.run(with_server, set_up_with_crossed_seed, read_rows: test_db.rows, except: [
     :shared("/species"),
     :shared("/varieties/*"),
     :shared_reply("GET /offers"),  // It shows the catalog. The next test covers the rest of it.
@@ -106,11 +126,9 @@ test "a warning or a refusal says nothing of which square the other plot is in" 
   })
 }
 
-fn set_up_with_librarian(name: Str) -> Customer {
-  Customer { ..set_up_gardener(name), staff: [librarian()] }
-}
+fn set_up_gardener(name: Str) -> Customer { set_up_crops(add_gardener(name), name) }
 
 test "no sequence of requests gets a 500" (seed: request_search.Seed) {
   set_time_limit(5m)
-  request_search.run(with_server, seed, set_up_with_librarian)
+  request_search.run(with_server, seed, set_up_gardener)
 }

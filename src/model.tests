@@ -15,7 +15,13 @@ with scenarios, Keys, keys.KeyChecks = scenes.server_keys()
 
 // ## The model
 
-data Plot { gardener: Int, at: (F64, F64), area: Int, season: List<(Int, Int)> }
+data Plot {
+  gardener: Int,
+  at: (F64, F64),
+  area: Int,
+  season: List<(Int, Int)>,
+  is_removed: Bool = false,
+}
 
 data Needs is Json {
   min_plants: Int,
@@ -135,6 +141,10 @@ fn Model.remove(edit self, gone: Crop) {
 
 fn Model.is_current(self, crop: Crop) -> Bool { crop.in_ground.1 >= @today }
 
+fn Model.is_ripe_and_warned(self, crop: Crop) -> Bool {
+  crop.in_ground.1 <= @today and @warnings.any(warning => warning.commitment == crop)
+}
+
 // Rules 1, 2 and 4, for everything on record, however it came to be there.
 fn Model.check_rules(self) {
   for source in @crops {
@@ -151,7 +161,7 @@ fn Model.offers(self, gardener: Int) -> List<Text> {
   for variety in List.filled_by(@varieties.size, i => i).sorted_by(i => @varieties[i].stock_year) {
     needs = @varieties[variety].needs
     for plot in 0..@plots.size {
-      if @plots[plot].gardener != gardener { continue }
+      if @plots[plot].gardener != gardener or @plots[plot].is_removed { continue }
       for sown in @today..=@today + 365 {
         if @verdict(plot, variety, sown, needs.min_plants) == "added" {
           ripe = sown + needs.days_to_maturity
@@ -339,18 +349,41 @@ fn Run.try_planting(edit self) {
 fn Run.remove_crop(edit self) {
   gone = @rng.choice(@model.crops) else return
   owner = @owner(gone.plot)
-  @model.remove(gone)
   if gone.isolation_m is none {
+    @model.remove(gone)
     expect owner.delete("/plantings/{gone.id}").status() == 204
     return
   }
 
-  withdrawer = if @rng.below(2) == 0 { librarian() } else { owner }
-  expect withdrawer.delete("/commitments/{gone.id}").status() == 204
+  is_librarian = @rng.below(2) == 0
+  reply = (if is_librarian { librarian() } else { owner }).delete("/commitments/{gone.id}")
+  if not is_librarian and @model.is_ripe_and_warned(gone) {
+    expect scenes.refusal_code(reply) == "has_warning"
+    return
+  }
+
+  expect reply.status() == 204
+  @model.remove(gone)
   if gone.in_ground.0 <= @model.today <= gone.in_ground.1 {
     plantings = owner.get("/plantings")
     id = plantings.int_at("items.{plantings.int_at("items.size") - 1}.id")
     @model.add(Crop { ..gone, id, isolation_m: none })
+  }
+}
+
+fn Run.try_removing_plot(edit self, plot: Int) {
+  reply = @owner(plot).delete("/plots/{plot + 1}")
+  crops = @model.crops.filter(crop => crop.plot == plot)
+  if @model.plots[plot].is_removed {
+    expect reply.status() == 404
+  } else if crops.any(crop => @model.is_current(crop)) {
+    expect scenes.refusal_code(reply) == "in_use"
+  } else if crops.any(crop => @model.is_ripe_and_warned(crop)) {
+    expect scenes.refusal_code(reply) == "has_warning"
+  } else {
+    expect reply.status() == 204
+    for crop in crops { @model.remove(crop) }
+    @model.plots[plot].is_removed = true
   }
 }
 
@@ -455,6 +488,14 @@ test "approvals, warnings and offers agree with the model" {
         else => run.pass_days(1 + run.rng.below(3))
       }
 
+      run.compare()
+    }
+
+    // Everyone tidies up as their crops come to an end.
+    for days in [0, 5, 5, 10, 400] {
+      run.pass_days(days)
+      run.remove_crop()
+      for plot in 0..run.model.plots.size { run.try_removing_plot(plot) }
       run.compare()
     }
   })

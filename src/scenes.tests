@@ -93,6 +93,13 @@ pub fn add_variety(
   added(librarian().post("/varieties", body))
 }
 
+// The variety takes 10 square meters too, but flowers and is ripe on the day that it's sown.
+pub fn add_quick_variety(species_id: Int) -> Int {
+  var body = variety_body(species_id, "Quick")
+  for days in [50, 80, 120] { body = body.replace(":{days},", ":0,") }
+  added(librarian().post("/varieties", body))
+}
+
 // `at` is a latitude and a longitude.
 pub fn plot_body_at(
   at: (F64, F64),
@@ -113,6 +120,8 @@ pub fn plot_body_at(
 pub fn plot_body(north_m: Int = 0, area_m2: Int = 100) -> Text {
   plot_body_at((45.0004 + F64(north_m) / 111_132.0, 7.0002), area_m2)
 }
+
+pub const all_year: (Str, Str) = ("01-01", "12-31")
 
 pub fn add_plot(gardener: TestClient, north_m: Int = 0, area_m2: Int = 100) -> Int {
   added(gardener.post("/plots", plot_body(north_m, area_m2)))
