@@ -22,9 +22,6 @@
   Nothing counts packets, and a variety is still offered once someone has taken it on.
 - **Biennials.** Every day from sowing to ripe seed has to be in the plot's season, so a variety that
   overwinters only fits a plot whose season is the whole year.
-- **May a gardener erase a warning about their own seed?** They can, by withdrawing the commitment, or
-  by removing its plot once the seed is ripe. The librarian then can't tell that the seed which comes
-  back may be crossed. The alternative is to keep ripe commitments and their warnings for good.
 - **May a librarian remove a planting?** None can see or remove another's, short of signing in as its
   gardener. So one that's mistyped or abandoned blocks its species nearby until its last flower,
   which may be in the year 9999.
@@ -38,6 +35,7 @@
 4. When a new planting threatens my commitment, I'm warned, and so is whoever planted it.
 5. No other gardener is shown my address or coordinates, or can change what I've registered.
 6. I'm offered just the varieties that I could safely renew, with the oldest stock first.
+7. Once my seed is ripe, nothing that any gardener does hides from the librarian that it was at risk.
 
 ## Other rules
 - Dates are in UTC, and a range of dates includes both ends. Exactly the required distance is too close.
@@ -49,14 +47,16 @@
 - A warning names the variety at risk and the days, and only the reader's own side of the pair. A
   librarian sees every commitment and warning, but no plots or plantings of others.
 - Removing a planting removes its warnings. One that has begun stays with the commitment, and ends that
-  day. Withdrawing a commitment removes all of its warnings.
+  day. Withdrawing a commitment removes all of its warnings, even those that have begun.
 - A commitment that's withdrawn between its sowing day and ripeness becomes a planting, until its
   gardener removes that.
 - Each offer stands alone, so taking one may rule out others. Stock of the same age is in the order
   it was entered.
 - A variety's needs can't change (`in_use`) while it has a commitment that isn't past its ripe day.
   Its species never changes, and its stock can't be dated in the future.
-- A plot can't be changed. It can be removed once its crops are over, and they go with it.
+- A plot can't be changed. It can be removed once its crops are over (`in_use`) and none of its
+  commitments has a warning (`has_warning`), and they go with it. That holds for a librarian's own plot
+  too. Anyone else's plot gets 404, whatever it holds.
 - Species' names are unique whatever their case, spacing and invisible characters. Varieties' are
   unique in their species just as they're typed, so "Delicata" and "delicata" are kept apart as two.
 - A gardener may have 20 plots, with 500 current crops in each, and may send each server 1,000

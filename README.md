@@ -45,7 +45,7 @@ Ann registers a plot and takes up the offer. Then she plans some other squash, a
 | `GET`, `POST /plantings`, `DELETE /plantings/:id` | its gardener | `variety_id`, `flowers_from` and `flowers_until` are optional. A new one's reply has its `warnings` |
 | `GET /offers` | any account | Oldest stock first, with the first safe sowing day in each of the caller's plots |
 | `POST /commitments` | its gardener | `plants` defaults to the minimum. A refusal is 409, with the `code` `too_few_plants`, `out_of_season`, `no_room` or `would_cross` |
-| `GET /commitments`, `DELETE /commitments/:id` | its gardener, librarian | |
+| `GET /commitments`, `DELETE /commitments/:id` | its gardener, librarian | From its ripe day on, only a librarian may remove one that has a warning. Its gardener gets 409 `has_warning`, and its plot can't be removed either |
 | `GET /warnings` | both gardeners, librarian | Newest first. `?commitment_id=` narrows them |
 
 A list has `items`, and a `next` to pass as `?after=` if there are more. `?limit=` is at most 100. A
@@ -104,6 +104,8 @@ serializable, or it could race past the checks on plantings' threats and warning
   made-up neighborhoods around the world, as the days pass and crops are removed. That's all that
   checks who is shown a warning, what's left of one, and what a withdrawn commitment leaves behind,
   apart from some examples.
+- That no route lets a gardener remove or change a warning on ripe seed. The database doesn't know who
+  is asking, so it doesn't check that.
 - That requests at the same time, even to two servers, can't get around a rule.
 - That nothing sent to another gardener or a librarian depends on a plot's address or its place in its
   square, or on which square it's in, beyond whether it's too close. How long a reply takes isn't

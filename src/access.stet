@@ -229,6 +229,11 @@ pub fn visible_warnings(user: MaybeStaff<Text>) -> sql.Rows<Warning> {
   warnings_about(visible_commitments(user), Plantings.readable(user.caller.owner()))
 }
 
+pub fn own_warned_commitments(gardener: SignedIn<Text>) -> sql.Rows<Commitments> {
+  Commitments.readable(gardener.owner())
+    .where("exists (select 1 from {Warnings.rows()} where warning.commitment_id = commitment.id)")
+}
+
 pub fn warnings_from_own_plantings(
   gardener: SignedIn<Text>,
 ) -> sql.Writable<Warnings, sql.Everyone> {

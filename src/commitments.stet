@@ -12,6 +12,7 @@ import ./api { Paging }
 import ./growing { Area, PlantCount }
 import ./renewal { Approval, Refusal, Site }
 import ./sites
+import ./warnings
 
 pub fn add_routes(edit router: http.Router<Text>) {
   router.read("GET /commitments", list_commitments)
@@ -98,6 +99,10 @@ fn save(edit tx: Tx, gardener: SignedIn<Text>, plot_id: Int, approval: Approval)
 // their gardener removes that. It needs no warnings, as it threatens no more than it did.
 fn withdraw(user: MaybeStaff<Text>, edit tx: Tx, id: Int) {
   today = api.today()
+  if user.staff is none {
+    warnings.keep_those_on_ripe_seed(edit tx, user.caller, "id = {id}", today)
+  }
+
   still_growing = tx.one<Leftover>("""
     select *, id as withdrawn_commitment_id, ripe_on as clear_on
     from {access.visible_commitments(user)}

@@ -13,6 +13,7 @@ import ./growing { Area }
 import ./place { Latitude, Longitude }
 import ./season { Season }
 import ./sites
+import ./warnings
 
 pub fn add_routes(edit router: http.Router<Text>) {
   router.read("GET /plots", list_plots)
@@ -72,10 +73,12 @@ fn create_plot(gardener: SignedIn<Text>, edit tx: Tx, new: NewPlot) -> Created<P
 
 // Its past crops go with it.
 fn remove_plot(gardener: SignedIn<Text>, edit tx: Tx, id: Int) {
+  today = api.today()
   ground = sites.own_ground(edit tx, gardener, id)
-  if not sites.calendar_of(edit tx, gardener, ground, api.today()).crops.is_empty() {
+  if not sites.calendar_of(edit tx, gardener, ground, today).crops.is_empty() {
     fail error.conflict("That plot has crops that aren't over.", code: "in_use")
   }
 
+  warnings.keep_those_on_ripe_seed(edit tx, gardener, "plot_id = {id}", today)
   tx.must_change("delete from {access.own_plots(gardener)} where id = {id}")
 }

@@ -1,12 +1,13 @@
 // A planting that threatens a commitment is accepted, since the library can't forbid it and needs
 // to know of it. Both gardeners are warned instead. A commitment is only approved if nothing
 // threatens it, so new plantings are the only source of warnings.
+import error
 import sql { Row }
 import time { Date }
 import server/db { Page, Tx }
 import server/http { MaybeStaff, SignedIn }
 import server/verbs { Verbs }
-import ./access { Warning }
+import ./access { Commitments, Warning }
 import ./api { Paging }
 import ./crossing { Bloom }
 import ./sites
@@ -89,4 +90,21 @@ pub fn end(edit tx: Tx, gardener: SignedIn<Text>, planting_id: Int, today: Date)
     update {warnings} set at_risk_until = {today}
     where planting_id = {planting_id} and at_risk_until > {today}
     """)
+}
+
+// A commitment's warnings go with it, and they're all that tells the librarian that its seed may be
+// crossed. So this fails if one of the gardener's commitments that's `leaving` is warned and ripe.
+pub fn keep_those_on_ripe_seed(
+  edit tx: Tx,
+  gardener: SignedIn<Text>,
+  leaving: sql.Where<Commitments>,
+  today: Date,
+) {
+  warned = access.own_warned_commitments(gardener).where(leaving)
+  if tx.one<Int>("select id from {warned} where ripe_on <= {today} limit 1") is not none {
+    fail error.conflict(
+      "Only a librarian may remove a ripe commitment that has a warning.",
+      code: "has_warning",
+    )
+  }
 }

@@ -117,3 +117,57 @@ test "a gardener who tidies up can't erase the warning on their ripe seed" {
     expect warnings_of(librarian()) == "[\{{shared_part},\"commitment_id\":1}]"
   })
 }
+
+test "a warned commitment is its gardener's to withdraw until its ripe day, and then a librarian's" {
+  with_server(() => {
+    Neighbors { ann, bo, plan } = neighbors()
+    id = added(plant(bo, plan))
+    day = each("2027-08-28", "2027-08-29", "2031-01-01")
+    scenes.skip_to(day)
+    if each(true, false) { expect bo.delete("/plantings/{id}").status() == 204 }
+    expect bo.delete("/commitments/1").status() == 404
+    for other in [bo, librarian()] { expect other.delete("/plots/1").status() == 404 }
+
+    if day == "2027-08-28" {
+      expect ann.delete("/commitments/1").status() == 204
+    } else {
+      expect refusal_code(ann.delete("/commitments/1")) == "has_warning"
+      expect refusal_code(ann.delete("/plots/1"))
+        == if day == "2027-08-29" { "in_use" } else { "has_warning" }
+      expect ann.get("/plantings").int_at("items.size") == 0
+      expect warnings_of(librarian()) == "[\{{shared_part},\"commitment_id\":1}]"
+      expect librarian().delete("/commitments/1").status() == 204
+    }
+
+    expect warnings_of(librarian()) == "[]"
+  })
+}
+
+test "a librarian's own plot stays until they've removed its warned commitment" {
+  with_server(() => {
+    (keeper, species_id) = (librarian(), add_species())
+    plot_id = add_plot(keeper)
+    id = added(commit(keeper, plot_id, add_variety(species_id, "Delicata")))
+    _ = added(plant(keeper, Plan { plot_id, species_id }))
+    scenes.skip_to("2027-10-01")
+    expect refusal_code(keeper.delete("/plots/{plot_id}")) == "has_warning"
+    expect keeper.delete("/plots/{add_plot(keeper)}").status() == 204
+    expect keeper.delete("/commitments/{id}").status() == 204
+    expect keeper.delete("/plots/{plot_id}").status() == 204
+  })
+}
+
+test "when ripe seed is warned as its gardener tidies up, a warning that was raised stays" {
+  with_server(() => {
+    Neighbors { ann, bo, plan } = neighbors()
+    scenes.skip_to("2027-08-30")
+    path = each("/commitments/1", "/plots/1")
+    replies = simulate(only: [], () => tasks.map_index(2, i => {
+      if i == 0 { plant(bo, plan) } else { ann.delete(path) }
+    }))
+
+    raised = replies[0].int_at("warnings.size")
+    expect (raised, replies[1].status()) is (0, 204) | (1, 409)
+    expect librarian().get("/warnings").int_at("items.size") == raised
+  })
+}

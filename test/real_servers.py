@@ -49,14 +49,15 @@ def add_plot(gardener, latitude, area_m2=2_500):
     return add(gardener, "/plots", {**plot, "latitude": latitude, "longitude": 7})["id"]
 
 
-def add_variety(species_id, name, stock_harvested_on="2020-09-01", days_to_last_flower=730):
+def add_variety(species_id, name, stock_harvested_on="2020-09-01", **other_needs):
     needs = {
         "min_plants": 125_000,
         "area_per_plant_m2": 0.01,
         "days_to_first_flower": 0,
-        "days_to_last_flower": days_to_last_flower,
+        "days_to_last_flower": 730,
         "days_to_maturity": 730,
         "isolation_m": 50_000,
+        **other_needs,
     }
     variety = {"species_id": species_id, "name": name, "stock_harvested_on": stock_harvested_on}
     return add(LIBRARIAN, "/varieties", {**variety, "needs": needs})["id"]
@@ -121,6 +122,26 @@ def race_withdrawals():
             statuses = sorted(pool.map(withdraw, range(4)))
         assert statuses == [204, 404, 404, 404], statuses
     assert len(call(gardener, "/plantings")[1]["items"]) == 10
+
+
+def race_warnings_against_tidying_up():
+    """Ripe seed is either withdrawn before a planting can warn it, or stays with its warning."""
+    species_id = add(LIBRARIAN, "/species", {"name": "Lepidium sativum"})["id"]
+    variety_id = add_variety(species_id, "Cress", days_to_last_flower=0, days_to_maturity=0)
+    keeper, neighbor = add_gardener(), add_gardener()
+    for latitude in range(20):
+        plots = [add_plot(gardener, latitude) for gardener in [keeper, neighbor]]
+        today = str(datetime.now(timezone.utc).date())
+        body = {"plot_id": plots[0], "variety_id": variety_id, "sow_on": today}
+        commitment_id = add(keeper, "/commitments", body)["id"]
+        crop = {"plot_id": plots[1], "species_id": species_id, "area_m2": 1, "sow_on": today}
+
+        with ThreadPoolExecutor(2) as pool:
+            planted = pool.submit(add, neighbor, "/plantings", {**crop, "clear_on": day(9)})
+            withdrawn = pool.submit(call, keeper, f"/commitments/{commitment_id}", None, 1, "DELETE")
+        kept = call(LIBRARIAN, f"/warnings?commitment_id={commitment_id}")[1]["items"]
+        outcome = (len(planted.result()["warnings"]), withdrawn.result()[0], len(kept))
+        assert outcome in [(0, 204, 0), (1, 409, 1)], outcome
 
 
 def fill_the_quotas():
@@ -199,6 +220,7 @@ try:
     fill_the_quotas()
     race_plantings_against_commitments()
     race_withdrawals()
+    race_warnings_against_tidying_up()
     search_a_busy_town()
 finally:
     for server in servers:
