@@ -1,8 +1,8 @@
 import keys
 import server/scenarios
 import ./scenes {
-  Plan, add_gardener, add_plot, add_species, add_variety, added, commit, plant, refusal_code,
-  with_server,
+  Plan, add_gardener, add_plot, add_species, add_variety, added, commit, librarian, plant,
+  refusal_code, with_server,
 }
 
 with scenarios, Keys, keys.KeyChecks = scenes.server_keys()
@@ -88,5 +88,19 @@ test "a plot can't be removed until its crops are over" {
     scenes.skip_to("2027-10-01")
     expect ann.delete("/plots/{plot_id}").status() == 204
     expect ann.get("/plantings").int_at("items.size") == 0
+  })
+}
+
+test "a librarian can find and remove a planting whose mistyped year blocks its species" {
+  with_server(() => {
+    (ann, bo, corn) = (add_gardener("ann"), add_gardener("bo"), add_species("Zea mays"))
+    (plot_id, variety_id) = (add_plot(ann), add_variety(corn, "Bloody Butcher"))
+    plan = Plan { plot_id: add_plot(bo, north_m: 110), species_id: corn, clear_on: "2207-10-01" }
+    id = added(plant(bo, plan))
+    expect refusal_code(commit(ann, plot_id, variety_id)) == "would_cross"
+
+    expect librarian().get("/plantings").int_at("items.size") == 1
+    expect librarian().delete("/plantings/{id}").status() == 204
+    _ = added(commit(ann, plot_id, variety_id))
   })
 }
