@@ -348,15 +348,9 @@ fn Run.try_planting(edit self) {
 
 fn Run.remove_crop(edit self) {
   gone = @rng.choice(@model.crops) else return
-  owner = @owner(gone.plot)
-  if gone.isolation_m is none {
-    @model.remove(gone)
-    expect owner.delete("/plantings/{gone.id}").status() == 204
-    return
-  }
-
-  is_librarian = @rng.below(2) == 0
-  reply = (if is_librarian { librarian() } else { owner }).delete("/commitments/{gone.id}")
+  (owner, is_librarian) = (@owner(gone.plot), @rng.below(2) == 0)
+  list = if gone.isolation_m is none { "plantings" } else { "commitments" }
+  reply = (if is_librarian { librarian() } else { owner }).delete("/{list}/{gone.id}")
   if not is_librarian and @model.is_ripe_and_warned(gone) {
     expect scenes.refusal_code(reply) == "has_warning"
     return
@@ -364,7 +358,7 @@ fn Run.remove_crop(edit self) {
 
   expect reply.status() == 204
   @model.remove(gone)
-  if gone.in_ground.0 <= @model.today <= gone.in_ground.1 {
+  if gone.isolation_m is not none and gone.in_ground.0 <= @model.today <= gone.in_ground.1 {
     plantings = owner.get("/plantings")
     id = plantings.int_at("items.{plantings.int_at("items.size") - 1}.id")
     @model.add(Crop { ..gone, id, isolation_m: none })
@@ -442,6 +436,35 @@ fn Crop.as_listed(self) -> Text {
   "{@id}: {@area} m² in {@plot + 1} of {(@variety else -1) + 1} {dates.join(" ")}"
 }
 
+// A librarian or a gardener searches by species, by day, by both or by neither. A gardener's id is
+// their position plus two.
+fn Run.compare_search(edit self) {
+  reader = if @rng.below(2) == 0 { none } else { some(@rng.below(@gardeners.size)) }
+  var query = "limit=100"
+  var found = @model.crops.filter(crop => {
+    crop.isolation_m is none and (reader is none or reader == @model.plots[crop.plot].gardener)
+  })
+
+  if @rng.below(2) == 0 {
+    species = @rng.below(2)
+    query.add("&species_id={species + 1}")
+    found.retain(crop => crop.species == species)
+  }
+
+  if @rng.below(2) == 0 {
+    day = @model.today - 8 + @rng.below(24)
+    query.add("&flowering_on={date(day)}")
+    found.retain(crop => crop.flowering.0 <= day <= crop.flowering.1)
+  }
+
+  client = if reader is some(who) { @gardeners[who] } else { librarian() }
+  listed = json.parse(client.get("/plantings?{query}").body)
+    .at("items")
+    .items()
+    .map(crop => (crop.at("id").int(), crop.at("gardener_id").int()))
+  expect listed == found.map(crop => (crop.id, @model.plots[crop.plot].gardener + 2))
+}
+
 fn Run.compare(edit self) {
   @model.check_rules()
   for who, gardener in @gardeners {
@@ -457,6 +480,7 @@ fn Run.compare(edit self) {
     == own.filter(crop => crop.isolation_m is none).map(crop => crop.as_listed())
   expect listed_crops(@gardeners[who], "commitments", "ripe_on")
     == own.filter(crop => crop.isolation_m is not none).map(crop => crop.as_listed())
+  @compare_search()
 }
 
 // A run lasts about a month. One that begins on day 290 sees in the new year, and day 365 is

@@ -104,3 +104,33 @@ test "a librarian can find and remove a planting whose mistyped year blocks its 
     _ = added(commit(ann, plot_id, variety_id))
   })
 }
+
+test "whatever planting is in a gardener's way, a librarian can clear it, and no other gardener can" {
+  with_server(() => {
+    (ann, bo, squash) = (add_gardener("ann"), add_gardener("bo"), add_species())
+    (delicata, acorn) = (add_variety(squash, "Delicata"), add_variety(squash, "Acorn"))
+    (plot_id, plan) = (add_plot(ann), Plan { plot_id: add_plot(bo, 110), species_id: squash })
+    id = added(commit(bo, plan.plot_id, acorn))
+    scenes.skip_to("2027-05-01")
+    expect bo.delete("/commitments/{id}").status() == 204  // Its plants are the first of them.
+    for other in [
+      Plan { ..copy plan, variety_id: acorn },
+      Plan { ..copy plan, sow_on: "1900-01-01", clear_on: "9999-12-31" },
+      Plan { ..copy plan, flowers_from: "2027-07-01", flowers_until: "2027-07-01" },
+    ] {
+      _ = added(plant(bo, other))
+    }
+
+    search = "/plantings?species_id={squash}&flowering_on=2027-07-01"
+    for left in reverse 1..=4 {
+      expect refusal_code(commit(ann, plot_id, delicata)) == "would_cross"
+      found = librarian().get(search)
+      expect found.int_at("items.size") == left and ann.get(search).int_at("items.size") == 0
+      path = "/plantings/{found.int_at("items.0.id")}"
+      expect ann.delete(path).status() == 404
+      expect librarian().delete(path).status() == 204
+    }
+
+    _ = added(commit(ann, plot_id, delicata))
+  })
+}
