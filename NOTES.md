@@ -22,9 +22,6 @@
   Nothing counts packets, and a variety is still offered once someone has taken it on.
 - **Biennials.** Every day from sowing to ripe seed has to be in the plot's season, so a variety that
   overwinters only fits a plot whose season is the whole year.
-- **May a librarian remove a planting?** None can see or remove another's, short of signing in as its
-  gardener. So one that's mistyped or abandoned blocks its species nearby until its last flower,
-  which may be in the year 9999.
 
 ## Rules that must always hold
 1. Two varieties that can cross are never approved within the required distance while their flowering
@@ -33,7 +30,8 @@
    from sowing until the seed is ripe.
 3. My seed has time to ripen before my season ends.
 4. When a new planting threatens my commitment, I'm warned, and so is whoever planted it.
-5. No other gardener is shown my address or coordinates, or can change what I've registered.
+5. No reply gives anyone else my address or coordinates, even a librarian's. No other gardener can see
+   or remove my plantings, or change anything that I've registered.
 6. I'm offered just the varieties that I could safely renew, with the oldest stock first.
 7. Once my seed is ripe, nothing that any gardener does hides from the librarian that it was at risk.
 
@@ -45,11 +43,14 @@
 - A planting is never refused for being a threat, but is refused (`no_room`) if it would overfill its
   plot on any of its days, even a past one. It may be in the ground already, but can't be over.
 - A warning names the variety at risk and the days, and only the reader's own side of the pair. A
-  librarian sees every commitment and warning, but no plots or plantings of others.
-- Removing a planting removes its warnings. One that has begun stays with the commitment, and ends that
-  day. Withdrawing a commitment removes all of its warnings, even those that have begun.
+  librarian sees every commitment, planting and warning, but no plot of another's, and a warning
+  doesn't tell them which of another's plantings raised it.
+- Removing a planting removes its warnings, whoever does it. One that has begun stays with the
+  commitment, and ends that day. Withdrawing a commitment removes all of its warnings, even those that
+  have begun.
+- An empty `?species_id=` or `?flowering_on=` is malformed, and gets 400.
 - A commitment that's withdrawn between its sowing day and ripeness becomes a planting, until its
-  gardener removes that.
+  gardener or a librarian removes that.
 - Each offer stands alone, so taking one may rule out others. Stock of the same age is in the order
   it was entered.
 - A variety's needs can't change (`in_use`) while it has a commitment that isn't past its ripe day.

@@ -42,7 +42,8 @@ Ann registers a plot and takes up the offer. Then she plans some other squash, a
 | `POST /species`, `POST /varieties` | librarian | |
 | `PATCH /varieties/:id` | librarian | Changes `name`, `needs` or `stock_harvested_on`, as when fresh seed comes in |
 | `GET`, `POST /plots`, `DELETE /plots/:id` | its gardener | `address` is optional. A new plot may have up to 2,500 m², so register a field as several |
-| `GET`, `POST /plantings`, `DELETE /plantings/:id` | its gardener | `variety_id`, `flowers_from` and `flowers_until` are optional. A new one's reply has its `warnings` |
+| `POST /plantings` | its gardener | `variety_id`, `flowers_from` and `flowers_until` are optional. The reply has its `warnings` |
+| `GET /plantings`, `DELETE /plantings/:id` | its gardener, librarian | Each has its `gardener_id`. `?species_id=` and `?flowering_on=DATE` narrow them, as to find one that's in a neighbor's way |
 | `GET /offers` | any account | Oldest stock first, with the first safe sowing day in each of the caller's plots |
 | `POST /commitments` | its gardener | `plants` defaults to the minimum. A refusal is 409, with the `code` `too_few_plants`, `out_of_season`, `no_room` or `would_cross` |
 | `GET /commitments`, `DELETE /commitments/:id` | its gardener, librarian | From its ripe day on, only a librarian may remove one that has a warning. Its gardener gets 409 `has_warning`, and its plot can't be removed either |
@@ -110,7 +111,8 @@ serializable, or it could race past the checks on plantings' threats and warning
 - That nothing sent to another gardener or a librarian depends on a plot's address or its place in its
   square, or on which square it's in, beyond whether it's too close. How long a reply takes isn't
   compared.
-- That gardeners can't read or change each other's plots, plantings or commitments.
+- That gardeners can't read or change each other's plots, plantings or commitments, and that a
+  librarian can find and remove any planting.
 
 With 5,000 varieties of 100 species and 40,000 plantings within 30 km, a page of offers for 20 plots
 took 0.5 s, or 1.1 s if some variety needs 50 km. A commitment took about 5 ms and a planting 2 ms.

@@ -136,6 +136,20 @@ pub fn own_plantings(gardener: SignedIn<Text>) -> sql.Writable<Plantings> {
   Plantings.writable(gardener.owner())
 }
 
+// A librarian sees everyone's plantings, and a gardener only their own.
+pub fn visible_plantings(user: MaybeStaff<Text>) -> sql.Rows<Plantings> {
+  if user.staff is some(librarian) { return Plantings.whole().for_staff(librarian).read_only() }
+  Plantings.readable(user.caller.owner())
+}
+
+pub fn delete_planting(user: MaybeStaff<Text>, id: Int) -> sql.Statement {
+  if user.staff is some(librarian) {
+    return "delete from {Plantings.whole().for_staff(librarian)} where id = {id}"
+  }
+
+  "delete from {own_plantings(user.caller)} where id = {id}"
+}
+
 // ## Commitments
 
 pub type Commitments {}
@@ -199,7 +213,8 @@ pub data Warning is Json, Row {
   at_risk_from: Date,
   at_risk_until: Date,
 
-  // Each of these is there only if the reader may see that row.
+  // The first is there if the reader may see that commitment, and the second if it's their
+  // planting.
   commitment_id: Int?,
   planting_id: Int?,
 }
@@ -238,6 +253,12 @@ pub fn warnings_from_own_plantings(
   gardener: SignedIn<Text>,
 ) -> sql.Writable<Warnings, sql.Everyone> {
   Warnings.rows().where("planting_id in (select id from {Plantings.readable(gardener.owner())})")
+}
+
+pub fn warnings_from_visible_plantings(
+  user: MaybeStaff<Text>,
+) -> sql.Writable<Warnings, sql.Everyone> {
+  Warnings.rows().where("planting_id in (select id from {visible_plantings(user)})")
 }
 
 // ## Other gardeners' rows

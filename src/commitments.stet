@@ -96,7 +96,7 @@ fn save(edit tx: Tx, gardener: SignedIn<Text>, plot_id: Int, approval: Approval)
 }
 
 // Plants that are in the ground go on shedding pollen, so they stay on record as a planting, until
-// their gardener removes that. It needs no warnings, as it threatens no more than it did.
+// someone removes that. It needs no warnings, as it threatens no more than it did.
 fn withdraw(user: MaybeStaff<Text>, edit tx: Tx, id: Int) {
   today = api.today()
   if user.staff is none {

@@ -5,7 +5,7 @@ import json { Json }
 import sql { Row }
 import time { Date }
 import server/db { Page, Tx }
-import server/http { Created, SignedIn }
+import server/http { Created, MaybeStaff, SignedIn }
 import server/rate
 import server/row
 import server/verbs { Verbs }
@@ -25,6 +25,7 @@ pub fn add_routes(edit router: http.Router<Text>) {
 
 data Planting is Json, Row {
   id: Int,
+  gardener_id: Int,
   plot_id: Int,
   species_id: Int,
   variety_id: Int?,
@@ -35,8 +36,20 @@ data Planting is Json, Row {
   flowers_until: Date,
 }
 
-fn list_plantings(gardener: SignedIn<Text>, paging: Paging) -> Page<Planting> {
-  db.page<Planting>(access.own_plantings(gardener), "id", paging.page())
+data Filter { species_id: Int? = none, flowering_on: Date? = none }
+Filter is http.Query { null_is_none = false }
+
+fn list_plantings(user: MaybeStaff<Text>, filter: Filter, paging: Paging) -> Page<Planting> {
+  var rows = access.visible_plantings(user)
+  if filter.species_id is some(id) { rows = rows.where("species_id = {id}") }
+  if filter.flowering_on is some(day) {
+    // Nothing is sown that early, and Postgres would refuse a day in the year 0.
+    rows = rows.where(
+      if day < api.earliest_date { "false" } else { "{day} between flowers_from and flowers_until" }
+    )
+  }
+
+  db.page<Planting>(rows, "id", paging.page())
 }
 
 // What's left out is taken at its most harmful: a variety that the library doesn't have, which
@@ -130,7 +143,7 @@ fn check_species(edit tx: Tx, new: NewPlanting) {
   }
 }
 
-fn remove_planting(gardener: SignedIn<Text>, edit tx: Tx, id: Int) {
-  warnings.end(edit tx, gardener, id, api.today())
-  tx.must_change("delete from {access.own_plantings(gardener)} where id = {id}")
+fn remove_planting(user: MaybeStaff<Text>, edit tx: Tx, id: Int) {
+  warnings.end(edit tx, user, id, api.today())
+  tx.must_change(access.delete_planting(user, id))
 }

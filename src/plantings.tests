@@ -7,7 +7,7 @@ import ./scenes {
 
 with scenarios, Keys, keys.KeyChecks = scenes.server_keys()
 
-test "a planting is only for its gardener to add, see or remove" {
+test "no other gardener can add, see or remove a gardener's planting" {
   with_server(() => {
     (ann, bo) = (add_gardener("ann"), add_gardener("bo"))
     plan = Plan { plot_id: add_plot(ann), species_id: add_species() }
@@ -132,5 +132,39 @@ test "whatever planting is in a gardener's way, a librarian can clear it, and no
     }
 
     _ = added(commit(ann, plot_id, delicata))
+  })
+}
+
+test "a librarian pages through everyone's plantings, and a malformed filter is refused" {
+  with_server(() => {
+    (gardeners, species_id) = (["ann", "bo"].map(name => add_gardener(name)), add_species())
+    plots = gardeners.map(gardener => add_plot(gardener))
+    for who in [1, 0, 1] {
+      reply = plant(gardeners[who], Plan { plot_id: plots[who], species_id })
+      expect reply.int_at("gardener_id") == who + 2
+    }
+
+    search = "/plantings?flowering_on=2027-09-30&limit=2"
+    first = librarian().get(search)
+    expect first.int_at("items.0.gardener_id") == 3 and first.int_at("items.1.gardener_id") == 2
+    rest = librarian().get("{search}&after={first.text_at("next")}")
+    expect rest.int_at("items.size") == 1 and rest.int_at("items.0.id") == 3
+
+    for reader in [librarian(), gardeners[0]] {
+      for day in ["0000-01-01", "1899-12-31", "2027-04-30", "2027-10-01", "9999-12-31"] {
+        expect reader.get("/plantings?flowering_on={day}").int_at("items.size") == 0
+      }
+
+      for id in [-1, 0, Int.max_value()] {
+        expect reader.get("/plantings?species_id={id}").int_at("items.size") == 0
+      }
+
+      for bad in ["", "soon", "1.5", "2027-02-30", "2027-6-1", "99999999999999999999"] {
+        for field in ["species_id", "flowering_on"] {
+          reply = reader.get("/plantings?{field}={bad}")
+          expect reply.status() == 400 and reply.text_at("field") == field
+        }
+      }
+    }
   })
 }

@@ -83,8 +83,8 @@ pub fn raise(
 
 // Taking a planting away ends its threat, but can't call back pollen that it has shed already. So a
 // warning that has begun stays, and ends today.
-pub fn end(edit tx: Tx, gardener: SignedIn<Text>, planting_id: Int, today: Date) {
-  warnings = access.warnings_from_own_plantings(gardener)
+pub fn end(edit tx: Tx, user: MaybeStaff<Text>, planting_id: Int, today: Date) {
+  warnings = access.warnings_from_visible_plantings(user)
   tx.execute("delete from {warnings} where planting_id = {planting_id} and at_risk_from > {today}")
   tx.execute("""
     update {warnings} set at_risk_until = {today}

@@ -86,6 +86,20 @@ test "a warning outlasts a planting that has shed pollen, and its plot" {
   })
 }
 
+test "when a planting's gardener and a librarian remove it at once, its warning ends just the same" {
+  with_server(() => {
+    Neighbors { ann, bo, plan } = neighbors()
+    (id, removers) = (added(plant(bo, plan)), [bo, librarian()])
+    scenes.skip_to("2027-07-12")
+    statuses = simulate(
+      only: [],
+      () => tasks.map_index(2, i => removers[i].delete("/plantings/{id}").status()),
+    )
+    expect statuses.sorted() == [204, 404]
+    expect ann.get("/warnings").text_at("items.0.at_risk_until") == "2027-07-12"
+  })
+}
+
 test "a planting that's registered late still warns of the days that are past" {
   with_server(() => {
     Neighbors { ann, bo, plan } = neighbors()
