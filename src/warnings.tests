@@ -185,3 +185,65 @@ test "when ripe seed is warned as its gardener tidies up, a warning that was rai
     expect librarian().get("/warnings").int_at("items.size") == raised
   })
 }
+
+// The scene's first day is 2027-03-01.
+test "from a mistyped year to a tidied plot, the librarian has the last word on warned seed" {
+  with_server(() => {
+    (ann, bo, corn) = (add_gardener("ann"), add_gardener("bo"), add_species("Zea mays"))
+    (quick, slow) = (scenes.add_quick_variety(corn), add_variety(corn, "Slow"))
+    field = added(ann.post("/plots", scenes.plot_body_at((10.0, 7.0), 2_500, scenes.all_year)))
+    garden = added(ann.post("/plots", scenes.plot_body_at((46.0, 7.0), 40, scenes.all_year)))
+    plot_id = added(bo.post("/plots", scenes.plot_body_at((46.001, 7.0), 40, scenes.all_year)))
+    plan = Plan { plot_id, species_id: corn, area_m2: 2 }
+
+    // Bo's planting warns Ann's seed, which is ripe at once.
+    ripe = "/commitments/{added(commit(ann, garden, quick, "2027-03-01"))}"
+    mistyped = plant(bo, Plan { ..copy plan, sow_on: "2027-03-01", clear_on: "2207-10-01" })
+    expect mistyped.int_at("warnings.size") == 1
+    expect refusal_code(ann.delete(ripe)) == "has_warning"
+    expect count(librarian(), "/commitments") == 1 and count(librarian(), "/warnings") == 1
+    expect count(ann, "/plantings") == 0
+    expect refusal_code(ann.delete("/plots/{garden}")) == "in_use"
+
+    // It blocks her next crop too, and only the librarian can find it.
+    expect refusal_code(commit(ann, garden, slow, "2027-03-11")) == "would_cross"
+    search = "/plantings?flowering_on=2207-10-01"
+    found = librarian().get(search)
+    expect found.int_at("items.size") == 1 and found.int_at("items.0.id") == added(mistyped)
+    expect found.int_at("items.0.gardener_id") == 3
+    for private in ["Quince", "46.001", "address", "latitude", "longitude"] {
+      expect not found.body.contains(private)
+    }
+
+    expect count(librarian(), "/plantings?flowering_on=2207-10-02") == 0
+    expect count(librarian(), "{search}&species_id={add_species()}") == 0
+    expect librarian().get("/plantings?flowering_on=soon").status() == 400
+    expect count(ann, search) == 0 and ann.delete("/plantings/{added(mistyped)}").status() == 404
+
+    // The librarian removes it, and the warning stays.
+    expect librarian().delete("/plantings/{added(mistyped)}").status() == 204
+    expect count(bo, "/plantings") == 0
+    kept = warnings_of(librarian())
+    expect kept.contains(`"at_risk_from":"2027-03-01","at_risk_until":"2027-03-01"`)
+    expect warnings_of(ann) == kept
+    unripe = "/commitments/{added(commit(ann, garden, slow, "2027-03-11"))}"
+
+    // Seed that isn't ripe is withdrawn with its warning.
+    _ = added(plant(bo, Plan { ..copy plan, sow_on: "2027-03-21", clear_on: "2027-09-17" }))
+    expect count(librarian(), "/warnings") == 2
+    expect ann.delete(unripe).status() == 204 and warnings_of(librarian()) == kept
+
+    // The plot can go once the librarian has removed the ripe commitment.
+    scenes.skip_to("2027-03-02")
+    expect refusal_code(ann.delete(ripe)) == "has_warning"
+    expect refusal_code(ann.delete("/plots/{garden}")) == "has_warning"
+    expect librarian().delete(ripe).status() == 204 and warnings_of(librarian()) == "[]"
+    expect ann.delete("/plots/{garden}").status() == 204
+
+    // Ripe seed with no warning is withdrawn as before.
+    expect ann.delete("/commitments/{added(commit(ann, field, quick, "2027-03-02"))}").status()
+      == 204
+  })
+}
+
+fn count(user: TestClient, list: Str) -> Int { user.get(list).int_at("items.size") }
