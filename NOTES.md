@@ -1,27 +1,7 @@
 # Notes
 
 ## Open questions about the spec
-- **How much may a gardener learn of where another is?** Any answer that depends on distance lets
-  someone home in on a garden, by registering plots around it. So a plot's neighbors are judged only
-  by the square of about 110 m that each lies in. A gardener can find that square with about 30
-  trial plots, unseen by its owner, and in open country it may hold one house. Larger squares or a
-  limit on new plots would make that harder. The price is caution: plots up to about 340 m beyond the
-  required distance can be treated as too close, even if one gardener has both.
-- **Is a librarian trusted with addresses?** None is shown to one. But a librarian hands out tokens, so
-  can sign in as any gardener and read their plots. The gardener's own token then stops working.
-  To rule that out, gardeners would need a sign-in that a librarian can't reset.
-- **Which plants can cross?** We take it to be different varieties of one species, from a list that
-  the librarian keeps. Species that cross with each other have to be entered as one. One that's listed
-  under two names, such as "Fragaria x ananassa" and "Fragaria × ananassa", hides crosses, and no
-  route merges them.
-- **When does a variety flower?** The spec has the librarian enter no flowering dates and no spacing,
-  though its rules need both. So a variety also has its days to first and last flower, and an area
-  for each plant.
-- **Who approves?** The service does, at once, if the rules allow it. The librarian can cancel.
-- **What is dwindling?** Every variety is offered, and those with the oldest stock come first.
-  Nothing counts packets, and a variety is still offered once someone has taken it on.
-- **Biennials.** Every day from sowing to ripe seed has to be in the plot's season, so a variety that
-  overwinters only fits a plot whose season is the whole year.
+None.
 
 ## Rules that must always hold
 1. Two varieties that can cross are never approved within the required distance while their flowering
@@ -36,6 +16,14 @@
 7. Once my seed is ripe, nothing that any gardener does hides from the librarian that it was at risk.
 
 ## Other rules
+- Neighbors are judged by the square of about 110 m that each plot lies in. So plots up to about 340 m
+  beyond the required distance can be treated as too close, even if one gardener has both.
+- Relatives are different varieties of one listed species.
+- A variety has its days to first and last flower, and an area for each plant.
+- The service approves a commitment at once, if the rules allow it. A librarian can cancel it.
+- Every variety is offered, oldest stock first. Nothing counts packets, and a variety is still offered
+  once someone has taken it on.
+- A librarian is trusted to hand out tokens. Known limits, such as what that allows, are in README.md.
 - Dates are in UTC, and a range of dates includes both ends. Exactly the required distance is too close.
 - Between two commitments, the larger distance counts. Against a planting, only the commitment's does.
 - A planting with no `variety_id` is taken to cross with every variety of its species. One with no

@@ -3,7 +3,7 @@
 A seed library's HTTP service, on Postgres. A librarian lists varieties and what each needs.
 Gardeners register plots and planting plans, are offered the varieties that they could safely renew,
 and commit to some. Both sides are warned when a new planting threatens a commitment. NOTES.md has the
-open questions and the smaller rules.
+rules.
 
 ## Running it
 `stet build` writes tmp/main, which needs Postgres 14 or later. This runs it on a development
@@ -56,6 +56,15 @@ write that's repeated with the same `idempotency-key` header is done once, apart
 - Distance is between the points that plots are registered at, and not between their edges. A plot
   that's long and narrow, or a large one from before the limit of 2,500 m², can have plants much
   nearer to a neighbor than its point is.
+- Neighbors are judged by squares of about 110 m. With about 30 trial plots, a gardener can find the
+  square that another's plot is in, unseen by them. In open country it may hold just one house.
+- No route shows a librarian another's address or coordinates. But a librarian is trusted to hand out
+  tokens, and could sign in with a gardener's new one. The gardener's own token then stops working.
+- It's the librarian's job to list each species once, in one spelling, and to list species that cross
+  with each other as one. Crosses between "Fragaria x ananassa" and "Fragaria × ananassa" would be
+  missed, and no route merges them.
+- Every day from sowing to ripe seed has to be in season, so a biennial only fits a plot whose season
+  is the whole year.
 
 ## What's proved
 The proofs are about decisions, given the rows that were loaded. None can see into SQL, so they stop
