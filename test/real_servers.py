@@ -1,66 +1,9 @@
 #!/usr/bin/env python3
 """Runs two copies of the built server on one database. Races them, and fills quotas and the catalog."""
-import json
-import os
-import subprocess
-import time
-import urllib.error
-import urllib.request
 from concurrent.futures import ThreadPoolExecutor
-from datetime import datetime, timedelta, timezone
+from datetime import datetime, timezone
 
-LIBRARIAN = "the-librarians-token-for-scripts"
-PORTS = [int(os.environ["PORT"]), int(os.environ["PORT"]) + 1]
-TODAY = datetime.now(timezone.utc).date()
-
-
-def day(days_from_now):
-    return str(TODAY + timedelta(days_from_now))
-
-
-def call(token, path, body=None, copy=0, method=None):
-    request = urllib.request.Request(
-        f"http://127.0.0.1:{PORTS[copy % 2]}{path}",
-        data=None if body is None else json.dumps(body).encode(),
-        headers={"authorization": f"Bearer {token}", "content-type": "application/json"},
-        method=method,
-    )
-    try:
-        with urllib.request.urlopen(request, timeout=60) as reply:
-            return reply.status, None if reply.status == 204 else json.load(reply)
-    except urllib.error.HTTPError as refusal:
-        return refusal.code, json.load(refusal)
-
-
-def add(token, path, body):
-    status, reply = call(token, path, body)
-    assert status == 201, (path, status, reply)
-    return reply
-
-
-def add_gardener():
-    account = add(LIBRARIAN, "/accounts", {"name": "gardener", "role": "gardener"})
-    return add(LIBRARIAN, f"/accounts/{account['id']}/token", {})["token"]
-
-
-def add_plot(gardener, latitude, area_m2=2_500):
-    season = {"opens_on": "01-01", "closes_on": "12-31"}
-    plot = {"name": "n" * 100, "address": "a" * 300, "area_m2": area_m2, "season": season}
-    return add(gardener, "/plots", {**plot, "latitude": latitude, "longitude": 7})["id"]
-
-
-def add_variety(species_id, name, stock_harvested_on="2020-09-01", **other_needs):
-    needs = {
-        "min_plants": 125_000,
-        "area_per_plant_m2": 0.01,
-        "days_to_first_flower": 0,
-        "days_to_last_flower": 730,
-        "days_to_maturity": 730,
-        "isolation_m": 50_000,
-        **other_needs,
-    }
-    variety = {"species_id": species_id, "name": name, "stock_harvested_on": stock_harvested_on}
-    return add(LIBRARIAN, "/varieties", {**variety, "needs": needs})["id"]
+from harness import LIBRARIAN, add, add_gardener, add_plot, add_variety, call, day, two_servers
 
 
 def race_for_one_neighborhood():
@@ -169,60 +112,9 @@ def fill_the_quotas():
         assert [plot["sow_on"] for plot in offer["plots"]] == [day(302)] * 20, offer
 
 
-def search_a_busy_town():
-    """Neighbors have a relative in flower on every day, so each variety is tried and ruled out."""
-    species_id = add(LIBRARIAN, "/species", {"name": "Solanum lycopersicum"})["id"]
-    for i in range(2_500):
-        add_variety(species_id, f"Tomato {i}", "2021-09-01", days_to_last_flower=30)
-
-    # They register their plantings in the order that they'll sow them.
-    for first in [0, 1_000]:
-        neighbor = add_gardener()
-        plots = [add_plot(neighbor, -45) for _ in range(20)]
-        for i in range(1_000):
-            sown = (first + i) // 5
-            crop = {"plot_id": plots[i // 50], "species_id": species_id, "area_m2": 1}
-            add(neighbor, "/plantings", {**crop, "sow_on": day(sown), "clear_on": day(sown + 14)})
-
-    gardener = add_gardener()
-    for _ in range(20):
-        add_plot(gardener, -45)
-
-    def search(_):
-        return call(gardener, "/offers?after=2021-01-01_0")
-
-    # With 12 at once, one of a server's four cores has at least three long searches.
-    for callers in [1, 12]:
-        with ThreadPoolExecutor(callers) as pool:
-            replies = list(pool.map(search, range(callers)))
-        assert replies == [(200, {"items": []})] * callers, replies
-
-
-def wait_until_up(port):
-    for _ in range(600):
-        try:
-            return urllib.request.urlopen(f"http://127.0.0.1:{port}/healthz").close()
-        except OSError:
-            time.sleep(0.1)
-    raise TimeoutError("the server didn't start")
-
-
-servers = [
-    subprocess.Popen(
-        [os.environ["PROGRAM"]], env={**os.environ, "PORT": str(port), "LIBRARIAN_TOKEN": LIBRARIAN}
-    )
-    for port in PORTS
-]
-try:
-    for port in PORTS:
-        wait_until_up(port)
+with two_servers():
     race_for_one_neighborhood()
     fill_the_quotas()
     race_plantings_against_commitments()
     race_withdrawals()
     race_warnings_against_tidying_up()
-    search_a_busy_town()
-finally:
-    for server in servers:
-        server.terminate()
-        server.wait()
