@@ -12,8 +12,13 @@ None.
 4. When a new planting threatens my commitment, I'm warned, and so is whoever planted it.
 5. No reply gives anyone else my address or coordinates, even a librarian's. No other gardener can see
    or remove my plantings, or change anything that I've registered.
-6. I'm offered just the varieties that I could safely renew, with the oldest stock first.
+6. I'm offered just the varieties that I could safely renew, oldest stock first, by the date that I'm
+   shown.
 7. Once my seed is ripe, nothing that any gardener does hides from the librarian that it was at risk.
+8. No harvest dates the library's stock unless a librarian accepted it, with the minimum number of
+   plants, after its latest warning, and despite any that it has.
+9. No other gardener can see or change my harvests, and no harvest tells anyone where my plot is. All
+   that a neighbor can do to one is raise a warning, by registering a planting that threatens its seed.
 
 ## Other rules
 - Neighbors are judged by the square of about 110 m that each plot lies in. So plots up to about 340 m
@@ -21,8 +26,20 @@ None.
 - Relatives are different varieties of one listed species.
 - A variety has its days to first and last flower, and an area for each plant.
 - The service approves a commitment at once, if the rules allow it. A librarian can cancel it.
-- Every variety is offered, oldest stock first. Nothing counts packets, and a variety is still offered
-  once someone has taken it on.
+- Nothing counts packets. A variety that's taken is still offered, unless `?taken=false` leaves it
+  out, and anyone may commit to it.
+- A variety's `renewals` counts everyone's commitments that are under way, the reader's too. One with a
+  harvest is under way while that's pending, and one without through the 60th day after its ripe day.
+- A variety's stock has the latest of the date that a librarian last gave it and the ripe days of its
+  accepted harvests. A `PATCH` that names the date sets the librarian's, even to the one that's shown.
+- A commitment has one harvest, which its gardener may report any time from its ripe day on, and correct
+  while it's pending. A report's refusals come in the order 404, 400, `not_ripe`, `decided`.
+- A librarian may decide any harvest, even their own, and decide it again. The minimum that counts is
+  the variety's at that moment, so raising it later leaves an accepted harvest accepted.
+- Each new warning sends an accepted harvest back to pending, and leaves a rejected one rejected.
+  Removing the planting undoes neither that nor `at_risk`.
+- Only a librarian may remove a commitment that has a harvest, and not while that's pending
+  (`has_harvest`, after `has_warning`). The harvest stays, with `at_risk` as it was, and can be decided.
 - A librarian is trusted to hand out tokens. Known limits, such as what that allows, are in README.md.
 - Dates are in UTC, and a range of dates includes both ends. Exactly the required distance is too close.
 - Between two commitments, the larger distance counts. Against a planting, only the commitment's does.
@@ -36,7 +53,8 @@ None.
 - Removing a planting removes its warnings, whoever does it. One that has begun stays with the
   commitment, and ends that day. Withdrawing a commitment removes all of its warnings, even those that
   have begun.
-- An empty `?species_id=` or `?flowering_on=` is malformed, and gets 400.
+- An empty `?species_id=`, `?flowering_on=`, `?taken=`, `?status=` or `?variety_id=` is malformed, and
+  gets 400.
 - A commitment that's withdrawn between its sowing day and ripeness becomes a planting, until its
   gardener or a librarian removes that.
 - Each offer stands alone, so taking one may rule out others. Stock of the same age is in the order
@@ -44,8 +62,8 @@ None.
 - A variety's needs can't change (`in_use`) while it has a commitment that isn't past its ripe day.
   Its species never changes, and its stock can't be dated in the future.
 - A plot can't be changed. It can be removed once its crops are over (`in_use`) and none of its
-  commitments has a warning (`has_warning`), and they go with it. That holds for a librarian's own plot
-  too. Anyone else's plot gets 404, whatever it holds.
+  commitments has a warning (`has_warning`) or a harvest (`has_harvest`), and they go with it. That holds
+  for a librarian's own plot too. Anyone else's plot gets 404, whatever it holds.
 - Species' names are unique whatever their case, spacing and invisible characters. Varieties' are
   unique in their species just as they're typed, so "Delicata" and "delicata" are kept apart as two.
 - A gardener may have 20 plots, with 500 current crops in each, and may send each server 1,000
