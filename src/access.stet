@@ -261,6 +261,28 @@ pub fn warnings_from_visible_plantings(
   Warnings.rows().where("planting_id in (select id from {visible_plantings(user)})")
 }
 
+// ## Harvests
+
+pub type Harvests {}
+
+Harvests is tables.OfMember {
+  name = "harvest"
+  member_column = "gardener_id"
+  refers_to = [tables.by<Commitments>("commitment_id")]
+  outlives = ["commitment_id"]
+  fixed = ["commitment_id", "variety_id", "ripe_on"]
+}
+
+pub fn own_harvests(gardener: SignedIn<Text>) -> sql.Writable<Harvests> {
+  Harvests.writable(gardener.owner())
+}
+
+// A librarian sees everyone's harvests, and a gardener only their own.
+pub fn visible_harvests(user: MaybeStaff<Text>) -> sql.Rows<Harvests> {
+  if user.staff is some(librarian) { return Harvests.whole().for_staff(librarian).read_only() }
+  Harvests.readable(user.caller.owner())
+}
+
 // ## Other gardeners' rows
 // These columns are all that one gardener's request can read of another's. They leave out who the
 // gardener is, and the plot's name, address and coordinates. package.stet keeps them to sites.stet.

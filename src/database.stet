@@ -412,6 +412,23 @@ pub Migrations is db.Schema {
         """,
     ),
     db_rules.drop("plot_is_in_its_square"),
+    db.step(
+      "create_harvest",
+      """
+        create table harvest (
+          id bigserial primary key,
+          commitment_id bigint unique references commitment on delete set null,
+          gardener_id bigint not null references account,
+          variety_id bigint not null references variety,
+          plants integer not null check (plants >= 0),
+          ripe_on date not null,
+          at_risk boolean not null,
+          status text not null check (status in ('pending', 'accepted', 'rejected')));
+        create index harvest_by_gardener on harvest (gardener_id, id);
+        create index harvest_by_status on harvest (status, id);
+        create index harvest_by_variety on harvest (variety_id, status, ripe_on)
+        """,
+    ),
   ]
 }
 

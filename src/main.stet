@@ -13,6 +13,7 @@ import ./accounts
 import ./catalog
 import ./commitments
 import ./database
+import ./harvests
 import ./offers
 import ./plantings
 import ./plots
@@ -25,6 +26,7 @@ fn add_routes(edit router: http.Router<Text>) {
   plantings.add_routes(edit router)
   commitments.add_routes(edit router)
   warnings.add_routes(edit router)
+  harvests.add_routes(edit router)
   offers.add_routes(edit router)
   router.health("/healthz", () => true)
 }

@@ -29,12 +29,36 @@ fn set_up_crops(gardener: TestClient, name: Str) -> Customer {
   Customer { people: [gardener], staff: [librarian()] }
 }
 
-// The gardener also has warned seed that ripened yesterday, in a plot with nothing growing.
+fn first_sowing_day(gardener: TestClient, variety_id: Int) -> Text {
+  page = gardener.get("/offers")
+  for i in 0..page.int_at("items.size") {
+    if page.int_at("items.{i}.variety.id") == variety_id {
+      return page.text_at("items.{i}.plots.0.sow_on")
+    }
+  }
+
+  panic("the variety is offered")
+}
+
+// The variety has to be ripe on the day that it's sown.
+fn report_harvests(gardener: TestClient, variety_id: Int) {
+  plot_id = added(gardener.post("/plots", plot_body_at((47.0, 7.0), season: scenes.all_year)))
+  today = first_sowing_day(gardener, variety_id)
+  for _ in 0..2 {
+    _ = added(scenes.report(gardener, added(commit(gardener, plot_id, variety_id, today)), 20))
+  }
+
+  _ = gardener.get("/harvests?after={gardener.get("/harvests?limit=1").text_at("next")}")
+}
+
+// The gardener also has warned seed that ripened yesterday, in a plot with nothing growing, and has
+// reported two harvests from another.
 fn set_up_with_crossed_seed(name: Str) -> Customer {
   (gardener, species_id) = (add_gardener(name), add_species("Corn of {name}"))
   variety_id = scenes.add_quick_variety(species_id)
+  report_harvests(gardener, variety_id)
   plot_id = added(gardener.post("/plots", plot_body_at((46.0, 7.0), season: scenes.all_year)))
-  today = gardener.get("/offers").text_at("items.0.plots.0.sow_on")
+  today = first_sowing_day(gardener, variety_id)
   _ = added(commit(gardener, plot_id, variety_id, today))
   _ = added(plant(gardener, Plan { plot_id, species_id, sow_on: today, clear_on: today }))
   scenarios.move_clock(24h)
@@ -54,10 +78,21 @@ test "each route keeps gardeners apart, and none lets them hide a warning on rip
     :shared("/varieties/*"),
     :shared_reply("GET /offers"),  // It shows the catalog. The next test covers the rest of it.
     :shared_input("POST /commitments", "variety_id"),
+    :shared_input("POST /commitments/:id/harvest", "plants"),  // It's a count, and not an id.
     :shared_input("POST /plantings", "species_id"),
     :shared_input("POST /plantings", "variety_id"),
     :untested("/accounts/*"),  // Only a librarian can call these, as accounts.tests shows.
   ])
+}
+
+// Her plot and her commitment are the first.
+fn harvest_anns_seed(ann: TestClient, bo: TestClient) {
+  scenes.skip_to("2027-08-29")
+  _ = added(scenes.report(ann, 1, 20))
+  for (other, status) in [(bo, 404), (librarian(), 404), (anonymous(), 401)] {
+    expect scenes.report(other, 1, 20).status() == status
+    expect other.delete("/plots/1").status() == status
+  }
 }
 
 // Ann's plot is at one corner of a square or the other. Bo and she threaten each other's seed, and
@@ -92,6 +127,7 @@ test "nothing that others are sent depends on a plot's address, or its place in 
     }
 
     expect warned.size == 2
+    harvest_anns_seed(ann, bo)
   })
 }
 
@@ -123,10 +159,15 @@ test "a warning or a refusal says nothing of which square the other plot is in" 
     expect scenes.refusal_code(commit(bo, near, acorn, "2027-06-01")) == "would_cross"
     expect bo.delete("/plots/{plot_id}").status() == 404
     expect bo.delete("/plots/{add_plot(bo)}").status() == 204
+    harvest_anns_seed(ann, bo)
   })
 }
 
-fn set_up_gardener(name: Str) -> Customer { set_up_crops(add_gardener(name), name) }
+fn set_up_gardener(name: Str) -> Customer {
+  gardener = add_gardener(name)
+  report_harvests(gardener, scenes.add_quick_variety(add_species("Corn of {name}")))
+  set_up_crops(gardener, name)
+}
 
 test "no sequence of requests gets a 500" (seed: request_search.Seed) {
   set_time_limit(5m)

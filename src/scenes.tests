@@ -173,3 +173,10 @@ pub fn commit(
   if plants is some(count) { body = body.put("plants", count) }
   gardener.post("/commitments", body.finish())
 }
+
+pub fn report(gardener: TestClient, commitment_id: Int, plants: Int) -> Reply {
+  gardener.post(
+    "/commitments/{commitment_id}/harvest",
+    json.object().put("plants", plants).finish(),
+  )
+}

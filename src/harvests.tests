@@ -1,0 +1,126 @@
+import keys
+import tasks
+import server/scenarios { TestClient }
+import ./scenes {
+  Plan, add_gardener, add_plot, add_species, add_variety, added, commit, librarian, plant,
+  refusal_code, with_server,
+}
+
+with scenarios, Keys, keys.KeyChecks = scenes.server_keys()
+
+// Commitment 1 is Ann's 24 plants of variety 1, which needs 20. Bo's plan would threaten them.
+data Neighbors { ann: TestClient, bo: TestClient, plan: Plan }
+
+const ripe_day: Str = "2027-08-29"
+
+fn neighbors_on(day: Str) -> Neighbors {
+  (ann, bo, squash) = (add_gardener("ann"), add_gardener("bo"), add_species())
+  _ = added(commit(ann, add_plot(ann), add_variety(squash, "Delicata"), plants: 24))
+  plan = Plan { plot_id: add_plot(bo, north_m: 800), species_id: squash }
+  scenes.skip_to(day)
+  Neighbors { ann, bo, plan }
+}
+
+fn listed(user: TestClient, query: Str = "") -> List<Harvest> {
+  json.decode_strict<List<Harvest>>(user.get("/harvests{query}").json_at("items"))
+}
+
+fn listed_ids(user: TestClient, query: Str = "") -> List<Int> {
+  listed(user, query).map(harvest => harvest.id)
+}
+
+test "a harvest is reported from its ripe day on, by its gardener alone" {
+  with_server(() => {
+    Neighbors { ann, bo, plan: _ } = neighbors_on("2027-08-28")
+    expect refusal_code(scenes.report(ann, 1, 20)) == "not_ripe"
+
+    scenes.skip_to(each(ripe_day, "2031-01-01"))
+    for other in [bo, librarian()] {
+      for body in [`{"plants": 20}`, `{"plants": 25}`, `{}`] {
+        expect other.post("/commitments/1/harvest", body).status() == 404
+      }
+    }
+
+    expect scenes.report(ann, 2, 20).status() == 404
+    reply = scenes.report(ann, 1, 20)
+    expect reply.status() == 201
+    expect reply.body
+      == `{"id":1,"commitment_id":1,"gardener_id":2,"variety_id":1,"plants":20,`
+        + `"ripe_on":"2027-08-29","at_risk":false,"status":"pending"}`
+  })
+}
+
+test "a report has from no plants to all of them, and a second one corrects the first" {
+  with_server(() => {
+    ann = neighbors_on(ripe_day).ann
+    expect added(scenes.report(ann, 1, 24)) == 1
+    corrected = scenes.report(ann, 1, 0)
+    expect corrected.status() == 200 and corrected.int_at("plants") == 0
+    for plants in ["-1", "25", "9223372036854775807", "1.5", "null", `"20"`] {
+      reply = ann.post("/commitments/1/harvest", "\{\"plants\": {plants}}")
+      expect reply.status() == 400 and reply.text_at("field") == "plants"
+    }
+
+    expect ann.post("/commitments/1/harvest", `{"plants": 20, "status": "accepted"}`).status()
+      == 400
+    expect ann.get("/harvests").json_at("items") == "[{corrected.body}]"
+  })
+}
+
+test "a harvest is at risk if its own commitment was warned, even by a planting that has gone" {
+  with_server(() => {
+    Neighbors { ann, bo, plan } = neighbors_on("2027-05-01")
+    far = added(commit(ann, add_plot(ann, north_m: -5_000), 1))
+    planting_id = added(plant(bo, plan))
+    scenes.skip_to(ripe_day)
+    if each(true, false) { expect bo.delete("/plantings/{planting_id}").status() == 204 }
+    expect scenes.report(ann, 1, 20).json_at("at_risk") == "true"
+    expect scenes.report(ann, far, 20).json_at("at_risk") == "false"
+  })
+}
+
+test "harvests are listed newest first, to their gardener and the librarian" {
+  with_server(() => {
+    Neighbors { ann, bo, plan } = neighbors_on("2027-05-01")
+    corn = add_variety(add_species("Zea mays"), "Bloody Butcher")
+    (bos, anns) = (added(commit(bo, plan.plot_id, corn)), added(commit(ann, 1, corn)))
+    scenes.skip_to(ripe_day)
+    for (gardener, id) in [(ann, anns), (bo, bos), (ann, 1)] {
+      _ = added(scenes.report(gardener, id, 20))
+    }
+
+    expect listed_ids(ann) == [3, 1] and listed_ids(bo) == [2]
+    expect listed_ids(librarian()) == [3, 2, 1]
+    next = librarian().get("/harvests?limit=2").text_at("next")
+    expect listed_ids(librarian(), "?after={next}") == [1]
+
+    expect listed_ids(ann, "?variety_id={corn}") == [1]
+    expect listed_ids(librarian(), "?variety_id={corn}&status=pending") == [2, 1]
+    expect listed_ids(librarian(), "?variety_id={corn}&status=accepted").is_empty()
+    for bad in ["status=", "status=ripe", "status=Pending", "variety_id=", "variety_id=corn"] {
+      expect ann.get("/harvests?{bad}").status() == 400
+    }
+  })
+}
+
+test "reports that are sent at once make one harvest" {
+  with_server(() => {
+    ann = neighbors_on(ripe_day).ann
+    statuses =
+      simulate(only: [], () => tasks.map_index(3, i => scenes.report(ann, 1, 20 + i).status()))
+    expect statuses.sorted() == [200, 200, 201]
+    expect listed_ids(ann).size == 1
+  })
+}
+
+test "a report that's retried gets its first reply, and doesn't undo a correction" {
+  with_server(() => {
+    ann = neighbors_on(ripe_day).ann
+    retrying = ann.with_header("idempotency-key", "k")
+    _ = simulate(only: [:lost_reply], () => scenes.report(retrying, 1, 20))
+    first = scenes.report(retrying, 1, 20)
+    expect first.status() == 201 and scenes.report(ann, 1, 22).status() == 200
+    expect scenes.report(retrying, 1, 20).body == first.body
+    expect listed(ann).map(harvest => harvest.plants) == [22]
+  })
+}
