@@ -279,8 +279,12 @@ pub fn own_harvests(gardener: SignedIn<Text>) -> sql.Writable<Harvests> {
 
 // A librarian sees everyone's harvests, and a gardener only their own.
 pub fn visible_harvests(user: MaybeStaff<Text>) -> sql.Rows<Harvests> {
-  if user.staff is some(librarian) { return Harvests.whole().for_staff(librarian).read_only() }
+  if user.staff is some(librarian) { return all_harvests(librarian).read_only() }
   Harvests.readable(user.caller.owner())
+}
+
+pub fn all_harvests(librarian: Staff<Text>) -> sql.Writable<Harvests, sql.Everyone> {
+  Harvests.whole().for_staff(librarian)
 }
 
 // ## Other gardeners' rows

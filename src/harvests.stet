@@ -4,15 +4,16 @@ import json { Json }
 import sql { Row }
 import time { Date }
 import server/db { Page, Tx }
-import server/http { Created, MaybeStaff, Reply, SignedIn }
+import server/http { Created, MaybeStaff, Reply, SignedIn, Staff }
 import server/row
 import server/verbs { Verbs }
-import ./access
+import ./access { Variety }
 import ./api { Paging }
 
 pub fn add_routes(edit router: http.Router<Text>) {
   router.read("GET /harvests", list_harvests)
   router.change("POST /commitments/:id/harvest", report)
+  router.change("POST /harvests/:id/decision", decide)
 }
 
 type Status = pending | accepted | rejected
@@ -66,6 +67,10 @@ fn report(gardener: SignedIn<Text>, edit tx: Tx, id: Int, body: http.Later<Repor
   before = tx.one<Harvest>("select * from {harvests} where commitment_id = {id}")
     else return Reported { harvest: add(edit tx, gardener, crop, plants), is_new: true }
 
+  if before.status != :pending {
+    fail error.conflict("A librarian has decided that harvest.", code: "decided")
+  }
+
   corrected = Harvest { ..before, plants }
   tx.save(harvests, before, corrected)
   Reported { harvest: corrected, is_new: false }
@@ -79,4 +84,48 @@ fn add(edit tx: Tx, gardener: SignedIn<Text>, crop: SeedCrop, plants: Int) -> Ha
     values ({crop.id}, {crop.variety_id}, {plants}, {crop.ripe_on}, {at_risk}, {Status.pending})
     returning *
     """))
+}
+
+data Decision is Json { accept: Bool, despite_warnings: Bool = false }
+type Refusal = too_few_plants | at_risk
+
+fn Harvest.decided(self, decision: Decision, variety: Variety) -> Harvest {
+  claim if not decision.accept {
+    succeeds and result == Harvest { ..self, status: :rejected }
+  } else if @plants < variety.needs.min_plants {
+    fails Refusal.too_few_plants
+  } else if @at_risk and not decision.despite_warnings {
+    fails Refusal.at_risk
+  } else {
+    succeeds and result == Harvest { ..self, status: :accepted }
+  }
+
+  // The library never takes in seed from too few plants, or seed that may be crossed unawares.
+  claim if succeeds and result.status == :accepted {
+    decision.accept
+      and result.plants >= variety.needs.min_plants
+      and (decision.despite_warnings or not result.at_risk)
+  }
+
+  if not decision.accept { return Harvest { ..self, status: :rejected } }
+  if @plants < variety.needs.min_plants { fail Refusal.too_few_plants }
+  if @at_risk and not decision.despite_warnings { fail Refusal.at_risk }
+  Harvest { ..self, status: :accepted }
+}
+
+fn decide(librarian: Staff<Text>, edit tx: Tx, id: Int, decision: Decision) -> Harvest {
+  harvests = access.all_harvests(librarian)
+  before = error.found(tx.find<Harvest>(harvests, id))
+  variety = row.required(tx.find<Variety>(access.varieties(), before.variety_id))
+  after = before.decided(decision, variety) catch reason { fail explain(reason) }
+  tx.save(harvests, before, after)
+  after
+}
+
+fn explain(reason: Refusal) -> error.Error {
+  match reason {
+    :too_few_plants => error.conflict("That's under the variety's minimum.", code: "too_few_plants")
+    :at_risk =>
+      error.conflict("That seed may be crossed, so it needs despite_warnings.", code: "at_risk")
+  }
 }

@@ -2,8 +2,8 @@ import keys
 import tasks
 import server/scenarios { TestClient }
 import ./scenes {
-  Plan, add_gardener, add_plot, add_species, add_variety, added, commit, librarian, plant,
-  refusal_code, with_server,
+  Plan, accept, reject, add_gardener, add_plot, add_species, add_variety, added, commit, librarian,
+  plant, refusal_code, with_server,
 }
 
 with scenarios, Keys, keys.KeyChecks = scenes.server_keys()
@@ -122,5 +122,74 @@ test "a report that's retried gets its first reply, and doesn't undo a correctio
     expect first.status() == 201 and scenes.report(ann, 1, 22).status() == 200
     expect scenes.report(retrying, 1, 20).body == first.body
     expect listed(ann).map(harvest => harvest.plants) == [22]
+  })
+}
+
+// The newest harvest's status, and whether it's at risk.
+fn standing() -> (Status, Bool) {
+  newest = listed(librarian())[0]
+  (newest.status, newest.at_risk)
+}
+
+test "a librarian decides a harvest, and can decide again, but its gardener can't correct it" {
+  with_server(() => {
+    Neighbors { ann, bo, plan: _ } = neighbors_on(ripe_day)
+    id = added(scenes.report(ann, 1, 20))
+    path = "/harvests/{id}/decision"
+    for gardener in [ann, bo] {
+      expect gardener.post(path, `{"accept": true}`).status() == 403
+    }
+
+    for bad in [`{}`, `{"accept": "yes"}`, `{"accept": true, "despite_warnings": 1}`] {
+      expect librarian().post(path, bad).status() == 400
+    }
+
+    expect accept(id + 1).status() == 404 and standing() == (:pending, false)
+    for status in ["accepted", "accepted", "rejected", "rejected", "accepted"] {
+      reply = if status == "accepted" { accept(id) } else { reject(id) }
+      expect reply.status() == 200 and reply.text_at("status") == status
+      expect refusal_code(scenes.report(ann, 1, 21)) == "decided"
+      expect ann.get("/harvests?status={status}").json_at("items") == "[{reply.body}]"
+    }
+  })
+}
+
+test "accepting needs enough plants, and then a word about any warnings" {
+  with_server(() => {
+    Neighbors { ann, bo, plan } = neighbors_on(ripe_day)
+    _ = added(plant(bo, plan))
+    id = added(scenes.report(ann, 1, 19))
+    for despite in [false, true] { expect refusal_code(accept(id, despite)) == "too_few_plants" }
+    expect scenes.report(ann, 1, 20).status() == 200
+    expect refusal_code(accept(id)) == "at_risk" and standing() == (:pending, true)
+
+    expect reject(id).status() == 200
+    expect refusal_code(accept(id)) == "at_risk" and standing() == (:rejected, true)
+    expect accept(id, despite_warnings: true).status() == 200
+    expect refusal_code(accept(id)) == "at_risk" and standing() == (:accepted, true)
+  })
+}
+
+test "the minimum that counts is the variety's when the harvest is accepted" {
+  with_server(() => {
+    id = added(scenes.report(neighbors_on("2027-08-30").ann, 1, 19))
+    expect librarian().patch("/varieties/1", `{"needs": {"min_plants": 19}}`).status() == 200
+    expect accept(id).status() == 200
+    expect librarian().patch("/varieties/1", `{"needs": {"min_plants": 20}}`).status() == 200
+    expect refusal_code(accept(id)) == "too_few_plants" and standing() == (:accepted, false)
+  })
+}
+
+test "a correction that races a decision can't get too few plants accepted" {
+  with_server(() => {
+    ann = neighbors_on(ripe_day).ann
+    id = added(scenes.report(ann, 1, 20))
+    statuses = simulate(only: [], () => tasks.map_index(2, i => {
+      if i == 0 { scenes.report(ann, 1, 19).status() } else { accept(id).status() }
+    }))
+
+    harvest = listed(ann)[0]
+    expect (statuses[0], statuses[1], harvest.plants, harvest.status) is (200, 409, 19, :pending)
+      | (409, 200, 20, :accepted)
   })
 }

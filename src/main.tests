@@ -44,10 +44,11 @@ fn first_sowing_day(gardener: TestClient, variety_id: Int) -> Text {
 fn report_harvests(gardener: TestClient, variety_id: Int) {
   plot_id = added(gardener.post("/plots", plot_body_at((47.0, 7.0), season: scenes.all_year)))
   today = first_sowing_day(gardener, variety_id)
-  for _ in 0..2 {
-    _ = added(scenes.report(gardener, added(commit(gardener, plot_id, variety_id, today)), 20))
-  }
+  ids = [20, 19].map(plants => {
+    added(scenes.report(gardener, added(commit(gardener, plot_id, variety_id, today)), plants))
+  })
 
+  expect scenes.accept(ids[0]).status() == 200
   _ = gardener.get("/harvests?after={gardener.get("/harvests?limit=1").text_at("next")}")
 }
 
@@ -68,7 +69,11 @@ fn set_up_with_crossed_seed(name: Str) -> Customer {
     from warning join commitment on commitment.id = commitment_id
     where ripe_on < current_date order by warning.id
     """
-  Customer { ..set_up_crops(gardener, name), never_changes: [([gardener], warnings_on_ripe_seed)] }
+  Customer {
+    ..set_up_crops(gardener, name),
+    staff_only: ["/harvests/:id/decision"],
+    never_changes: [([gardener], warnings_on_ripe_seed)],
+  }
 }
 
 test "each route keeps gardeners apart, and none lets them hide a warning on ripe seed" {
@@ -88,7 +93,8 @@ test "each route keeps gardeners apart, and none lets them hide a warning on rip
 // Her plot and her commitment are the first.
 fn harvest_anns_seed(ann: TestClient, bo: TestClient) {
   scenes.skip_to("2027-08-29")
-  _ = added(scenes.report(ann, 1, 20))
+  id = added(scenes.report(ann, 1, 20))
+  expect scenes.accept(id, despite_warnings: true).status() == 200
   for (other, status) in [(bo, 404), (librarian(), 404), (anonymous(), 401)] {
     expect scenes.report(other, 1, 20).status() == status
     expect other.delete("/plots/1").status() == status

@@ -180,3 +180,13 @@ pub fn report(gardener: TestClient, commitment_id: Int, plants: Int) -> Reply {
     json.object().put("plants", plants).finish(),
   )
 }
+
+pub fn accept(harvest_id: Int, despite_warnings: Bool = false) -> Reply {
+  var body = json.object().put("accept", true)
+  if despite_warnings { body = body.put("despite_warnings", true) }
+  librarian().post("/harvests/{harvest_id}/decision", body.finish())
+}
+
+pub fn reject(harvest_id: Int) -> Reply {
+  librarian().post("/harvests/{harvest_id}/decision", `{"accept": false}`)
+}
