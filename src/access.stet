@@ -287,6 +287,17 @@ pub fn all_harvests(librarian: Staff<Text>) -> sql.Writable<Harvests, sql.Everyo
   Harvests.whole().for_staff(librarian)
 }
 
+// Marks the harvests that a gardener's planting has warned as at risk, and has those that were
+// accepted decided again. It's the only write that one gardener's request makes to another's rows.
+pub fn reopen_warned_harvests(gardener: SignedIn<Text>, planting_id: Int) -> sql.Statement {
+  warnings = warnings_from_own_plantings(gardener).where("planting_id = {planting_id}")
+  """
+    update {Harvests.whole().shared()}
+    set at_risk = true, status = case status when 'accepted' then 'pending' else status end
+    where commitment_id in (select warning.commitment_id from {warnings})
+    """
+}
+
 // ## Other gardeners' rows
 // These columns are all that one gardener's request can read of another's. They leave out who the
 // gardener is, and the plot's name, address and coordinates. package.stet keeps them to sites.stet.

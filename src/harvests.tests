@@ -193,3 +193,73 @@ test "a correction that races a decision can't get too few plants accepted" {
       | (409, 200, 20, :accepted)
   })
 }
+
+test "each late warning sends an accepted harvest back, and a rejected one stays rejected" {
+  with_server(() => {
+    Neighbors { ann, bo, plan } = neighbors_on(ripe_day)
+    id = added(scenes.report(ann, 1, 20))
+    expect accept(id).status() == 200
+    expect plant(bo, Plan { ..copy plan, variety_id: 1 }).int_at("warnings.size") == 0
+    expect standing() == (:accepted, false)
+
+    planting_id = added(plant(bo, plan))
+    expect standing() == (:pending, true)
+    expect bo.delete("/plantings/{planting_id}").status() == 204
+    expect standing() == (:pending, true) and scenes.report(ann, 1, 21).status() == 200
+
+    expect accept(id, despite_warnings: true).status() == 200
+    _ = added(plant(ann, Plan { ..copy plan, plot_id: 1 }))
+    expect standing() == (:pending, true)
+
+    expect reject(id).status() == 200
+    _ = added(plant(bo, plan))
+    expect standing() == (:rejected, true)
+  })
+}
+
+test "a late warning puts a harvest at risk whatever its status, and leaves others alone" {
+  with_server(() => {
+    Neighbors { ann, bo, plan } = neighbors_on("2027-05-01")
+    far_plot = add_plot(ann, north_m: -5_000)
+    _ = (added(commit(ann, 1, 1)), added(commit(ann, far_plot, 1)))
+    scenes.skip_to(ripe_day)
+    for id in 1..=3 { expect added(scenes.report(ann, id, 20)) == id }
+    _ = added(plant(bo, Plan { ..copy plan, plot_id: add_plot(bo, north_m: -5_000) }))
+    expect reject(2).status() == 200 and accept(3, despite_warnings: true).status() == 200
+
+    _ = added(plant(bo, plan))
+    expect listed(ann).map(harvest => (harvest.status, harvest.at_risk))
+      == [(:accepted, true), (:rejected, true), (:pending, true)]
+  })
+}
+
+test "a report or a decision that races a late warning leaves the harvest pending and at risk" {
+  with_server(() => {
+    Neighbors { ann, bo, plan } = neighbors_on(ripe_day)
+    is_reported = each(true, false)
+    if is_reported { _ = added(scenes.report(ann, 1, 20)) }
+    _ = simulate(only: [], () => tasks.map_index(2, i => {
+      if i == 0 {
+        added(plant(bo, plan))
+      } else if is_reported {
+        accept(1).status()
+      } else {
+        added(scenes.report(ann, 1, 20))
+      }
+    }))
+
+    expect standing() == (:pending, true)
+  })
+}
+
+test "a decision that's retried doesn't pass over a warning that came since" {
+  with_server(() => {
+    Neighbors { ann, bo, plan } = neighbors_on(ripe_day)
+    path = "/harvests/{added(scenes.report(ann, 1, 20))}/decision"
+    retrying = librarian().with_header("idempotency-key", "k")
+    body = `{"accept": true, "despite_warnings": true}`
+    expect retrying.post(path, body).status() == 200
+    _ = added(plant(bo, plan))
+    expect retrying.post(path, body).status() == 200 and standing() == (:pending, true)
+  })
+}

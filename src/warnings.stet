@@ -67,7 +67,7 @@ fn warnings_for(planting_id: Int, source: Bloom, commitments: [(Int, Bloom)]) ->
 }
 
 // Saves a warning for each commitment that a new planting threatens, and returns them as its
-// gardener sees them.
+// gardener sees them. The seed may have been harvested already, if the planting is registered late.
 pub fn raise(
   edit tx: Tx,
   gardener: SignedIn<Text>,
@@ -76,6 +76,10 @@ pub fn raise(
 ) -> List<Warning> {
   raised = warnings_for(planting_id, source, sites.commitments_near(edit tx, source))
   _ = tx.insert_all(access.warnings_from_own_plantings(gardener), raised)
+  if not raised.is_empty() {
+    tx.execute(access.reopen_warned_harvests(gardener, planting_id))
+  }
+
   tx.all<Warning>("""
     select * from {access.own_warnings(gardener)} where planting_id = {planting_id} order by id
     """)
