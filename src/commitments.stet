@@ -10,6 +10,7 @@ import server/verbs { Verbs }
 import ./access { Leftover, Variety }
 import ./api { Paging }
 import ./growing { Area, PlantCount }
+import ./harvests
 import ./renewal { Approval, Refusal, Site }
 import ./sites
 import ./warnings
@@ -103,6 +104,7 @@ fn withdraw(user: MaybeStaff<Text>, edit tx: Tx, id: Int) {
     warnings.keep_those_on_ripe_seed(edit tx, user.caller, "id = {id}", today)
   }
 
+  harvests.check_commitment_may_go(edit tx, user, id)
   still_growing = tx.one<Leftover>("""
     select *, id as withdrawn_commitment_id, ripe_on as clear_on
     from {access.visible_commitments(user)}

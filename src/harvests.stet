@@ -129,3 +129,29 @@ fn explain(reason: Refusal) -> error.Error {
       error.conflict("That seed may be crossed, so it needs despite_warnings.", code: "at_risk")
   }
 }
+
+// Seed can only be warned while its commitment is there. So that's a librarian's to remove, once
+// they've decided its harvest.
+pub fn check_commitment_may_go(edit tx: Tx, user: MaybeStaff<Text>, commitment_id: Int) {
+  status = tx.one<Status>(
+    "select status from {access.visible_harvests(user)} where commitment_id = {commitment_id}"
+  ) else return
+  if user.staff is none or status == :pending { fail has_harvest() }
+}
+
+// A plot takes its commitments with it.
+pub fn check_plot_may_go(edit tx: Tx, gardener: SignedIn<Text>, plot_id: Int) {
+  harvested = tx.one<Int>("""
+    select harvest.id from {access.own_harvests(gardener)}
+    join {access.own_commitments(gardener)} on commitment.id = harvest.commitment_id
+    where plot_id = {plot_id} limit 1
+    """)
+  if harvested is not none { fail has_harvest() }
+}
+
+fn has_harvest() -> error.Error {
+  error.conflict(
+    "Only a librarian may remove a commitment that has a harvest, once that's decided.",
+    code: "has_harvest",
+  )
+}

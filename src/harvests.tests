@@ -263,3 +263,92 @@ test "a decision that's retried doesn't pass over a warning that came since" {
     expect retrying.post(path, body).status() == 200 and standing() == (:pending, true)
   })
 }
+
+test "a harvest's commitment is a librarian's to remove once it's decided, and holds its plot" {
+  with_server(() => {
+    Neighbors { ann, bo, plan: _ } = neighbors_on(ripe_day)
+    id = added(scenes.report(ann, 1, 20))
+    expect refusal_code(ann.delete("/plots/1")) == "in_use"
+    scenes.skip_to("2027-08-30")
+    for path in ["/commitments/1", "/plots/1"] {
+      expect refusal_code(ann.delete(path)) == "has_harvest" and bo.delete(path).status() == 404
+    }
+
+    expect refusal_code(librarian().delete("/commitments/1")) == "has_harvest"
+    expect ann.delete("/plots/{add_plot(ann)}").status() == 204
+
+    decided = json.decode<Harvest>((if each(true, false) { accept(id) } else { reject(id) }).body)
+    for path in ["/commitments/1", "/plots/1"] {
+      expect refusal_code(ann.delete(path)) == "has_harvest"
+    }
+
+    expect librarian().delete("/commitments/1").status() == 204
+    expect ann.delete("/plots/1").status() == 204
+    for user in [ann, librarian()] {
+      expect listed(user) == [Harvest { ..decided, commitment_id: none }]
+    }
+
+    expect scenes.report(ann, 1, 20).status() == 404
+  })
+}
+
+test "a harvest that outlasts its commitment keeps its risk, and gets no more warnings" {
+  with_server(() => {
+    Neighbors { ann, bo, plan } = neighbors_on("2027-08-30")
+    (id, is_warned) = (added(scenes.report(ann, 1, 20)), each(true, false))
+    if is_warned {
+      _ = added(plant(bo, plan))
+      for path in ["/commitments/1", "/plots/1"] {
+        expect refusal_code(ann.delete(path)) == "has_warning"
+      }
+    }
+
+    expect accept(id, despite_warnings: true).status() == 200
+    expect librarian().delete("/commitments/1").status() == 204
+    expect plant(bo, plan).int_at("warnings.size") == 0 and standing() == (:accepted, is_warned)
+
+    expect reject(id).status() == 200
+    if is_warned { expect refusal_code(accept(id)) == "at_risk" }
+    expect accept(id, despite_warnings: is_warned).status() == 200
+  })
+}
+
+test "a librarian's own plot stays until they've removed its harvested commitment" {
+  with_server(() => {
+    keeper = librarian()
+    _ = added(commit(keeper, add_plot(keeper), add_variety(add_species(), "Delicata")))
+    scenes.skip_to("2027-08-30")
+    expect accept(added(scenes.report(keeper, 1, 20))).status() == 200
+    expect refusal_code(keeper.delete("/plots/1")) == "has_harvest"
+    for path in ["/commitments/1", "/plots/1"] { expect keeper.delete(path).status() == 204 }
+  })
+}
+
+test "a report that races a removal either finds nothing or stops it" {
+  with_server(() => {
+    ann = neighbors_on("2027-08-30").ann
+    (remover, path) =
+      [(ann, "/commitments/1"), (librarian(), "/commitments/1"), (ann, "/plots/1")][each(0..3)]
+    statuses = simulate(only: [], () => tasks.map_index(2, i => {
+      if i == 0 { scenes.report(ann, 1, 20).status() } else { remover.delete(path).status() }
+    }))
+
+    expect (statuses[0], statuses[1], listed(ann).size) is (201, 409, 1) | (404, 204, 0)
+  })
+}
+
+test "a late warning that races a librarian's removal either finds nothing or stops it" {
+  with_server(() => {
+    Neighbors { ann, bo, plan } = neighbors_on("2027-08-30")
+    expect accept(added(scenes.report(ann, 1, 20))).status() == 200
+    replies = simulate(only: [], () => tasks.map_index(2, i => {
+      if i == 0 { plant(bo, plan) } else { librarian().delete("/commitments/1") }
+    }))
+
+    expect (replies[0].int_at("warnings.size"), replies[1].status(), standing()) is (
+      0,
+      204,
+      (:accepted, false),
+    ) | (1, 409, (:pending, true))
+  })
+}

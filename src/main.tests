@@ -57,11 +57,12 @@ fn report_harvests(gardener: TestClient, variety_id: Int) {
 fn set_up_with_crossed_seed(name: Str) -> Customer {
   (gardener, species_id) = (add_gardener(name), add_species("Corn of {name}"))
   variety_id = scenes.add_quick_variety(species_id)
-  report_harvests(gardener, variety_id)
   plot_id = added(gardener.post("/plots", plot_body_at((46.0, 7.0), season: scenes.all_year)))
   today = first_sowing_day(gardener, variety_id)
   _ = added(commit(gardener, plot_id, variety_id, today))
+  report_harvests(gardener, variety_id)
   _ = added(plant(gardener, Plan { plot_id, species_id, sow_on: today, clear_on: today }))
+  expect gardener.delete("/plots/{add_plot(gardener)}").status() == 204
   scenarios.move_clock(24h)
 
   warnings_on_ripe_seed: Sql = """

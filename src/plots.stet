@@ -10,6 +10,7 @@ import server/verbs { Verbs }
 import ./access { Plots }
 import ./api { Name, Paging }
 import ./growing { Area }
+import ./harvests
 import ./place { Latitude, Longitude }
 import ./season { Season }
 import ./sites
@@ -80,5 +81,6 @@ fn remove_plot(gardener: SignedIn<Text>, edit tx: Tx, id: Int) {
   }
 
   warnings.keep_those_on_ripe_seed(edit tx, gardener, "plot_id = {id}", today)
+  harvests.check_plot_may_go(edit tx, gardener, id)
   tx.must_change("delete from {access.own_plots(gardener)} where id = {id}")
 }
