@@ -1,6 +1,7 @@
 // Who is calling, and which rows they may reach. A statement takes each table from one of these
 // functions, and the library adds the owner's condition, so a handler can't forget it.
 
+import format
 import json { Json }
 import keys
 import sql { Row }
@@ -78,17 +79,14 @@ pub fn editable_species(librarian: Staff<Text>) -> sql.Writable<SpeciesList, sql
 
 pub type Varieties {}
 
-pub data Variety is Json, Row {
-  id: Id<Varieties>,
-  species_id: Int,
-  name: Name,
-  stock_harvested_on: Date,
-  needs: Needs,
-}
+pub data Variety is Json, Row { id: Id<Varieties>, species_id: Int, name: Name, needs: Needs }
+
+// This has the date that a librarian last gave, so it isn't Json. A reply shows a Stock instead.
+pub data Entry is Row { variety: Variety, stock_harvested_on: Date }
 
 Varieties is tables.Unowned {
   name = "variety"
-  Public = Variety
+  Public = Entry
   fixed = ["species_id"]
 }
 
@@ -97,7 +95,7 @@ pub Varieties is row_ids.Table {
   fn column() -> row_ids.Column { Varieties.whole().ids_in("id") }
 }
 
-pub fn varieties() -> sql.Rows<Variety> { Varieties.readable() }
+pub fn varieties() -> sql.Rows<Entry> { Varieties.readable() }
 
 pub fn editable_varieties(librarian: Staff<Text>) -> sql.Writable<Varieties, sql.Everyone> {
   Varieties.whole().for_staff(librarian)
@@ -298,9 +296,32 @@ pub fn reopen_warned_harvests(gardener: SignedIn<Text>, planting_id: Int) -> sql
     """
 }
 
+// ## The library's stock
+// Everyone's harvests go into this, and it says nothing of whose they are.
+
+// A variety, as every reply shows it.
+pub data Stock is Json, Row { variety: format.Flat<Variety>, stock_harvested_on: Date }
+
+data AnyHarvest is Row { variety_id: Int, ripe_on: Date }
+
+// The date is worked out on each read, so it falls back as soon as a harvest stops being accepted.
+pub fn stocks() -> sql.Rows<Stock> {
+  accepted = Harvests.whole().any_owner_read<AnyHarvest>("status = 'accepted'")
+  """
+    select id, species_id, name, min_plants, area_per_plant_m2,
+      days_to_first_flower, days_to_last_flower, days_to_maturity, isolation_m,
+      greatest(
+        stock_harvested_on,
+        (select max(ripe_on) from {accepted} where variety_id = variety.id)
+      ) as stock_harvested_on
+    from {varieties()}
+    """
+}
+
 // ## Other gardeners' rows
-// These columns are all that one gardener's request can read of another's. They leave out who the
-// gardener is, and the plot's name, address and coordinates. package.stet keeps them to sites.stet.
+// These columns are all else that one gardener's request can read of another's. They leave out who
+// the gardener is, and the plot's name, address and coordinates. package.stet keeps them to
+// sites.stet.
 
 pub data AnyPlot is Row { id: Int, square: Point }
 

@@ -7,7 +7,7 @@ import server/db { Page, Tx }
 import server/http { Created, SignedIn, Staff }
 import server/row
 import server/verbs { Verbs }
-import ./access { Species, Variety }
+import ./access { Entry, Species, Stock, Variety }
 import ./api { Name, Paging }
 import ./growing { Needs }
 
@@ -47,17 +47,17 @@ fn create_species(librarian: Staff<Text>, edit tx: Tx, new: NewSpecies) -> Creat
     """)))
 }
 
-fn list_varieties(_: SignedIn<Text>, paging: Paging) -> Page<Variety> {
-  db.page<Variety>(access.varieties(), "stock_harvested_on, id", paging.page())
+fn list_varieties(_: SignedIn<Text>, paging: Paging) -> Page<Stock> {
+  db.page<Stock>(access.stocks(), "stock_harvested_on, id", paging.page())
 }
 
 data NewVariety is Json { species_id: Int, name: Name, stock_harvested_on: Date, needs: Needs }
 
-fn create_variety(librarian: Staff<Text>, edit tx: Tx, new: NewVariety) -> Created<Variety> {
+fn create_variety(librarian: Staff<Text>, edit tx: Tx, new: NewVariety) -> Created<Stock> {
   species = error.found(tx.find<Species>(access.species(), new.species_id))
   check_stock_date(new.stock_harvested_on)
   needs = new.needs
-  Created(row.required(tx.execute_one<Variety>("""
+  id = row.required(tx.execute_one<Int>("""
     insert into {access.editable_varieties(librarian)} (
       species_id, name, stock_harvested_on, min_plants, area_per_plant_m2,
       days_to_first_flower, days_to_last_flower, days_to_maturity, isolation_m)
@@ -65,8 +65,13 @@ fn create_variety(librarian: Staff<Text>, edit tx: Tx, new: NewVariety) -> Creat
       {species.id}, {new.name}, {new.stock_harvested_on}, {needs.min_plants},
       {needs.area_per_plant_m2}, {needs.days_to_first_flower}, {needs.days_to_last_flower},
       {needs.days_to_maturity}, {needs.isolation_m})
-    returning *
-    """)))
+    returning id
+    """))
+  Created(stock_of(edit tx, id))
+}
+
+fn stock_of(edit tx: Tx, variety_id: Int) -> Stock {
+  row.required(tx.find<Stock>(access.stocks(), variety_id))
 }
 
 data Changeable is Json { name: Name, stock_harvested_on: Date, needs: Needs }
@@ -76,24 +81,24 @@ fn change_variety(
   edit tx: Tx,
   id: Int,
   patch: http.Patch<Changeable>,
-) -> Variety {
-  before = error.found(tx.find<Variety>(access.varieties(), id))
+) -> Stock {
+  before = error.found(tx.find<Entry>(access.varieties(), id))
   Changeable { name, stock_harvested_on, needs } = patch.applied_to(Changeable {
-    name: before.name,
+    name: before.variety.name,
     stock_harvested_on: before.stock_harvested_on,
-    needs: before.needs,
+    needs: before.variety.needs,
   })
 
   check_stock_date(stock_harvested_on)
 
   // New needs could make a commitment unsafe after it was approved.
-  if needs != before.needs and is_being_renewed(edit tx, librarian, id) {
+  if needs != before.variety.needs and is_being_renewed(edit tx, librarian, id) {
     fail error.conflict("That variety has commitments that aren't ripe yet.", code: "in_use")
   }
 
-  after = Variety { ..copy before, name, stock_harvested_on, needs }
+  after = Entry { variety: Variety { ..copy before.variety, name, needs }, stock_harvested_on }
   tx.save(access.editable_varieties(librarian), before, after)
-  after
+  stock_of(edit tx, id)
 }
 
 fn is_being_renewed(edit tx: Tx, librarian: Staff<Text>, variety_id: Int) -> Bool {

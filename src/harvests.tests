@@ -352,3 +352,67 @@ test "a late warning that races a librarian's removal either finds nothing or st
     ) | (1, 409, (:pending, true))
   })
 }
+
+fn stock_date() -> Text {
+  librarian().get("/varieties").text_at("items.0.stock_harvested_on")
+}
+
+test "the stock has the ripe day of its latest harvest that's accepted" {
+  with_server(() => {
+    Neighbors { ann, bo, plan } = neighbors_on("2027-05-01")
+    later = added(commit(ann, add_plot(ann, north_m: -5_000), 1, "2027-05-02"))
+    scenes.skip_to("2027-09-15")
+    (second, first) = (added(scenes.report(ann, later, 20)), added(scenes.report(ann, 1, 20)))
+    expect stock_date() == "2020-09-01"
+    for id in [second, first] {
+      expect accept(id).status() == 200 and stock_date() == "2027-08-30"
+    }
+
+    expect reject(second).status() == 200 and stock_date() == ripe_day
+    _ = added(plant(bo, plan))
+    expect stock_date() == "2020-09-01"
+
+    expect reject(first).status() == 200 and librarian().delete("/commitments/1").status() == 204
+    expect accept(first, despite_warnings: true).status() == 200 and stock_date() == ripe_day
+  })
+}
+
+test "a librarian's date is kept behind a harvest's, and only changes when it's named" {
+  with_server(() => {
+    id = added(scenes.report(neighbors_on("2027-09-15").ann, 1, 20))
+    expect accept(id).status() == 200
+    (change, shown, kept) = each(
+      (`{"name": "Sugar Loaf", "needs": {"min_plants": 10}}`, "2027-08-29", "2020-09-01"),
+      (`{"stock_harvested_on": "2019-09-01"}`, "2027-08-29", "2019-09-01"),
+      (`{"stock_harvested_on": "2027-08-29"}`, "2027-08-29", "2027-08-29"),
+      (`{"stock_harvested_on": "2027-09-15"}`, "2027-09-15", "2027-09-15"),
+    )
+    expect librarian().patch("/varieties/1", change).text_at("stock_harvested_on") == shown
+    expect stock_date() == shown
+    expect reject(id).status() == 200 and stock_date() == kept
+  })
+}
+
+// Reads a list of varieties one to a page. `at` is where an item has its variety.
+fn paged_stock(user: TestClient, list: Str, at: Str) -> List<Text> {
+  var lines = List<Text>(), after = ""
+  loop {
+    page = user.get("{list}?limit=1&after={after}")
+    lines.push("{page.int_at("items.0.{at}id")} {page.text_at("items.0.{at}stock_harvested_on")}")
+    after = json.parse(page.body).at("next").opt_text() else return lines
+  }
+}
+
+test "varieties and offers are paged by the date that's shown" {
+  with_server(() => {
+    Neighbors { ann, bo, plan: _ } = neighbors_on("2027-09-15")
+    for date in ["2027-08-30", "2027-08-29", "2024-09-01"] {
+      _ = add_variety(1, "From {date}", stock_harvested_on: date)
+    }
+
+    expect accept(added(scenes.report(ann, 1, 20))).status() == 200
+    expected: List<Text> = ["4 2024-09-01", "1 2027-08-29", "3 2027-08-29", "2 2027-08-30"]
+    expect paged_stock(bo, "/varieties", at: "") == expected
+    expect paged_stock(bo, "/offers", at: "variety.") == expected
+  })
+}

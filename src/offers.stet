@@ -7,7 +7,7 @@ import server/db { Page, Tx }
 import server/http { SignedIn }
 import server/slots
 import server/verbs { Verbs }
-import ./access { Variety }
+import ./access { Stock, Variety }
 import ./api
 import ./calendar { Calendar }
 import ./crossing { Bloom }
@@ -20,7 +20,9 @@ pub fn add_routes(edit router: http.Router<Text>) {
 }
 
 // Each offer stands alone, so taking one may rule out others.
-data Offer is Json { variety: Variety, plots: List<Opening> }
+data Offer { stock: Stock, plots: List<Opening> }
+Offer is Json { stock as "variety" }
+
 data Opening is Json { plot_id: Int, sow_on: Date, ripe_on: Date }
 
 type PageSize = Int where 1 <= it <= 100
@@ -39,7 +41,8 @@ fn list_offers(gardener: SignedIn<Text>, wanted: Wanted) -> Page<Offer> {
 
 fn search(edit tx: Tx, gardener: SignedIn<Text>, wanted: Wanted) -> Page<Offer> {
   today = api.today()
-  varieties = oldest_first(edit tx, wanted.after)
+  stocks = oldest_first(edit tx, wanted.after)
+  varieties = stocks.map(stock => stock.variety.value)
   var gardens = List<Garden>()
   for ground in tx.all<Ground>("select * from {access.own_plots(gardener)} order by id") {
     plot = sites.calendar_of(edit tx, gardener, ground, today)
@@ -47,22 +50,22 @@ fn search(edit tx: Tx, gardener: SignedIn<Text>, wanted: Wanted) -> Page<Offer> 
     gardens.push(Garden(ground, plot, neighbors))
   }
 
-  first_page(varieties, gardens, wanted.limit)
+  first_page(stocks, gardens, wanted.limit)
 }
 
-spec fn can_renew(gardens: [Garden], variety: Variety) -> Bool {
+spec fn can_renew(gardens: [Garden], stock: Stock) -> Bool {
   any garden in gardens {
-    any day: Int { garden.is_safe(variety, day) }
+    any day: Int { garden.is_safe(stock.variety.value, day) }
   }
 }
 
-fn first_page(varieties: [Variety], gardens: [Garden], limit: PageSize) -> Page<Offer> {
-  spec renewable = varieties.filter(variety => can_renew(gardens, variety))
+fn first_page(stocks: [Stock], gardens: [Garden], limit: PageSize) -> Page<Offer> {
+  spec renewable = stocks.filter(stock => can_renew(gardens, stock))
 
   // The page has the first of the varieties that could be renewed, in their order, and no others.
   claim if succeeds {
     result.items.size == min(renewable.size, limit)
-      and every at, offer in result.items { offer.variety == renewable[at] }
+      and every at, offer in result.items { offer.stock == renewable[at] }
   }
 
   claim if succeeds {
@@ -72,38 +75,38 @@ fn first_page(varieties: [Variety], gardens: [Garden], limit: PageSize) -> Page<
 
   claim if succeeds {
     every offer in result.items {
-      offer.plots == gardens.filter_map(garden => garden.opening_for(offer.variety))
+      offer.plots == gardens.filter_map(garden => garden.opening_for(offer.stock.variety.value))
     }
   }
 
   var items = List<Offer>()
-  for done, variety in varieties {
+  for done, stock in stocks {
     invariant items.size <= limit
-    invariant items.map(offer => offer.variety)
-      == varieties[..done].filter(tried => can_renew(gardens, tried))
+    invariant items.map(offer => offer.stock)
+      == stocks[..done].filter(tried => can_renew(gardens, tried))
 
     // A large catalog in a crowded town would otherwise run past a request's CPU limit.
     if not tasks.yield_now() { fail error.stopped("the search for offers was stopped") }
 
-    plots = gardens.filter_map(garden => garden.opening_for(variety))
+    plots = gardens.filter_map(garden => garden.opening_for(stock.variety.value))
     if plots.is_empty() { continue }
     if items.size == limit {
-      return Page { next: "{Cursor.at(items[items.size - 1].variety)}", items }
+      return Page { next: "{Cursor.at(items[items.size - 1].stock)}", items }
     }
 
-    items.push(Offer { variety, plots })
+    items.push(Offer { stock, plots })
   }
 
   Page { items, next: none }
 }
 
-fn oldest_first(edit tx: Tx, after: Cursor?) -> List<Variety> {
-  var rows = access.varieties()
+fn oldest_first(edit tx: Tx, after: Cursor?) -> List<Stock> {
+  var rows = access.stocks()
   if after is some(last) {
     rows = rows.where("(stock_harvested_on, id) > ({last.stock_harvested_on}, {last.id})")
   }
 
-  tx.all<Variety>("select * from {rows} order by stock_harvested_on, id")
+  tx.all<Stock>("select * from {rows} order by stock_harvested_on, id")
 }
 
 data Garden { ground: Ground, plot: Calendar, by_species: Map<Int, List<Bloom>> }
@@ -161,8 +164,8 @@ fn Garden.opening_for(self, variety: Variety) -> Opening? {
 // A place in the order, which stays put if its variety gets fresh stock between two pages.
 type Cursor { stock_harvested_on: Date, id: Int }
 
-fn Cursor.at(variety: Variety) -> Cursor {
-  Cursor { stock_harvested_on: variety.stock_harvested_on, id: variety.id.value }
+fn Cursor.at(stock: Stock) -> Cursor {
+  Cursor { stock_harvested_on: stock.stock_harvested_on, id: stock.variety.value.id.value }
 }
 
 Cursor is Shown {

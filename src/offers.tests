@@ -12,7 +12,7 @@ fn offered(gardener: TestClient, query: Str = "") -> List<Text> {
   var lines = List<Text>()
   for offer in json.decode<List<Offer>>(gardener.get("/offers{query}").json_at("items")) {
     days = offer.plots.map(opening => "{opening.plot_id}:{opening.sow_on}")
-    lines.push("{offer.variety.name} {days.join(" ")}")
+    lines.push("{offer.stock.variety.value.name} {days.join(" ")}")
   }
 
   lines
