@@ -297,23 +297,38 @@ pub fn reopen_warned_harvests(gardener: SignedIn<Text>, planting_id: Int) -> sql
 }
 
 // ## The library's stock
-// Everyone's harvests go into this, and it says nothing of whose they are.
+// Everyone's commitments and harvests go into this, and it says nothing of whose they are.
 
 // A variety, as every reply shows it.
-pub data Stock is Json, Row { variety: format.Flat<Variety>, stock_harvested_on: Date }
+pub data Stock is Json, Row {
+  variety: format.Flat<Variety>,
+  stock_harvested_on: Date,
+  renewals: Int,  // how many of its commitments are under way
+}
 
-data AnyHarvest is Row { variety_id: Int, ripe_on: Date }
+data AnyHarvest is Row { commitment_id: Int?, variety_id: Int, ripe_on: Date, status: Text }
+data AnyRenewal is Row { id: Int, variety_id: Int, ripe_on: Date }
+
+// A commitment with no harvest is under way for this long after its ripe day.
+const days_to_report = 60
 
 // The date is worked out on each read, so it falls back as soon as a harvest stops being accepted.
-pub fn stocks() -> sql.Rows<Stock> {
-  accepted = Harvests.whole().any_owner_read<AnyHarvest>("status = 'accepted'")
+// A harvest that's pending always has its commitment, so it's counted in that one's place.
+pub fn stocks(today: Date) -> sql.Rows<Stock> {
+  harvests = Harvests.whole().any_owner_read<AnyHarvest>("true")
+  commitments = Commitments.whole().any_owner_read<AnyRenewal>("true")
   """
     select id, species_id, name, min_plants, area_per_plant_m2,
       days_to_first_flower, days_to_last_flower, days_to_maturity, isolation_m,
       greatest(
         stock_harvested_on,
-        (select max(ripe_on) from {accepted} where variety_id = variety.id)
-      ) as stock_harvested_on
+        (select max(ripe_on) from {harvests} where variety_id = variety.id and status = 'accepted')
+      ) as stock_harvested_on,
+      (select count(*) from {harvests} where variety_id = variety.id and status = 'pending') + (
+        select count(*) from {commitments}
+        where variety_id = variety.id and ripe_on >= {today}::date - {days_to_report}::int
+          and not exists (select 1 from {harvests} where commitment_id = commitment.id)
+      ) as renewals
     from {varieties()}
     """
 }

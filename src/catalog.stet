@@ -1,6 +1,7 @@
 // The library's species and varieties, which a librarian keeps and anyone who's signed in may read.
 import error
 import json { Json }
+import sql
 import time { Date }
 import unicode
 import server/db { Page, Tx }
@@ -47,8 +48,20 @@ fn create_species(librarian: Staff<Text>, edit tx: Tx, new: NewSpecies) -> Creat
     """)))
 }
 
-fn list_varieties(_: SignedIn<Text>, paging: Paging) -> Page<Stock> {
-  db.page<Stock>(access.stocks(), "stock_harvested_on, id", paging.page())
+// A Bool would be read from other words too, such as "1".
+type TrueOrFalse = Text where it == "true" or it == "false", "has to be true or false"
+
+pub data Filter { taken: TrueOrFalse? = none }
+pub Filter is http.Query { null_is_none = false }
+
+pub fn Filter.stocks(self, today: Date) -> sql.Rows<Stock> {
+  all = access.stocks(today)
+  taken = @taken else return all
+  all.where(if taken == "true" { "renewals > 0" } else { "renewals = 0" })
+}
+
+fn list_varieties(_: SignedIn<Text>, filter: Filter, paging: Paging) -> Page<Stock> {
+  db.page<Stock>(filter.stocks(api.today()), "stock_harvested_on, id", paging.page())
 }
 
 data NewVariety is Json { species_id: Int, name: Name, stock_harvested_on: Date, needs: Needs }
@@ -71,7 +84,7 @@ fn create_variety(librarian: Staff<Text>, edit tx: Tx, new: NewVariety) -> Creat
 }
 
 fn stock_of(edit tx: Tx, variety_id: Int) -> Stock {
-  row.required(tx.find<Stock>(access.stocks(), variety_id))
+  row.required(tx.find<Stock>(access.stocks(api.today()), variety_id))
 }
 
 data Changeable is Json { name: Name, stock_harvested_on: Date, needs: Needs }

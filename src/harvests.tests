@@ -416,3 +416,28 @@ test "varieties and offers are paged by the date that's shown" {
     expect paged_stock(bo, "/offers", at: "variety.") == expected
   })
 }
+
+fn renewals() -> Int { librarian().get("/varieties").int_at("items.0.renewals") }
+
+test "a commitment is under way for 60 days after it's ripe, or while its harvest is pending" {
+  with_server(() => {
+    Neighbors { ann, bo, plan } = neighbors_on("2027-03-02")
+    withdrawn = added(commit(bo, plan.plot_id, 1))
+    expect renewals() == 2 and bo.delete("/commitments/{withdrawn}").status() == 204
+    scenes.skip_to("2027-10-28")
+    expect renewals() == 1
+    if each(true, false) {
+      scenes.skip_to("2027-10-29")
+      expect renewals() == 0
+    }
+
+    id = added(scenes.report(ann, 1, 20))
+    expect librarian().patch("/varieties/1", `{"name": "Sugar Loaf"}`).int_at("renewals") == 1
+    expect reject(id).status() == 200 and renewals() == 0
+    expect accept(id).status() == 200 and renewals() == 0
+    _ = added(plant(bo, Plan { ..copy plan, clear_on: "2027-12-31" }))
+    expect renewals() == 1
+    scenes.skip_to("2031-01-01")
+    expect renewals() == 1
+  })
+}

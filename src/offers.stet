@@ -1,6 +1,7 @@
 // The varieties that a gardener could safely renew, with the oldest stock first.
 import error
 import json { Json }
+import sql
 import tasks
 import time { Date }
 import server/db { Page, Tx }
@@ -10,6 +11,7 @@ import server/verbs { Verbs }
 import ./access { Stock, Variety }
 import ./api
 import ./calendar { Calendar }
+import ./catalog { Filter }
 import ./crossing { Bloom }
 import ./renewal { Proposal, Site }
 import ./sites { Ground }
@@ -31,17 +33,17 @@ data Wanted is http.Query { after: Cursor? = none, limit: PageSize = 100 }
 // Gardeners take turns at these, which leaves half of the database's 16 connections for other work.
 const max_searches_at_once = 8
 
-fn list_offers(gardener: SignedIn<Text>, wanted: Wanted) -> Page<Offer> {
+fn list_offers(gardener: SignedIn<Text>, filter: Filter, wanted: Wanted) -> Page<Offer> {
   page = slots.run_when_free("offers", () => max_searches_at_once, 20s, () => {
-    db.snapshot(tx => search(edit tx, gardener, wanted))
+    db.snapshot(tx => search(edit tx, gardener, filter, wanted))
   })
 
   page else fail error.unavailable("too many searches for offers were waiting")
 }
 
-fn search(edit tx: Tx, gardener: SignedIn<Text>, wanted: Wanted) -> Page<Offer> {
+fn search(edit tx: Tx, gardener: SignedIn<Text>, filter: Filter, wanted: Wanted) -> Page<Offer> {
   today = api.today()
-  stocks = oldest_first(edit tx, wanted.after)
+  stocks = oldest_first(edit tx, filter.stocks(today), wanted.after)
   varieties = stocks.map(stock => stock.variety.value)
   var gardens = List<Garden>()
   for ground in tx.all<Ground>("select * from {access.own_plots(gardener)} order by id") {
@@ -100,8 +102,8 @@ fn first_page(stocks: [Stock], gardens: [Garden], limit: PageSize) -> Page<Offer
   Page { items, next: none }
 }
 
-fn oldest_first(edit tx: Tx, after: Cursor?) -> List<Stock> {
-  var rows = access.stocks()
+fn oldest_first(edit tx: Tx, take stocks: sql.Rows<Stock>, after: Cursor?) -> List<Stock> {
+  var rows = stocks
   if after is some(last) {
     rows = rows.where("(stock_harvested_on, id) > ({last.stock_harvested_on}, {last.id})")
   }

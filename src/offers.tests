@@ -1,5 +1,5 @@
 import keys
-import server/scenarios { TestClient }
+import server/scenarios { Reply, TestClient }
 import ./scenes {
   Plan, add_gardener, add_plot, add_species, add_variety, added, commit, librarian, plant,
   with_server,
@@ -78,5 +78,35 @@ test "once it's too late in the year, the next season is offered" {
     expect offered(ann) == ["Delicata 1:2027-06-02"]
     scenes.skip_to("2027-06-03")
     expect offered(ann) == ["Delicata 1:2028-05-01"]
+  })
+}
+
+test "offers and varieties can be narrowed to what's taken or what isn't, in full pages" {
+  with_server(() => {
+    (ann, bo, squash) = (add_gardener("ann"), add_gardener("bo"), add_species())
+    for name in ["A", "B", "C", "D"] { _ = add_variety(squash, name) }
+    expect librarian().post("/varieties", scenes.variety_body(squash, "E")).int_at("renewals") == 0
+    for id in [1, 1, 3, 5] { _ = added(commit(bo, add_plot(bo, north_m: 5_000 * id), id)) }
+    plot_id = add_plot(ann)
+
+    (list, at) = each(("/offers", "variety."), ("/varieties", ""))
+    expect renewals_on(ann.get(list), at) == [(1, 2), (2, 0), (3, 1), (4, 0), (5, 1)]
+    free = ann.get("{list}?taken=false&limit=2")
+    expect renewals_on(free, at) == [(2, 0), (4, 0)] and not free.body.contains("next")
+    taken = ann.get("{list}?taken=true&limit=2")
+    expect renewals_on(taken, at) == [(1, 2), (3, 1)]
+    expect renewals_on(ann.get("{list}?taken=true&after={taken.text_at("next")}"), at) == [(5, 1)]
+    for bad in ["", "maybe", "1", "0", "on", "yes", "TRUE", "true&taken=false"] {
+      expect ann.get("{list}?taken={bad}").status() == 400
+    }
+
+    _ = added(commit(ann, plot_id, 1))
+  })
+}
+
+// Lists each variety's id and renewals. `at` is where an item has its variety.
+fn renewals_on(page: Reply, at: Str) -> List<(Int, Int)> {
+  List.filled_by(page.int_at("items.size"), i => {
+    (page.int_at("items.{i}.{at}id"), page.int_at("items.{i}.{at}renewals"))
   })
 }
