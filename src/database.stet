@@ -429,6 +429,65 @@ pub Migrations is db.Schema {
         create index harvest_by_variety on harvest (variety_id, status, ripe_on)
         """,
     ),
+
+    // harvests.stet decides what's reported and accepted. These stop a commit that would let a
+    // harvest date the stock wrongly. The ripe day may be a day out, as a sowing day may.
+    db_rules.on_insert(
+      "harvest_matches_its_commitment",
+      "harvest",
+      """
+        new.status = 'pending' and new.ripe_on <= (now() at time zone 'UTC')::date + 1
+        and exists (
+          select 1 from commitment
+          where commitment.id = new.commitment_id and commitment.gardener_id = new.gardener_id
+            and commitment.variety_id = new.variety_id and commitment.ripe_on = new.ripe_on
+            and commitment.plants >= new.plants)
+        """,
+    ),
+    db_rules.on_update(
+      "harvest_keeps_its_record",
+      "harvest",
+      """
+        (new.gardener_id, new.variety_id, new.ripe_on) = (old.gardener_id, old.variety_id, old.ripe_on)
+        and (new.at_risk or not old.at_risk)
+        and (new.plants = old.plants or (old.status = 'pending' and new.status = 'pending'))
+        and case when new.commitment_id is null then new.status <> 'pending'
+          else new.commitment_id is not distinct from old.commitment_id end
+        """,
+    ),
+    db_rules.on_update(
+      "accepted_harvest_has_enough_plants",
+      "harvest",
+      """
+        new.status <> 'accepted' or old.status = 'accepted'
+        or new.plants >= (select min_plants from variety where variety.id = new.variety_id)
+        """,
+    ),
+
+    // These are plain triggers, like the others that read warnings.
+    db.step(
+      "harvest_shows_its_warnings",
+      """
+        create function check_warned_harvest() returns trigger language plpgsql as $$ begin
+          if exists (
+            select 1 from harvest
+            where commitment_id = new.commitment_id and (status = 'accepted' or not at_risk)
+          ) and exists (select 1 from warning where commitment_id = new.commitment_id) then
+            raise 'a harvest hides a warning' using errcode = '23R01', constraint = tg_name;
+          end if;
+          return null;
+        end $$;
+        create constraint trigger harvest_shows_its_warnings after insert on harvest
+          initially deferred for each row execute function check_warned_harvest()
+        """,
+    ),
+    db.step(
+      "warning_reopens_its_harvest",
+      """
+        create constraint trigger warning_reopens_its_harvest after insert on warning
+          initially deferred for each row execute function check_warned_harvest()
+        """,
+    ),
   ]
 }
 

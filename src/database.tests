@@ -327,3 +327,92 @@ test "the database keeps a variety's needs until its commitments are ripe" {
     expect outcome(["update variety set species_id = 2"]) == "variety_keeps_its_needs_while_in_use"
   })
 }
+
+// Commitment 1 has 20 plants, and is ripe on day 120.
+data Harvest {
+  gardener_id: Int = 2,
+  variety_id: Int = delicata,
+  plants: Int = 20,
+  ripe: Int = 120,
+  at_risk: Bool = false,
+  status: Text = "pending",
+}
+
+fn Harvest.send(self) -> Text {
+  outcome([
+    """
+      insert into harvest (commitment_id, gardener_id, variety_id, plants, ripe_on, at_risk, status)
+      values (1, {@gardener_id}, {@variety_id}, {@plants}::int,
+        date '2027-05-01' + {@ripe}::int, {@at_risk}, {@status})
+      """,
+  ])
+}
+
+test "the database refuses a harvest that isn't its ripe commitment's, or starts out decided" {
+  with_server(() => {
+    _ = added(commit(set_up(), 1, delicata))
+    scenes.skip_to("2027-08-27")
+    expect Harvest {}.send() == "harvest_matches_its_commitment"
+
+    scenes.skip_to("2027-08-28")
+    for wrong in [
+      Harvest { gardener_id: 1 },
+      Harvest { variety_id: acorn },
+      Harvest { plants: 21 },
+      Harvest { ripe: 119 },
+      Harvest { status: "accepted" },
+    ] {
+      expect wrong.send() == "harvest_matches_its_commitment"
+    }
+
+    expect Harvest {}.send() == "saved"
+  })
+}
+
+test "the database keeps a harvest's record, and accepts it only with enough plants" {
+  with_server(() => {
+    ann = set_up()
+    _ = (added(commit(ann, 1, delicata)), added(commit(ann, 1, delicata)))
+    scenes.skip_to("2027-08-29")
+    expect Harvest { plants: 19, at_risk: true }.send() == "saved"
+    acceptance: sql.Statement = "update harvest set status = 'accepted'"
+    removal: sql.Statement = "delete from commitment"
+    expect outcome([acceptance]) == "accepted_harvest_has_enough_plants"
+    expect outcome([removal]) == "harvest_keeps_its_record"
+    expect outcome(["update harvest set plants = 20", acceptance]) == "saved"
+
+    changes: List<sql.Statement> = [
+      "update harvest set gardener_id = 1",
+      "update harvest set variety_id = 2",
+      "update harvest set commitment_id = 2",
+      "update harvest set ripe_on = ripe_on + 1",
+      "update harvest set at_risk = false",
+      "update harvest set plants = 19",
+    ]
+    for change in changes { expect outcome([change]) == "harvest_keeps_its_record" }
+
+    expect outcome(["update variety set min_plants = 21", removal]) == "saved"
+    expect outcome(["update harvest set status = 'pending'"]) == "harvest_keeps_its_record"
+  })
+}
+
+test "the database refuses a harvest that hides a warning, or stays accepted after a new one" {
+  with_server(() => {
+    _ = added(commit(set_up(), 1, delicata))
+    scenes.skip_to("2027-08-29")
+    (planting, warned) = (Planting { days: (0, 99) }.insert(), warning(1, (50, 80)))
+    if each(true, false) {
+      expect outcome([planting, warned]) == "saved"
+      expect Harvest {}.send() == "harvest_shows_its_warnings"
+      expect Harvest { at_risk: true }.send() == "saved"
+    } else {
+      expect Harvest {}.send() == "saved"
+      expect outcome([planting, warned]) == "warning_reopens_its_harvest"
+      expect outcome([planting, warned, "update harvest set at_risk = true"]) == "saved"
+    }
+
+    expect outcome(["update harvest set status = 'accepted'"]) == "saved"
+    expect outcome([planting, warned]) == "warning_reopens_its_harvest"
+    expect outcome([planting, warned, "update harvest set status = 'pending'"]) == "saved"
+  })
+}
