@@ -32,7 +32,7 @@ data Needs is Json {
   isolation_m: Int,
 }
 
-data Variety { species: Int, stock_year: Int, needs: Needs }
+data Variety { species: Int, given_date: Date, needs: Needs }  // as a librarian last dated it
 
 data Crop {
   id: Int = 0,
@@ -43,9 +43,25 @@ data Crop {
   in_ground: (Int, Int),
   flowering: (Int, Int),
   isolation_m: Int? = none,  // if it's a commitment
+  plants: Int = 0,           // likewise
 }
 
 data Warning { commitment: Crop, planting: Crop?, days: (Int, Int) }
+
+type Status = pending | accepted | rejected
+Status is Json
+
+// Any other field in a harvest fails the test.
+data Harvest is Json {
+  id: Int = 0,
+  commitment_id: Int? = none,
+  gardener_id: Int,
+  variety_id: Int,
+  plants: Int,
+  ripe_on: Date,
+  at_risk: Bool,
+  status: Status,
+}
 
 data Model {
   today: Int = 0,
@@ -53,6 +69,7 @@ data Model {
   varieties: List<Variety>,
   crops: List<Crop> = [],
   warnings: List<Warning> = [],
+  harvests: List<Harvest> = [],
 }
 
 fn date(day: Int) -> Date {
@@ -88,7 +105,7 @@ fn Model.has_room(self, new: Crop) -> Bool {
 }
 
 fn Model.seed_crop(self, plot: Int, variety: Int, sown: Int, plants: Int) -> Crop {
-  Variety { species, stock_year: _, needs } = @varieties[variety]
+  Variety { species, given_date: _, needs } = @varieties[variety]
   Crop {
     plot,
     species,
@@ -97,6 +114,7 @@ fn Model.seed_crop(self, plot: Int, variety: Int, sown: Int, plants: Int) -> Cro
     in_ground: (sown, sown + needs.days_to_maturity),
     flowering: (sown + needs.days_to_first_flower, sown + needs.days_to_last_flower),
     isolation_m: needs.isolation_m,
+    plants,
   }
 }
 
@@ -119,6 +137,11 @@ fn Model.add(edit self, new: Crop) {
     days =
       (max(new.flowering.0, commitment.flowering.0), min(new.flowering.1, commitment.flowering.1))
     @warnings.push(Warning { commitment, planting: new, days })
+    for edit harvest in @harvests {
+      if harvest.commitment_id != commitment.id { continue }
+      harvest.at_risk = true
+      if harvest.status == :accepted { harvest.status = :pending }
+    }
   }
 
   @crops.push(new)
@@ -137,6 +160,47 @@ fn Model.remove(edit self, gone: Crop) {
     warning.planting = none
     warning.days.1 = min(warning.days.1, today)
   }
+
+  if @harvest_of(gone) is some(at) { @harvests[at].commitment_id = none }
+}
+
+// Returns its position.
+fn Model.harvest_of(self, crop: Crop) -> Int? {
+  if crop.isolation_m is none { return none }
+  @harvests.find_where(harvest => harvest.commitment_id == crop.id)
+}
+
+fn Model.commitments(self) -> List<Crop> { @crops.filter(crop => crop.isolation_m is not none) }
+
+fn Model.stock_date(self, variety: Int) -> Date {
+  var latest = @varieties[variety].given_date
+  for harvest in @harvests {
+    if harvest.variety_id == variety + 1 and harvest.status == :accepted {
+      if harvest.ripe_on > latest { latest = harvest.ripe_on }
+    }
+  }
+
+  latest
+}
+
+fn Model.renewals(self, variety: Int) -> Int {
+  @commitments().count(
+    crop => crop.variety == variety and match @harvest_of(crop) {
+      some(at) => @harvests[at].status == :pending
+      none => @today <= crop.in_ground.1 + 60
+    }
+  )
+}
+
+fn Model.oldest_first(self, taken: Bool?) -> List<Int> {
+  List
+    .filled_by(@varieties.size, i => i)
+    .filter(i => taken is none or taken == (@renewals(i) > 0))
+    .sorted_by(i => @stock_date(i))
+}
+
+fn Model.as_listed(self, variety: Int) -> Text {
+  "{variety + 1} of {@stock_date(variety)} with {@renewals(variety)}"
 }
 
 fn Model.is_current(self, crop: Crop) -> Bool { crop.in_ground.1 >= @today }
@@ -156,16 +220,16 @@ fn Model.check_rules(self) {
   }
 }
 
-fn Model.offers(self, gardener: Int) -> List<Text> {
+fn Model.offers(self, gardener: Int, taken: Bool?) -> List<Text> {
   var lines = List<Text>()
-  for variety in List.filled_by(@varieties.size, i => i).sorted_by(i => @varieties[i].stock_year) {
+  for variety in @oldest_first(taken) {
     needs = @varieties[variety].needs
     for plot in 0..@plots.size {
       if @plots[plot].gardener != gardener or @plots[plot].is_removed { continue }
       for sown in @today..=@today + 365 {
         if @verdict(plot, variety, sown, needs.min_plants) == "added" {
           ripe = sown + needs.days_to_maturity
-          lines.push("{variety + 1} in {plot + 1} from {date(sown)} to {date(ripe)}")
+          lines.push("{@as_listed(variety)} in {plot + 1} from {date(sown)} to {date(ripe)}")
           break
         }
       }
@@ -250,8 +314,8 @@ fn random_model(edit rng: Rng, center: (F64, F64), today: Int) -> Model {
   }
 
   for species in [0, 0, 0, 1] {
-    stock_year = 2020 + rng.below(3)
-    varieties.push(Variety { species, stock_year, needs: random_needs(edit rng, plots) })
+    given_date = Date { year: 2020 + rng.below(3), month: 9, day: 1 }
+    varieties.push(Variety { species, given_date, needs: random_needs(edit rng, plots) })
   }
 
   Model { today, plots, varieties }
@@ -290,7 +354,7 @@ fn Run.new(take model: Model, take rng: Rng) -> Run {
     body = json.object()
       .put("species_id", variety.species + 1)
       .put("name", "V{i}")
-      .put("stock_harvested_on", "{variety.stock_year}-09-01")
+      .put("stock_harvested_on", "{variety.given_date}")
       .put("needs", variety.needs)
     _ = added(librarian().post("/varieties", body.finish()))
   }
@@ -322,8 +386,7 @@ fn Run.try_commitment(edit self) {
   }
 }
 
-fn Run.try_planting(edit self) {
-  new = @model.random_planting(edit @rng)
+fn Run.try_planting(edit self, new: Crop) {
   reply = plant(@owner(new.plot), Plan {
     plot_id: new.plot + 1,
     species_id: new.species + 1,
@@ -356,6 +419,12 @@ fn Run.remove_crop(edit self) {
     return
   }
 
+  if @model.harvest_of(gone) is some(at)
+      and (not is_librarian or @model.harvests[at].status == :pending) {
+    expect scenes.refusal_code(reply) == "has_harvest"
+    return
+  }
+
   expect reply.status() == 204
   @model.remove(gone)
   if gone.isolation_m is not none and gone.in_ground.0 <= @model.today <= gone.in_ground.1 {
@@ -374,6 +443,8 @@ fn Run.try_removing_plot(edit self, plot: Int) {
     expect scenes.refusal_code(reply) == "in_use"
   } else if crops.any(crop => @model.is_ripe_and_warned(crop)) {
     expect scenes.refusal_code(reply) == "has_warning"
+  } else if crops.any(crop => @model.harvest_of(crop) is not none) {
+    expect scenes.refusal_code(reply) == "has_harvest"
   } else {
     expect reply.status() == 204
     for crop in crops { @model.remove(crop) }
@@ -397,6 +468,73 @@ fn Run.try_new_needs(edit self) {
   }
 }
 
+fn Run.try_report(edit self) {
+  crop = @rng.choice(@model.commitments()) else return
+  variety = crop.variety else panic("a commitment has one")
+  plants = crop.plants + [0, 0, 0, -1, 1][@rng.below(5)]
+  reply = scenes.report(@owner(crop.plot), crop.id, plants)
+  earlier = @model.harvest_of(crop)
+  if plants > crop.plants {
+    expect reply.status() == 400
+  } else if @model.today < crop.in_ground.1 {
+    expect scenes.refusal_code(reply) == "not_ripe"
+  } else if earlier is some(at) and @model.harvests[at].status != :pending {
+    expect scenes.refusal_code(reply) == "decided"
+  } else if earlier is some(at) {
+    @model.harvests[at].plants = plants
+    expect reply.status() == 200 and json.decode<Harvest>(reply.body) == @model.harvests[at]
+  } else {
+    @model.harvests.push(Harvest {
+      id: added(reply),
+      commitment_id: crop.id,
+      gardener_id: @model.plots[crop.plot].gardener + 2,
+      variety_id: variety + 1,
+      plants,
+      ripe_on: date(crop.in_ground.1),
+      at_risk: @model.warnings.any(warning => warning.commitment == crop),
+      status: :pending,
+    })
+  }
+}
+
+fn Run.try_decision(edit self) {
+  if @model.harvests.is_empty() { return }
+  (accepts, despite) = (@rng.below(4) != 0, @rng.below(2) == 0)
+  at = @rng.below(@model.harvests.size)
+  harvest = @model.harvests[at]
+  reply = if accepts { scenes.accept(harvest.id, despite) } else { scenes.reject(harvest.id) }
+  if accepts and harvest.plants < @model.varieties[harvest.variety_id - 1].needs.min_plants {
+    expect scenes.refusal_code(reply) == "too_few_plants"
+  } else if accepts and harvest.at_risk and not despite {
+    expect scenes.refusal_code(reply) == "at_risk"
+  } else {
+    @model.harvests[at].status = if accepts { :accepted } else { :rejected }
+    expect reply.status() == 200 and json.decode<Harvest>(reply.body) == @model.harvests[at]
+  }
+}
+
+// It flowered on the same days as seed that has been harvested, in any plot.
+fn Run.try_late_planting(edit self) {
+  seed = @rng.choice(@model.commitments().filter(crop => @model.harvest_of(crop) is not none))
+    else return
+  @try_planting(Crop {
+    plot: @rng.below(@model.plots.size),
+    species: seed.species,
+    variety: none,
+    area: 1,
+    in_ground: (seed.flowering.0, @model.today),
+    flowering: seed.flowering,
+  })
+}
+
+fn Run.redate_stock(edit self) {
+  (variety, given_date) = (@rng.below(@model.varieties.size), date(@model.today - @rng.below(40)))
+  body = json.object().put("stock_harvested_on", "{given_date}").finish()
+  reply = librarian().patch("/varieties/{variety + 1}", body)
+  @model.varieties[variety].given_date = given_date
+  expect listed_stock(json.parse(reply.body).root()) == @model.as_listed(variety)
+}
+
 fn Run.pass_days(edit self, days: Int) {
   scenarios.move_clock(24h * days)
   @model.today += days
@@ -407,15 +545,20 @@ fn seen_in(reply: Reply, field: Str) -> List<Seen> {
   json.decode_strict<List<Seen>>(reply.json_at(field)).map(seen => Seen { ..seen, id: 0 })
 }
 
-fn offers(gardener: TestClient, limit: Int) -> List<Text> {
+fn listed_stock(variety: json.Node) -> Text {
+  harvested_on = variety.at("stock_harvested_on").text()
+  "{variety.at("id").int()} of {harvested_on} with {variety.at("renewals").int()}"
+}
+
+fn offers(gardener: TestClient, query: Str) -> List<Text> {
   var lines = List<Text>(), after = ""
   loop {
-    page = json.parse(gardener.get("/offers?limit={limit}&after={after}").body)
+    page = json.parse(gardener.get("/offers?{query}&after={after}").body)
     for offer in page.at("items").items() {
-      id = offer.at("variety").at("id").int()
+      stock = listed_stock(offer.at("variety"))
       for plot in offer.at("plots").items() {
         days = "from {plot.at("sow_on").text()} to {plot.at("ripe_on").text()}"
-        lines.push("{id} in {plot.at("plot_id").int()} {days}")
+        lines.push("{stock} in {plot.at("plot_id").int()} {days}")
       }
     }
 
@@ -465,6 +608,26 @@ fn Run.compare_search(edit self) {
   expect listed == found.map(crop => (crop.id, @model.plots[crop.plot].gardener + 2))
 }
 
+fn Run.compare_stock(edit self, who: Int, limit: Str) {
+  (gardener, newest_first) = (@gardeners[who], @model.harvests.reversed())
+  expect harvests_seen_by(librarian()) == newest_first
+  expect harvests_seen_by(gardener)
+    == newest_first.filter(harvest => harvest.gardener_id == who + 2)
+
+  taken = if @rng.below(2) == 0 { none } else { some(@rng.below(2) == 0) }
+  filter = if taken is some(is_taken) { "taken={is_taken}" } else { "" }
+  varieties = json.parse(gardener.get("/varieties?{filter}").body)
+  expect varieties.at("items").items().map(variety => listed_stock(variety))
+    == @model.oldest_first(taken).map(variety => @model.as_listed(variety))
+  if taken is not none {
+    expect offers(gardener, "{limit}&{filter}") == @model.offers(who, taken)
+  }
+}
+
+fn harvests_seen_by(user: TestClient) -> List<Harvest> {
+  json.decode_strict<List<Harvest>>(user.get("/harvests").json_at("items"))
+}
+
 fn Run.compare(edit self) {
   @model.check_rules()
   for who, gardener in @gardeners {
@@ -473,7 +636,9 @@ fn Run.compare(edit self) {
 
   expect seen_in(librarian().get("/warnings"), "items") == @model.warnings_for_reader(none)
   who = @rng.below(@gardeners.size)
-  expect offers(@gardeners[who], limit: 2 + @rng.below(3)) == @model.offers(who)
+  limit = "limit={2 + @rng.below(3)}"
+  expect offers(@gardeners[who], limit) == @model.offers(who, taken: none)
+  @compare_stock(who, limit)
 
   own = @model.crops.filter(crop => @model.plots[crop.plot].gardener == who)
   expect listed_crops(@gardeners[who], "plantings", "clear_on")
@@ -481,6 +646,15 @@ fn Run.compare(edit self) {
   expect listed_crops(@gardeners[who], "commitments", "ripe_on")
     == own.filter(crop => crop.isolation_m is not none).map(crop => crop.as_listed())
   @compare_search()
+}
+
+fn Run.take_harvest_step(edit self) {
+  match @rng.below(20) {
+    0..=7 => @try_report()
+    8..=16 => @try_decision()
+    17 | 18 => @try_late_planting()
+    else => @redate_stock()
+  }
 }
 
 // A run lasts about a month. One that begins on day 290 sees in the new year, and day 365 is
@@ -494,7 +668,7 @@ const settings: List<((F64, F64), Int)> = [
   ((89.98, 0.0), 715),
 ]
 
-test "approvals, warnings and offers agree with the model" {
+test "approvals, warnings, harvests and offers agree with the model" {
   set_time_limit(2m)
   seed = each(0..2 * settings.size)
   (center, first_day) = settings[seed % settings.size]
@@ -506,17 +680,18 @@ test "approvals, warnings and offers agree with the model" {
     for _ in 0..120 {
       match run.rng.below(20) {
         0..=7 => run.try_commitment()
-        8..=12 => run.try_planting()
+        8..=12 => run.try_planting(run.model.random_planting(edit run.rng))
         13..=15 => run.remove_crop()
         16 => run.try_new_needs()
         else => run.pass_days(1 + run.rng.below(3))
       }
 
+      run.take_harvest_step()
       run.compare()
     }
 
     // Everyone tidies up as their crops come to an end.
-    for days in [0, 5, 5, 10, 400] {
+    for days in [0, 5, 5, 10, 30, 400] {
       run.pass_days(days)
       run.remove_crop()
       for plot in 0..run.model.plots.size { run.try_removing_plot(plot) }
