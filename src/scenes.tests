@@ -20,9 +20,10 @@ pub fn server_keys() -> FakeKeys {
 
 pub fn with_server(scene: fn()) { test_db.run(main.main, database.Migrations.steps, scene) }
 
-// The server starts on the first release's tables, with these rows in them, and migrates those.
-pub fn with_upgraded_server(stored: [Sql], scene: fn()) {
-  test_db.run(main.main, database.Migrations.steps[..11], inserts: stored, scene)
+// The server starts on an earlier release's tables, with these rows in them, and migrates those.
+// The first release had 11 steps.
+pub fn with_upgraded_server(stored: [Sql], steps_run: Int = 11, scene: fn()) {
+  test_db.run(main.main, database.Migrations.steps[..steps_run], inserts: stored, scene)
 }
 
 // Time passes quickest while the server is off.
@@ -94,8 +95,8 @@ pub fn add_variety(
 }
 
 // The variety takes 10 square meters too, but flowers and is ripe on the day that it's sown.
-pub fn add_quick_variety(species_id: Int) -> Int {
-  var body = variety_body(species_id, "Quick")
+pub fn add_quick_variety(species_id: Int, stock_harvested_on: Str = "2020-09-01") -> Int {
+  var body = variety_body(species_id, "Quick", stock_harvested_on: stock_harvested_on)
   for days in [50, 80, 120] { body = body.replace(":{days},", ":0,") }
   added(librarian().post("/varieties", body))
 }
