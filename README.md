@@ -2,8 +2,8 @@
 
 A seed library's HTTP service, on Postgres. A librarian lists varieties and what each needs.
 Gardeners register plots and planting plans, are offered the varieties that they could safely renew,
-and commit to some. Both sides are warned when a new planting threatens a commitment. NOTES.md has the
-rules.
+and commit to some. Both sides are warned when a new planting threatens a commitment. A harvest that a
+librarian accepts renews its variety's stock. NOTES.md has the rules.
 
 ## Running it
 `stet build` writes tmp/main, which needs Postgres 14 or later. This runs it on a development
@@ -33,21 +33,43 @@ Ann registers a plot and takes up the offer. Then she plans some other squash, a
       "clear_on": "2099-01-01"}'
     as $ANN /warnings
 
+A harvest is reported from its ripe day on. So that you needn't wait, this cress is ripe on the day that
+it's sown. Ann finds it among the varieties that nobody has taken, grows it, and reports 20 plants:
+
+    as $LIBRARIAN_TOKEN /species --json '{"name": "Lepidium sativum"}'
+    as $LIBRARIAN_TOKEN /varieties --json '{"species_id": 2, "name": "Cress",
+      "stock_harvested_on": "2018-09-01", "needs": {"min_plants": 20, "area_per_plant_m2": 0.01,
+      "days_to_first_flower": 0, "days_to_last_flower": 0, "days_to_maturity": 0, "isolation_m": 800}}'
+    as $ANN /plots --json '{"name": "Greenhouse", "latitude": 45.07, "longitude": 7.68, "area_m2": 4,
+      "season": {"opens_on": "01-01", "closes_on": "12-31"}}'
+    as $ANN '/offers?taken=false'
+    as $ANN /commitments --json '{"plot_id": 2, "variety_id": 2, "sow_on": "'$(date -u +%F)'"}'
+    as $ANN /commitments/2/harvest --json '{"plants": 20}'
+
+The librarian accepts it. The cress's stock is then dated today, so it's listed after the squash:
+
+    as $LIBRARIAN_TOKEN '/harvests?status=pending'
+    as $LIBRARIAN_TOKEN /harvests/1/decision --json '{"accept": true}'
+    as $LIBRARIAN_TOKEN /varieties
+
 ## Routes
 | Route | Who | What |
 |-|-|-|
 | `GET`, `POST /accounts` | librarian | A `role` is `gardener` or `librarian` |
 | `POST /accounts/:id/token` | librarian | A new token, which ends the last. Account 1's is LIBRARIAN_TOKEN, so change that and restart instead |
-| `GET /species`, `GET /varieties` | any account | The catalog |
+| `GET /species`, `GET /varieties` | any account | The catalog. A variety's `renewals` counts its commitments that are under way. `?taken=false` keeps those with none, and `?taken=true` the others |
 | `POST /species`, `POST /varieties` | librarian | |
-| `PATCH /varieties/:id` | librarian | Changes `name`, `needs` or `stock_harvested_on`, as when fresh seed comes in |
+| `PATCH /varieties/:id` | librarian | Changes `name`, `needs` or `stock_harvested_on`. The date that's shown is the latest of that and its accepted harvests' `ripe_on` |
 | `GET`, `POST /plots`, `DELETE /plots/:id` | its gardener | `address` is optional. A new plot may have up to 2,500 m², so register a field as several |
 | `POST /plantings` | its gardener | `variety_id`, `flowers_from` and `flowers_until` are optional. The reply has its `warnings` |
 | `GET /plantings`, `DELETE /plantings/:id` | its gardener, librarian | Each has its `gardener_id`. `?species_id=` and `?flowering_on=DATE` narrow them, as to find one that's in a neighbor's way |
-| `GET /offers` | any account | Oldest stock first, with the first safe sowing day in each of the caller's plots |
+| `GET /offers` | any account | Oldest stock first, with the first safe sowing day in each of the caller's plots. `?taken=` narrows them, as it does varieties |
 | `POST /commitments` | its gardener | `plants` defaults to the minimum. A refusal is 409, with the `code` `too_few_plants`, `out_of_season`, `no_room` or `would_cross` |
-| `GET /commitments`, `DELETE /commitments/:id` | its gardener, librarian | From its ripe day on, only a librarian may remove one that has a warning. Its gardener gets 409 `has_warning`, and its plot can't be removed either |
+| `GET /commitments`, `DELETE /commitments/:id` | its gardener, librarian | From its ripe day on, only a librarian may remove one that has a warning. Its gardener gets 409 `has_warning`, and its plot can't be removed either. The same goes for one that has a harvest (`has_harvest`), which even a librarian can't remove while that's pending |
 | `GET /warnings` | both gardeners, librarian | Newest first. `?commitment_id=` narrows them |
+| `POST /commitments/:id/harvest` | its gardener | `plants` is how many bore seed. The first report gets 201, and a correction 200. A refusal is 409, with `not_ripe` or `decided` |
+| `GET /harvests` | its gardener, librarian | Newest first. `?status=` (`pending`, `accepted` or `rejected`) and `?variety_id=` narrow them |
+| `POST /harvests/:id/decision` | librarian | `accept` is true or false. A refusal is 409, with `too_few_plants`, or `at_risk` unless `despite_warnings` is true. A new warning sends an accepted harvest back to `pending` |
 
 A list has `items`, and a `next` to pass as `?after=` if there are more. `?limit=` is at most 100. A
 write that's repeated with the same `idempotency-key` header is done once, apart from a new token.
@@ -65,6 +87,12 @@ write that's repeated with the same `idempotency-key` header is done once, apart
   missed, and no route merges them.
 - Every day from sowing to ripe seed has to be in season, so a biennial only fits a plot whose season
   is the whole year.
+- A commitment that's been removed gets no late warnings. Its harvest keeps `at_risk` as it was, and
+  goes on dating the stock, whatever a neighbor registers afterward.
+- A gardener may withdraw warned seed before it's ripe, and its warnings go too. No harvest can then
+  come of it.
+- `despite_warnings` covers every warning that a harvest has as it's decided, even one that came after
+  the librarian last looked.
 
 ## What's proved
 The proofs are about decisions, given the rows that were loaded. None can see into SQL, so they stop
@@ -81,6 +109,8 @@ where a row is read or saved.
 - A planting fits exactly when it overfills its plot on none of its days, past or future.
 - A page of offers has just the first varieties that would be approved in one of the gardener's plots,
   in the order that they were loaded, each with its first such day in each plot.
+- A decision accepts a harvest exactly when the librarian says to, it has the variety's minimum number
+  of plants, and it's either not at risk or accepted despite its warnings. It changes only the status.
 - The conditions by which crops are loaded leave out none that could change an approval, a warning or
   a day's room. That's proved of a copy of each in sites_proofs.stet. That the SQL agrees is only tested.
 
@@ -96,6 +126,12 @@ again, with its own arithmetic. It doesn't use the server's queries, and refuses
   such a warning be removed or shortened while both crops are there.
 - Any change to a plot, a planting or a commitment, or to a variety's needs before its commitments
   are ripe.
+- A new harvest that's already decided, has more plants than its commitment or another gardener,
+  variety or ripe day, or is over a day early. Nor may it leave out that its commitment was warned.
+- Accepting a harvest that has under its variety's minimum number of plants.
+- A new warning that leaves its commitment's harvest accepted, or not at risk.
+- A change to a harvest's gardener, variety or ripe day, or to its plants once it's decided. Nor can it
+  stop being at risk, move to another commitment, or be pending without one.
 
 A refusal there means a bug, so the request gets 500 and the log names the rule. Rows that were saved
 before a rule was added aren't checked. If another program writes to the database, it has to be
@@ -114,15 +150,22 @@ serializable, or it could race past the checks on plantings' threats and warning
   made-up neighborhoods around the world, as the days pass and crops are removed. That's all that
   checks who is shown a warning, what's left of one, and what a withdrawn commitment leaves behind,
   apart from some examples.
+- A variety's stock date and `renewals`, and what `?taken=` keeps, since SQL works those out. They're
+  compared with the model too, as are reports, decisions, late warnings and who may remove a
+  harvest's commitment.
 - That no route lets a gardener remove or change a warning on ripe seed. The database doesn't know who
   is asking, so it doesn't check that.
 - That requests at the same time, even to two servers, can't get around a rule.
 - That nothing sent to another gardener or a librarian depends on a plot's address or its place in its
   square, or on which square it's in, beyond whether it's too close. How long a reply takes isn't
   compared.
-- That gardeners can't read or change each other's plots, plantings or commitments, and that a
-  librarian can find and remove any planting.
+- That gardeners can't read or change each other's plots, plantings, commitments or harvests, apart
+  from raising a warning, and that a librarian can find and remove any planting.
 
 With 5,000 varieties of 100 species and 40,000 plantings within 30 km, a page of offers for 20 plots
 took 0.5 s, or 1.1 s if some variety needs 50 km. A commitment took about 5 ms and a planting 2 ms.
 Sixteen callers at once made about 680 writes a second.
+
+Stock dates and renewals are worked out on each read. With 5,000 varieties, 100,000 commitments and
+90,000 harvests, a page of varieties took 0.04 to 0.06 s, or 0.11 s with `?taken=`, and they added about
+0.11 s to a page of offers. A late planting that sent 2,000 harvests back took 0.3 s.
