@@ -40,16 +40,19 @@ fn first_sowing_day(gardener: TestClient, variety_id: Int) -> Text {
   panic("the variety is offered")
 }
 
-// The variety has to be ripe on the day that it's sown.
-fn report_harvests(gardener: TestClient, variety_id: Int) {
+// The variety has to be ripe on the day that it's sown. This leaves a harvest that's accepted, and
+// returns a commitment that's ready to report. It also shows each write working, since the search
+// for a 500 runs for much longer if one seldom does.
+fn set_up_harvests(gardener: TestClient, variety_id: Int) -> Int {
   plot_id = added(gardener.post("/plots", plot_body_at((47.0, 7.0), season: scenes.all_year)))
   today = first_sowing_day(gardener, variety_id)
-  ids = [20, 19].map(plants => {
-    added(scenes.report(gardener, added(commit(gardener, plot_id, variety_id, today)), plants))
-  })
-
-  expect scenes.accept(ids[0]).status() == 200
-  _ = gardener.get("/harvests?after={gardener.get("/harvests?limit=1").text_at("next")}")
+  reported = added(commit(gardener, plot_id, variety_id, today))
+  id = added(scenes.report(gardener, reported, 19))
+  expect scenes.report(gardener, reported, 20).status() == 200
+  expect scenes.reject(id).status() == 200 and scenes.accept(id).status() == 200
+  unreported = added(commit(gardener, plot_id, variety_id, today))
+  expect gardener.delete("/plots/{add_plot(gardener)}").status() == 204
+  unreported
 }
 
 // The gardener also has warned seed that ripened yesterday, in a plot with nothing growing, and has
@@ -60,9 +63,9 @@ fn set_up_with_crossed_seed(name: Str) -> Customer {
   plot_id = added(gardener.post("/plots", plot_body_at((46.0, 7.0), season: scenes.all_year)))
   today = first_sowing_day(gardener, variety_id)
   _ = added(commit(gardener, plot_id, variety_id, today))
-  report_harvests(gardener, variety_id)
+  _ = added(scenes.report(gardener, set_up_harvests(gardener, variety_id), 19))
+  _ = gardener.get("/harvests?after={gardener.get("/harvests?limit=1").text_at("next")}")
   _ = added(plant(gardener, Plan { plot_id, species_id, sow_on: today, clear_on: today }))
-  expect gardener.delete("/plots/{add_plot(gardener)}").status() == 204
   scenarios.move_clock(24h)
 
   warnings_on_ripe_seed: Sql = """
@@ -172,7 +175,7 @@ test "a warning or a refusal says nothing of which square the other plot is in" 
 
 fn set_up_gardener(name: Str) -> Customer {
   gardener = add_gardener(name)
-  report_harvests(gardener, scenes.add_quick_variety(add_species("Corn of {name}")))
+  _ = set_up_harvests(gardener, scenes.add_quick_variety(add_species("Corn of {name}")))
   set_up_crops(gardener, name)
 }
 
