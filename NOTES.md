@@ -1,7 +1,10 @@
 # Notes
 
 ## Open questions about the spec
-None.
+- Should a crop that has been removed still count against seed that was sown while it flowered? For now
+  it doesn't, unless it had warned that seed (see "Other rules"). Gardeners remove plantings that were
+  mistakes, or are the same plants, and nothing tells those from real ones. So a late commitment can be
+  approved though a relative flowered beside it, if that crop or its plot was removed first.
 
 ## Rules that must always hold
 1. Two varieties that can cross are never approved within the required distance while their flowering
@@ -19,6 +22,8 @@ None.
    plants, after its latest warning, and despite any that it has.
 9. No other gardener can see or change my harvests, and no harvest tells anyone where my plot is. All
    that a neighbor can do to one is raise a warning, by registering a planting that threatens its seed.
+10. My commitment's flowering and ripe days are counted from the day that I really sowed it.
+11. No offer tells me to sow on a day that has passed.
 
 ## Other rules
 - Neighbors are judged by the square of about 110 m that each plot lies in. So plots up to about 340 m
@@ -26,6 +31,14 @@ None.
 - Relatives are different varieties of one listed species.
 - A variety has its days to first and last flower, and an area for each plant.
 - The service approves a commitment at once, if the rules allow it. A librarian can cancel it.
+- A commitment may be sown from the 60th day before today to the 365th after, and can't be ripe before
+  today. Its refusals come in the order 404, `too_many_crops`, `too_few_plants`, 400 for `sow_on`,
+  `out_of_season`, `no_room`, `would_cross`.
+- Rules 1 to 3 cover a commitment's past days too. So crops that have since finished flowering, or been
+  cleared, count against it. So does a planting of the same plants, until its gardener removes that.
+- Committing again can't shed a warning (rule 7). Seed that was sown before today gets `would_cross` if it
+  flowered on a day when its gardener's seed of that variety was at risk in the same square, even if the
+  planting and the warned commitment are gone. If that plot is gone too, this holds in all their plots.
 - Nothing counts packets. A variety that's taken is still offered, unless `?taken=false` leaves it
   out, and anyone may commit to it.
 - A variety's `renewals` counts everyone's commitments that are under way, the reader's too. One with a
@@ -37,7 +50,7 @@ None.
 - A librarian may decide any harvest, even their own, and decide it again. The minimum that counts is
   the variety's at that moment, so raising it later leaves an accepted harvest accepted.
 - Each new warning sends an accepted harvest back to pending, and leaves a rejected one rejected.
-  Removing the planting undoes neither that nor `at_risk`.
+  Removing the planting undoes neither that nor `at_risk`. A harvest may be sent back any number of times.
 - Only a librarian may remove a commitment that has a harvest, and not while that's pending
   (`has_harvest`, after `has_warning`). The harvest stays, with `at_risk` as it was, and can be decided.
 - A librarian is trusted to hand out tokens. Known limits, such as what that allows, are in README.md.
