@@ -488,6 +488,23 @@ pub Migrations is db.Schema {
           initially deferred for each row execute function check_warned_harvest()
         """,
     ),
+
+    // Seed may be sown already, but it can't be over. As before, each limit may be a day out.
+    db_rules.on_insert(
+      "commitment_is_dated_from_its_sowing",
+      "commitment",
+      """
+        exists (
+          select 1 from variety
+          where variety.id = new.variety_id
+            and new.flowers_from = new.sow_on + variety.days_to_first_flower
+            and new.flowers_until = new.sow_on + variety.days_to_last_flower
+            and new.ripe_on = new.sow_on + variety.days_to_maturity)
+        and new.sow_on - (now() at time zone 'UTC')::date between -61 and 366
+        and new.ripe_on >= (now() at time zone 'UTC')::date - 1
+        """,
+    ),
+    db_rules.drop("commitment_has_its_dates"),
   ]
 }
 

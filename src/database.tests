@@ -110,16 +110,28 @@ test "the database refuses a commitment with other dates than its variety's" {
   with_server(() => {
     _ = set_up()
     for days_to in [(51, 80, 120), (50, 79, 120), (50, 80, 119)] {
-      expect Commitment { days_to }.send() == "commitment_has_its_dates"
+      expect Commitment { days_to }.send() == "commitment_is_dated_from_its_sowing"
     }
 
     // This is day 11, and 365 days on is day 376. The database allows a day more at each end.
     scenes.skip_to("2027-05-12")
-    for sown in [9, 378] {
-      expect Commitment { sown }.send() == "commitment_has_its_dates"
-    }
-
+    expect Commitment { sown: 378 }.send() == "commitment_is_dated_from_its_sowing"
     for sown in [10, 377] { expect Commitment { sown }.send() == "saved" }
+
+    // This is day 70, so 60 days back is day 10.
+    scenes.skip_to("2027-07-10")
+    expect Commitment { sown: 8 }.send() == "commitment_is_dated_from_its_sowing"
+    expect Commitment { sown: 9 }.send() == "saved"
+  })
+}
+
+test "the database refuses a commitment that was ripe over a day ago" {
+  with_server(() => {
+    _ = set_up()
+    quick = Commitment { variety_id: scenes.add_quick_variety(1), days_to: (0, 0, 0) }
+    scenes.skip_to("2027-05-12")
+    expect Commitment { ..quick, sown: 9 }.send() == "commitment_is_dated_from_its_sowing"
+    expect Commitment { ..quick, sown: 10 }.send() == "saved"
   })
 }
 
