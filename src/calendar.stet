@@ -1,5 +1,5 @@
-// A plot's coming days: which are in its season, and how much room each has left. A day is a
-// `Date.day_number`, and room is counted in hundredths of a square meter.
+// A plot's recent and coming days: which are in its season, and how much room each has left. A day
+// is a `Date.day_number`, and room is counted in hundredths of a square meter.
 import time { Date }
 import ./growing { Area }
 import ./season { Season }
@@ -35,10 +35,15 @@ pub fn Span.overlap(self, other: Span) -> Span? {
 // A planting or a commitment, as far as it takes up room.
 pub data Crop { in_ground: Span, area: Area }
 
+pub const max_days_since_sowing = 60
 pub const max_days_until_sowing = 365
 
-// A calendar ends on the last day that a commitment which is made today could be ripe.
-const horizon = max_days_until_sowing + growing.max_days_to_maturity
+// A calendar runs from the first day that a commitment which is made today could be sown, to the
+// last that one could be ripe.
+const days_covered =
+  max_days_since_sowing + 1 + max_days_until_sowing + growing.max_days_to_maturity
+
+fn first_day(today: Today) -> Int { today - max_days_since_sowing }
 
 pub type Today = Int where 0 <= it <= 2_900_000  // This leaves a calendar within the year 9999.
 
@@ -52,9 +57,9 @@ pub type Calendar {
   is_open: List<Bool>,
   taken: List<Int>,
 }
-  claim @is_open.size == horizon + 1 and @taken.size == horizon + 1
-  claim every i in 0..=horizon { @is_open[i] == is_in_season(@season, @today + i) }
-  claim every i in 0..=horizon { @taken[i] == taken_on(@crops, @today + i) }
+  claim @is_open.size == days_covered and @taken.size == days_covered
+  claim every i in 0..days_covered { @is_open[i] == is_in_season(@season, first_day(@today) + i) }
+  claim every i in 0..days_covered { @taken[i] == taken_on(@crops, first_day(@today) + i) }
 
 pub spec fn is_in_season(open: Season, day: Int) -> Bool {
   time.DayNumber.of(day) is some(number) and open.covers(Date.from_day_number(number))
@@ -76,8 +81,9 @@ pub fn Calendar.new(today: Today, open: Season, area: Area, take crops: List<Cro
   claim result.today == today and result.season == open
   claim result.area == area and result.crops == crops
 
-  is_open = List.filled_by(horizon + 1, i => open.has(Date.from_day_number(today + i)))
-  taken = List.filled_by(horizon + 1, i => room_taken(crops, today + i))
+  first = first_day(today)
+  is_open = List.filled_by(days_covered, i => open.has(Date.from_day_number(first + i)))
+  taken = List.filled_by(days_covered, i => room_taken(crops, first + i))
   Calendar { today, season: open, area, crops, is_open, taken }
 }
 
@@ -88,28 +94,28 @@ fn room_taken(crops: [Crop], day: Int) -> Int {
 }
 
 pub fn Calendar.last_day_out_of_season(self, span: Span) -> Int? {
-  require @today <= span.first, span.last <= @today + horizon
+  require first_day(@today) <= span.first, span.last < first_day(@today) + days_covered
   claim match result {
     some(day) => span.has(day) and not is_in_season(@season, day)
     none => every day in span.first..=span.last { is_in_season(@season, day) }
   }
 
   for day in reverse span.first..span.last + 1 {
-    if not @is_open[day - @today] { return day }
+    if not @is_open[day - first_day(@today)] { return day }
   }
 
   none
 }
 
 pub fn Calendar.last_day_without_room(self, span: Span, room: Int) -> Int? {
-  require @today <= span.first, span.last <= @today + horizon
+  require first_day(@today) <= span.first, span.last < first_day(@today) + days_covered
   claim match result {
     some(day) => span.has(day) and not @has_room_on(day, room)
     none => every day in span.first..=span.last { @has_room_on(day, room) }
   }
 
   for day in reverse span.first..span.last + 1 {
-    if @taken[day - @today] + room > @area.units { return day }
+    if @taken[day - first_day(@today)] + room > @area.units { return day }
   }
 
   none

@@ -54,10 +54,11 @@ fn create_commitment(
   today = api.today()
   ground = sites.own_ground(edit tx, gardener, new.plot_id)
   variety = error.found(tx.find<Variety>(access.varieties(), new.variety_id))
-  plot = sites.calendar_of(edit tx, gardener, ground, today)
+  since = sites.first_day_to_load(new.sow_on, today)
+  plot = sites.calendar_of(edit tx, gardener, ground, today, since)
   sites.check_crop_quota(plot.crops, today)
 
-  neighbors = sites.neighbors_of(edit tx, ground, [variety], today)
+  neighbors = sites.neighbors_of(edit tx, ground, [variety], since)
   site = Site { plot, square: ground.square, neighbors }
   proposal = sites.proposal_for(variety, new.plants else variety.needs.min_plants)
   approval = renewal.approve(site, proposal, new.sow_on.day_number()) catch reason {
@@ -71,7 +72,9 @@ fn create_commitment(
 fn explain(reason: Refusal) -> error.Error {
   match reason {
     :too_few_plants => error.conflict("That's under the variety's minimum.", code: "too_few_plants")
-    :bad_sowing_day => api.invalid("sow_on", "isn't within the coming 365 days")
+    :bad_sowing_day =>
+      api.invalid("sow_on", "isn't between 60 days before today and 365 days after")
+    :already_over => api.invalid("sow_on", "would put the ripe day before today")
     :out_of_season =>
       error.conflict("The seed wouldn't ripen within the season.", code: "out_of_season")
     :no_room =>

@@ -35,7 +35,7 @@ test "a commitment needs enough plants, season and room, and then keeps its room
     expect refusal_code(commit(ann, plot_id, delicata, plants: 21)) == "no_room"
     expect refusal_code(commit(ann, plot_id, delicata, "2027-04-30")) == "out_of_season"
     expect refusal_code(commit(ann, plot_id, delicata, "2027-06-03")) == "out_of_season"
-    for far in ["2026-05-01", "2028-05-01", "9999-12-31"] {
+    for far in ["0000-01-01", "2026-05-01", "2028-05-01", "9999-12-31"] {
       expect commit(ann, plot_id, delicata, far).status() == 400
     }
 
@@ -98,6 +98,58 @@ test "a commitment that's withdrawn after sowing is in the way until its plants 
   })
 }
 
+test "seed that's already sown needs its season and its room on the days that have passed" {
+  with_server(() => {
+    (ann, corn) = (add_gardener("ann"), add_species("Zea mays"))
+    (plot_id, delicata) = (add_plot(ann, area_m2: 10), add_variety(add_species(), "Delicata"))
+    _ = added(
+      if each(true, false) {
+        commit(ann, plot_id, scenes.add_quick_variety(corn), "2027-05-10")
+      } else {
+        plant(ann, Plan { plot_id, species_id: corn, area_m2: 1, clear_on: "2027-05-10" })
+      }
+    )
+
+    scenes.skip_to("2027-06-20")
+    expect refusal_code(commit(ann, plot_id, delicata, "2027-04-30")) == "out_of_season"
+    expect refusal_code(commit(ann, plot_id, delicata, "2027-05-10")) == "no_room"
+    _ = added(commit(ann, plot_id, delicata, "2027-05-11"))
+  })
+}
+
+test "seed that's already sown is refused if a relative flowered beside it, though that's over" {
+  with_server(() => {
+    (ann, bo, squash) = (add_gardener("ann"), add_gardener("bo"), add_species())
+    (plot_id, delicata) = (add_plot(ann), add_variety(squash, "Delicata"))
+    near = add_plot(bo, north_m: 800)
+    _ = added(
+      if each(true, false) {
+        commit(bo, near, scenes.add_quick_variety(squash), "2027-06-20")
+      } else {
+        plant(bo, Plan { plot_id: near, species_id: squash, clear_on: "2027-06-20" })
+      }
+    )
+
+    scenes.skip_to("2027-06-30")
+    expect refusal_code(commit(ann, plot_id, delicata, "2027-05-01")) == "would_cross"
+    expect ann.get("/commitments").int_at("items.size") == 0
+    _ = added(commit(ann, plot_id, delicata, "2027-05-02"))
+  })
+}
+
+test "a planting of the same plants is in the way until its gardener removes it" {
+  with_server(() => {
+    (ann, squash) = (add_gardener("ann"), add_species())
+    (plot_id, delicata) = (add_plot(ann, area_m2: 15), add_variety(squash, "Delicata"))
+    (area_m2, variety_id, code) = each((10, some(delicata), "no_room"), (5, none, "would_cross"))
+    id = added(plant(ann, Plan { plot_id, species_id: squash, variety_id, area_m2 }))
+    scenes.skip_to("2027-06-30")
+    expect refusal_code(commit(ann, plot_id, delicata)) == code
+    expect ann.delete("/plantings/{id}").status() == 204
+    _ = added(commit(ann, plot_id, delicata))
+  })
+}
+
 test "a variety's needs can't change under a commitment" {
   with_server(() => {
     (ann, delicata) = (add_gardener("ann"), add_variety(add_species(), "Delicata"))
@@ -117,6 +169,7 @@ test "when neighbors commit to relatives at once, only one is approved" {
     gardeners = names.map(name => add_gardener(name))
     plots = gardeners.map(gardener => add_plot(gardener))
     varieties = names.map(name => add_variety(squash, name))
+    if each(true, false) { scenes.skip_to("2027-06-30") }  // Their seed is then in flower.
     statuses = tasks.map_index(3, i => commit(gardeners[i], plots[i], varieties[i]).status())
     expect statuses.sorted() == [201, 409, 409]
   })

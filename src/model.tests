@@ -121,8 +121,9 @@ fn Model.seed_crop(self, plot: Int, variety: Int, sown: Int, plants: Int) -> Cro
 // Returns "added", or why a commitment is refused.
 fn Model.verdict(self, plot: Int, variety: Int, sown: Int, plants: Int) -> Literal {
   if plants < @varieties[variety].needs.min_plants { return "too_few_plants" }
-  if sown < @today or sown > @today + 365 { return "invalid" }
+  if sown < @today - 60 or sown > @today + 365 { return "invalid" }
   new = @seed_crop(plot, variety, sown, plants)
+  if new.in_ground.1 < @today { return "invalid" }
   for day in new.in_ground.0..=new.in_ground.1 {
     if not @plots[plot].season.has(month_and_day(date(day))) { return "out_of_season" }
   }
@@ -374,7 +375,12 @@ fn verdict_of(reply: Reply) -> Text {
 
 fn Run.try_commitment(edit self) {
   (plot, variety) = (@rng.below(@model.plots.size), @rng.below(@model.varieties.size))
-  sown = @model.today + if @rng.below(10) == 0 { 365 + @rng.below(2) } else { @rng.below(14) - 1 }
+  sown = @model.today + match @rng.below(10) {
+    0 => [-61, -60, 365, 366][@rng.below(4)]
+    1..=4 => -1 - @rng.below(@model.varieties[variety].needs.days_to_maturity + 1)
+    else => @rng.below(13)
+  }
+
   least = @model.varieties[variety].needs.min_plants
   asked = if @rng.below(3) == 0 { some(least - 1 + @rng.below(4)) } else { none }
   reply = commit(@owner(plot), plot + 1, variety + 1, "{date(sown)}", asked)

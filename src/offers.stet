@@ -47,8 +47,8 @@ fn search(edit tx: Tx, gardener: SignedIn<Text>, filter: Filter, wanted: Wanted)
   varieties = stocks.map(stock => stock.variety.value)
   var gardens = List<Garden>()
   for ground in tx.all<Ground>("select * from {access.own_plots(gardener)} order by id") {
-    plot = sites.calendar_of(edit tx, gardener, ground, today)
-    neighbors = sites.neighbors_of(edit tx, ground, varieties, today)
+    plot = sites.calendar_of(edit tx, gardener, ground, today, since: today)
+    neighbors = sites.neighbors_of(edit tx, ground, varieties, since: today)
     gardens.push(Garden(ground, plot, neighbors))
   }
 
@@ -57,7 +57,7 @@ fn search(edit tx: Tx, gardener: SignedIn<Text>, filter: Filter, wanted: Wanted)
 
 spec fn can_renew(gardens: [Garden], stock: Stock) -> Bool {
   any garden in gardens {
-    any day: Int { garden.is_safe(stock.variety.value, day) }
+    any day: Int { garden.could_sow(stock.variety.value, day) }
   }
 }
 
@@ -114,7 +114,7 @@ fn oldest_first(edit tx: Tx, take stocks: sql.Rows<Stock>, after: Cursor?) -> Li
 data Garden { ground: Ground, plot: Calendar, by_species: Map<Int, List<Bloom>> }
 
 fn Garden.new(ground: Ground, take plot: Calendar, neighbors: [Bloom]) -> Garden {
-  claim result.ground == ground
+  claim result.ground == ground and result.plot.today == old plot.today
 
   // Looking at one species' neighbors gives the answer that looking at them all would.
   claim every variety: Variety {
@@ -146,17 +146,25 @@ spec fn Garden.is_safe(self, variety: Variety, sown: Int) -> Bool {
   renewal.is_safe(@site_for(variety), smallest_proposal(variety), sown)
 }
 
+// A commitment may be sown in the past, but an offer is for seed that's still in its packet.
+spec fn Garden.could_sow(self, variety: Variety, day: Int) -> Bool {
+  day >= @plot.today and @is_safe(variety, day)
+}
+
 fn Garden.opening_for(self, variety: Variety) -> Opening? {
   claim match result {
     some(opening) => opening.plot_id == @ground.id
-      and @is_safe(variety, opening.sow_on.day_number())
+      and @could_sow(variety, opening.sow_on.day_number())
       and opening.ripe_on.day_number()
         == opening.sow_on.day_number() + variety.needs.days_to_maturity
       and every day: Int {
-        if day < opening.sow_on.day_number() { not @is_safe(variety, day) }
+        if day < opening.sow_on.day_number() { not @could_sow(variety, day) }
       }
-    none => every day: Int { not @is_safe(variety, day) }
+    none => every day: Int { not @could_sow(variety, day) }
   }
+
+  // Nobody is told to sow on a day that has passed.
+  claim if result is some(opening) { opening.sow_on.day_number() >= @plot.today }
 
   (site, proposal) = (@site_for(variety), smallest_proposal(variety))
   (sow_on, ripe_on) = proposal.in_ground(try renewal.earliest_sowing(site, proposal)).dates()

@@ -76,7 +76,7 @@ fn create_plot(gardener: SignedIn<Text>, edit tx: Tx, new: NewPlot) -> Created<P
 fn remove_plot(gardener: SignedIn<Text>, edit tx: Tx, id: Int) {
   today = api.today()
   ground = sites.own_ground(edit tx, gardener, id)
-  if not sites.calendar_of(edit tx, gardener, ground, today).crops.is_empty() {
+  if not sites.crops_of(edit tx, gardener, ground, since: today).is_empty() {
     fail error.conflict("That plot has crops that aren't over.", code: "in_use")
   }
 

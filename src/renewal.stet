@@ -1,6 +1,6 @@
 // Whether a plot can safely renew a variety's seed.
 import time
-import ./calendar { Calendar, Crop, Span, max_days_until_sowing }
+import ./calendar { Calendar, Crop, Span, max_days_since_sowing, max_days_until_sowing }
 import ./crossing { Bloom }
 import ./growing { Needs, PlantCount }
 import ./place { Point }
@@ -12,12 +12,20 @@ pub data Site { plot: read Calendar, square: Point, neighbors: [Bloom] }
 
 pub data Proposal { species_id: Int, variety_id: Int, needs: Needs, plants: PlantCount }
 
-pub type Refusal = too_few_plants | bad_sowing_day | out_of_season | no_room | would_cross
+pub type Refusal =
+  | too_few_plants
+  | bad_sowing_day
+  | already_over
+  | out_of_season
+  | no_room
+  | would_cross
 
-// The rules, in the spec's words. The 365 is written out, so that it doesn't follow the code's.
+// The rules, in the spec's words. The 60 and the 365 are written out, so that they don't follow the
+// code's.
 pub spec fn is_safe(site: Site, proposal: Proposal, sown: Int) -> Bool {
   proposal.plants >= proposal.needs.min_plants
-    and site.plot.today <= sown <= site.plot.today + 365
+    and site.plot.today - 60 <= sown <= site.plot.today + 365
+    and sown + proposal.needs.days_to_maturity >= site.plot.today
     and every day in sown..=sown + proposal.needs.days_to_maturity {
       calendar.is_in_season(site.plot.season, day)
         and site.plot.has_room_on(day, proposal.plants * proposal.needs.area_per_plant_m2.units)
@@ -73,10 +81,12 @@ pub fn approve(site: Site, proposal: Proposal, sown: time.DayNumber) -> Approval
   }
 
   if proposal.plants < proposal.needs.min_plants { fail Refusal.too_few_plants }
-  if sown < site.plot.today or sown > site.plot.today + max_days_until_sowing {
+  today = site.plot.today
+  if sown < today - max_days_since_sowing or sown > today + max_days_until_sowing {
     fail Refusal.bad_sowing_day
   }
 
+  if proposal.in_ground(sown).last < today { fail Refusal.already_over }
   if obstacle(site, proposal, sown) is some(found) { fail found.reason }
   area = proposal.needs.area_per_plant_m2 * proposal.plants
   Approval {
@@ -86,13 +96,15 @@ pub fn approve(site: Site, proposal: Proposal, sown: time.DayNumber) -> Approval
   }
 }
 
-// Returns the first day on which `approve` would accept the proposal.
+// Returns the first day, from today on, on which `approve` would accept the proposal.
 pub fn earliest_sowing(site: Site, proposal: Proposal) -> Int? {
   claim match result {
-    some(first) => is_safe(site, proposal, first) and every day: Int {
-      if day < first { not is_safe(site, proposal, day) }
+    some(first) => first >= site.plot.today
+      and is_safe(site, proposal, first)
+      and every day in site.plot.today..first { not is_safe(site, proposal, day) }
+    none => every day: Int {
+      if day >= site.plot.today { not is_safe(site, proposal, day) }
     }
-    none => every day: Int { not is_safe(site, proposal, day) }
   }
 
   if proposal.plants < proposal.needs.min_plants { return none }
@@ -135,7 +147,8 @@ data Obstacle { reason: Refusal, until: Int }
 
 fn obstacle(site: Site, proposal: Proposal, sown: Int) -> Obstacle? {
   require proposal.plants >= proposal.needs.min_plants
-  require site.plot.today <= sown <= site.plot.today + max_days_until_sowing
+  require -max_days_since_sowing <= sown - site.plot.today <= max_days_until_sowing
+  require sown + proposal.needs.days_to_maturity >= site.plot.today
   claim match result {
     some(found) => found.until >= sown
       and every day in sown..=found.until { not is_safe(site, proposal, day) }

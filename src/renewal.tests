@@ -2,9 +2,9 @@ import json
 import ./season
 
 // Day 0 is 1970-01-01, so this season is days 10 to 40 of each year.
-fn plot_with(take crops: List<Crop>) -> Calendar {
+fn plot_with(take crops: List<Crop>, today: calendar.Today) -> Calendar {
   open = json.decode<season.Season>(`{"opens_on": "01-11", "closes_on": "02-10"}`)
-  Calendar(0, open, 10, crops)
+  Calendar(today, open, 10, crops)
 }
 
 const here = Point { x: 0, y: 0, z: 0 }
@@ -39,8 +39,9 @@ fn refusal(
   plants: PlantCount = 12,
   crops: [Crop] = [],
   neighbors: [Bloom] = [],
+  today: calendar.Today = 0,
 ) -> Refusal? {
-  plot = plot_with(crops)
+  plot = plot_with(crops, today)
   _ = approve(
     Site { plot, square: here, neighbors },
     Proposal { ..squash, plants },
@@ -67,8 +68,21 @@ test "the seed has to ripen within the season" {
   expect refusal(each(9, 21)) == :out_of_season
 }
 
-test "sowing is within the coming year" {
-  expect refusal(each(-1, 375, 2_932_896)) == :bad_sowing_day
+test "sowing is within the last 60 days or the coming year" {
+  expect refusal(each(-719_528, -61, 366, 375, 2_932_896)) == :bad_sowing_day
+}
+
+test "seed may be ripe today, but no earlier" {
+  expect refusal(10, today: each(11, 30)) is none
+  expect refusal(10, today: each(31, 70)) == :already_over
+}
+
+test "the days that have passed are judged like any others" {
+  cleared = Crop { in_ground: Span { first: 0, last: 10 }, area: 4.01 }
+  expect refusal(9, today: 25) == :out_of_season
+  expect refusal(10, crops: [cleared], today: 25) == :no_room
+  expect refusal(10, neighbors: [relative(0)], today: 25) == :would_cross
+  expect refusal(11, crops: [cleared], neighbors: [relative(0)], today: 25) is none
 }
 
 test "the larger of two distances counts" {

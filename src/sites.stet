@@ -35,8 +35,27 @@ pub fn crops_of(edit tx: Tx, gardener: SignedIn<Text>, ground: Ground, since: Da
   rows.map(row => Crop { in_ground: Span.of_dates(row.sow_on, row.clear_on), area: row.area_m2 })
 }
 
-pub fn calendar_of(edit tx: Tx, gardener: SignedIn<Text>, ground: Ground, today: Date) -> Calendar {
-  crops = crops_of(edit tx, gardener, ground, today)
+// Returns the day from which crops have to be loaded, to judge a sowing and the plot's quota. One
+// that's too long ago is refused whatever grew then.
+pub fn first_day_to_load(sow_on: Date, today: Date) -> Date {
+  claim result.day_number() <= today.day_number()
+  claim if sow_on.day_number() >= today.day_number() - 60 {
+    result.day_number() <= sow_on.day_number()
+  }
+
+  days_ago = today.day_number() - sow_on.day_number()
+  if 0 < days_ago <= calendar.max_days_since_sowing { sow_on } else { today }
+}
+
+// It can only judge a sowing on the day `since` or later, as it lacks crops that were over by then.
+pub fn calendar_of(
+  edit tx: Tx,
+  gardener: SignedIn<Text>,
+  ground: Ground,
+  today: Date,
+  since: Date,
+) -> Calendar {
+  crops = crops_of(edit tx, gardener, ground, since)
   Calendar(today.day_number(), ground.season, ground.area_m2, crops)
 }
 
@@ -80,9 +99,9 @@ fn BloomRow.bloom(self) -> Bloom {
 }
 
 // Returns every crop, whoever's it is, that could cross with one of these varieties if that were
-// sown here from today on, in the order of their first flowers. It looks in a box around the plot,
-// so it may return a few more.
-pub fn neighbors_of(edit tx: Tx, ground: Ground, varieties: [Variety], today: Date) -> List<Bloom> {
+// sown here on the day `since` or later, in the order of their first flowers. It looks in a box
+// around the plot, so it may return a few more.
+pub fn neighbors_of(edit tx: Tx, ground: Ground, varieties: [Variety], since: Date) -> List<Bloom> {
   species_ids = Set.of(varieties.map(variety => variety.species_id)).keys()
   reach = varieties.map(variety => variety.needs.isolation_m).max() else return []
   rows = tx.all<BloomRow>("""
@@ -95,7 +114,7 @@ pub fn neighbors_of(edit tx: Tx, ground: Ground, varieties: [Variety], today: Da
       from {access.any_plantings()}
     ) crop
     join {access.any_plots()} on plot.id = crop.plot_id
-    where species_id = any({species_ids}) and flowers_until >= {today}
+    where species_id = any({species_ids}) and flowers_until >= {since}
       and {least_gap_to(ground.square)} <= greatest(isolation_m, {reach})
     """)
   var blooms = rows.map(row => row.bloom())

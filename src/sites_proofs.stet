@@ -10,10 +10,10 @@ fn least_gap(a: Point, b: Point) -> Int {
 }
 
 // For `neighbors_of`.
-pub fn is_neighbor(crop: Bloom, square: Point, varieties: [Variety], today: Int) -> Bool {
+pub fn is_neighbor(crop: Bloom, square: Point, varieties: [Variety], since: Int) -> Bool {
   gap = least_gap(square, crop.square)
   varieties.any(variety => variety.species_id == crop.species_id)
-    and crop.flowering.last >= today
+    and crop.flowering.last >= since
     and (varieties.any(variety => gap <= variety.needs.isolation_m)
       or crop.isolation_m is some(meters) and gap <= meters)
 }
@@ -39,12 +39,13 @@ pub proof fn no_neighbor_is_left_out(
   variety: Variety,
   plants: PlantCount,
   sown: Int,
+  since: Int,
 ) {
   require varieties.has(variety)
+  require since <= sown or sown < everywhere.plot.today - 60
 
-  spec loaded = everywhere.neighbors.filter(crop => {
-    is_neighbor(crop, everywhere.square, varieties, everywhere.plot.today)
-  })
+  spec loaded =
+    everywhere.neighbors.filter(crop => { is_neighbor(crop, everywhere.square, varieties, since) })
 
   claim renewal.is_safe(
     Site { ..everywhere, neighbors: loaded },
