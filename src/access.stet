@@ -259,6 +259,45 @@ pub fn warnings_from_visible_plantings(
   Warnings.rows().where("planting_id in (select id from {visible_plantings(user)})")
 }
 
+// Days on which a gardener's seed had been at risk when its commitment was removed. No reply shows
+// them.
+pub type PastRisks {}
+
+PastRisks is tables.OfMember {
+  name = "past_risk"
+  member_column = "gardener_id"
+  refers_to = [tables.by<Plots>("plot_id")]
+  outlives = ["plot_id"]
+}
+
+pub data PastRisk is Row {
+  gardener_id: Int,
+  plot_id: Int,
+  variety_id: Int,
+  at_risk_from: Date,
+  at_risk_until: Date,
+}
+
+pub fn own_past_risks(gardener: SignedIn<Text>) -> sql.Rows<PastRisks> {
+  PastRisks.readable(gardener.owner())
+}
+
+pub fn add_past_risks(user: MaybeStaff<Text>, risks: sql.Rows<PastRisk>) -> sql.Statement {
+  if user.staff is some(librarian) {
+    return """
+      insert into {PastRisks.whole().for_staff(librarian)} (
+        gardener_id, plot_id, variety_id, at_risk_from, at_risk_until)
+      select gardener_id, plot_id, variety_id, at_risk_from, at_risk_until from {risks}
+      """
+  }
+
+  """
+    insert into {PastRisks.writable(user.caller.owner())} (
+      plot_id, variety_id, at_risk_from, at_risk_until)
+    select plot_id, variety_id, at_risk_from, at_risk_until from {risks}
+    """
+}
+
 // ## Harvests
 
 pub type Harvests {}

@@ -58,7 +58,11 @@ fn create_commitment(
   plot = sites.calendar_of(edit tx, gardener, ground, today, since)
   sites.check_crop_quota(plot.crops, today)
 
-  neighbors = sites.neighbors_of(edit tx, ground, [variety], since)
+  var neighbors = sites.neighbors_of(edit tx, ground, [variety], since)
+  if new.sow_on < today {
+    neighbors += warnings.pollen_warned_of(edit tx, gardener, ground, variety, since)
+  }
+
   site = Site { plot, square: ground.square, neighbors }
   proposal = sites.proposal_for(variety, new.plants else variety.needs.min_plants)
   approval = renewal.approve(site, proposal, new.sow_on.day_number()) catch reason {
@@ -114,5 +118,6 @@ fn withdraw(user: MaybeStaff<Text>, edit tx: Tx, id: Int) {
     where id = {id} and {today} between sow_on and ripe_on
     """)
   if still_growing is some(plants) { access.add_leftover(edit tx, user, plants) }
+  warnings.keep_days_at_risk(edit tx, user, id, today)
   tx.must_change(access.delete_commitment(user, id))
 }

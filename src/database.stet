@@ -505,6 +505,21 @@ pub Migrations is db.Schema {
         """,
     ),
     db_rules.drop("commitment_has_its_dates"),
+    db.step(
+      "create_past_risk",
+      """
+        create table past_risk (
+          id bigserial primary key,
+          gardener_id bigint not null references account,
+          plot_id bigint references plot on delete set null,
+          variety_id bigint not null references variety,
+          at_risk_from date not null,
+          at_risk_until date not null,
+          check (at_risk_from <= at_risk_until));
+        create index past_risk_by_gardener on past_risk (gardener_id, variety_id, at_risk_until);
+        create index past_risk_by_plot on past_risk (plot_id)
+        """,
+    ),
   ]
 }
 

@@ -70,6 +70,7 @@ data Model {
   crops: List<Crop> = [],
   warnings: List<Warning> = [],
   harvests: List<Harvest> = [],
+  withdrawn: List<Warning> = [],  // as far as they had come when their commitments were removed
 }
 
 fn date(day: Int) -> Date {
@@ -130,7 +131,20 @@ fn Model.verdict(self, plot: Int, variety: Int, sown: Int, plants: Int) -> Liter
 
   if not @has_room(new) { return "no_room" }
   if @crops.any(crop => @spoils(crop, new) or @spoils(new, crop)) { return "would_cross" }
+  if sown < @today and @was_warned(new) { return "would_cross" }
   "added"
+}
+
+// Whether this could be seed that its gardener has been warned of. It takes each plot to have a
+// square of its own.
+fn Model.was_warned(self, new: Crop) -> Bool {
+  (@warnings + @withdrawn).any(warning => {
+    plot = @plots[warning.commitment.plot]
+    warning.commitment.variety == new.variety
+      and plot.gardener == @plots[new.plot].gardener
+      and (warning.commitment.plot == new.plot or plot.is_removed)
+      and max(warning.days.0, new.flowering.0) <= min(warning.days.1, new.flowering.1)
+  })
 }
 
 fn Model.add(edit self, new: Crop) {
@@ -152,6 +166,12 @@ fn Model.add(edit self, new: Crop) {
 fn Model.remove(edit self, gone: Crop) {
   today = @today
   @crops.retain(crop => crop != gone)
+  for warning in @warnings.filter(
+    warning => warning.commitment == gone and warning.days.0 <= today
+  ) {
+    @withdrawn.push(Warning { ..warning, days: (warning.days.0, min(warning.days.1, today)) })
+  }
+
   @warnings.retain(warning => {
     warning.commitment != gone and (warning.planting != gone or warning.days.0 <= today)
   })

@@ -7,10 +7,11 @@ import time { Date }
 import server/db { Page, Tx }
 import server/http { MaybeStaff, SignedIn }
 import server/verbs { Verbs }
-import ./access { Commitments, Warning }
+import ./access { Commitments, PastRisk, Variety, Warning }
 import ./api { Paging }
+import ./calendar { Span }
 import ./crossing { Bloom }
-import ./sites
+import ./sites { Ground }
 
 pub fn add_routes(edit router: http.Router<Text>) { router.read("GET /warnings", list_warnings) }
 
@@ -94,6 +95,54 @@ pub fn end(edit tx: Tx, user: MaybeStaff<Text>, planting_id: Int, today: Date) {
     update {warnings} set at_risk_until = {today}
     where planting_id = {planting_id} and at_risk_until > {today}
     """)
+}
+
+// A commitment's warnings go with it, but its gardener could commit to the same plants again. So
+// the days on which they've been at risk so far are kept, for `pollen_warned_of`.
+pub fn keep_days_at_risk(edit tx: Tx, user: MaybeStaff<Text>, commitment_id: Int, today: Date) {
+  risks: sql.Rows<PastRisk> = """
+    select distinct gardener_id, plot_id, commitment.variety_id,
+      at_risk_from, least(at_risk_until, {today}) as at_risk_until
+    from {access.visible_warnings(user)}
+    join {access.visible_commitments(user)} on commitment.id = commitment_id
+    where commitment_id = {commitment_id} and at_risk_from <= {today}
+    """
+  tx.execute(access.add_past_risks(user, risks))
+}
+
+data DaysAtRisk is Row { at_risk_from: Date, at_risk_until: Date }
+
+// Returns the days since a sowing on which the gardener's seed of this variety was at risk in this
+// square, each as a relative that flowered there. The plantings behind them may be gone. Where a
+// removed plot was isn't kept, so its days count everywhere.
+pub fn pollen_warned_of(
+  edit tx: Tx,
+  gardener: SignedIn<Text>,
+  ground: Ground,
+  variety: Variety,
+  since: Date,
+) -> List<Bloom> {
+  square = ground.square
+  rows = tx.all<DaysAtRisk>("""
+    select distinct at_risk_from, at_risk_until
+    from (
+      select plot_id, commitment.variety_id, at_risk_from, at_risk_until
+      from {access.own_warnings(gardener)}
+      join {access.own_commitments(gardener)} on commitment.id = commitment_id
+      union all
+      select plot_id, variety_id, at_risk_from, at_risk_until from {access.own_past_risks(gardener)}
+    ) risk
+    left join {access.own_plots(gardener)} on plot.id = risk.plot_id
+    where variety_id = {variety.id} and at_risk_until >= {since}
+      and (plot_id is null or (x = {square.x} and y = {square.y} and z = {square.z}))
+    """)
+  rows.map(row => Bloom {
+    species_id: variety.species_id,
+    variety_id: none,
+    flowering: Span.of_dates(row.at_risk_from, row.at_risk_until),
+    square,
+    isolation_m: none,
+  })
 }
 
 // A commitment's warnings go with it, and they're all that tells the librarian that its seed may be
