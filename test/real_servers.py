@@ -9,12 +9,13 @@ from harness import LIBRARIAN, add, add_gardener, add_plot, add_variety, call, d
 def race_for_one_neighborhood():
     species_id = add(LIBRARIAN, "/species", {"name": "Beta vulgaris"})["id"]
     entrants = [(add_gardener(), add_variety(species_id, f"Beet {i}")) for i in range(8)]
-    for latitude in range(10):
+    for latitude in range(15):
         plots = [add_plot(gardener, latitude) for gardener, _ in entrants]
+        sow_on = day(10) if latitude < 10 else day(-50)
 
         def commit(i):
             gardener, variety_id = entrants[i]
-            body = {"plot_id": plots[i], "variety_id": variety_id, "sow_on": day(10)}
+            body = {"plot_id": plots[i], "variety_id": variety_id, "sow_on": sow_on}
             status, reply = call(gardener, "/commitments", body, copy=i)
             return "approved" if status == 201 else reply.get("code", str(status))
 
@@ -112,9 +113,32 @@ def fill_the_quotas():
         assert [plot["sow_on"] for plot in offer["plots"]] == [day(302)] * 20, offer
 
 
+def fill_a_plot_with_sown_seed():
+    """The slowest seed fills a plot's quota, and one commitment is warned many times and withdrawn."""
+    species_id = add(LIBRARIAN, "/species", {"name": "Daucus carota"})["id"]
+    variety_id = add_variety(species_id, "Carrot", min_plants=500)
+    keeper, neighbor = add_gardener(), add_gardener()
+    body = {"plot_id": add_plot(keeper, -30), "variety_id": variety_id, "sow_on": day(-59)}
+    for _ in range(500):
+        assert add(keeper, "/commitments", body)["ripe_on"] == day(671)
+    assert call(keeper, "/commitments", body)[1]["code"] == "too_many_crops"
+
+    body["plot_id"] = add_plot(keeper, -40)
+    commitment_id = add(keeper, "/commitments", body)["id"]
+    crop = {"plot_id": add_plot(neighbor, -40), "species_id": species_id, "area_m2": 1}
+    for i in range(500):
+        flowering = {"sow_on": day(-59 + i % 25), "flowers_until": day(-30 + i // 25)}
+        planting = add(neighbor, "/plantings", {**crop, **flowering, "clear_on": day(9)})
+        assert call(neighbor, f"/plantings/{planting['id']}", method="DELETE")[0] == 204
+    assert call(keeper, f"/commitments/{commitment_id}", method="DELETE")[0] == 204
+    assert call(keeper, "/commitments", body)[1]["code"] == "would_cross"
+    add(keeper, "/commitments", {**body, "sow_on": day(-10)})
+
+
 with two_servers():
     race_for_one_neighborhood()
     fill_the_quotas()
     race_plantings_against_commitments()
     race_withdrawals()
     race_warnings_against_tidying_up()
+    fill_a_plot_with_sown_seed()
