@@ -63,8 +63,8 @@ The librarian accepts it. The cress's stock is then dated today, so it's listed 
 | `GET`, `POST /plots`, `DELETE /plots/:id` | its gardener | `address` is optional. A new plot may have up to 2,500 m², so register a field as several |
 | `POST /plantings` | its gardener | `variety_id`, `flowers_from` and `flowers_until` are optional. The reply has its `warnings` |
 | `GET /plantings`, `DELETE /plantings/:id` | its gardener, librarian | Each has its `gardener_id`. `?species_id=` and `?flowering_on=DATE` narrow them, as to find one that's in a neighbor's way |
-| `GET /offers` | any account | Oldest stock first, with the first safe sowing day in each of the caller's plots. `?taken=` narrows them, as it does varieties |
-| `POST /commitments` | its gardener | `plants` defaults to the minimum. A refusal is 409, with the `code` `too_few_plants`, `out_of_season`, `no_room` or `would_cross` |
+| `GET /offers` | any account | Oldest stock first, with the first safe sowing day from today on in each of the caller's plots. `?taken=` narrows them, as it does varieties |
+| `POST /commitments` | its gardener | `sow_on` may be from 60 days before today to 365 days after, so long as the seed's ripe day isn't before today. Any other gets 400. `plants` defaults to the minimum. A refusal is 409, with the `code` `too_few_plants`, `out_of_season`, `no_room` or `would_cross`, even for a day that has passed. If the same plants are registered as a planting, remove that first |
 | `GET /commitments`, `DELETE /commitments/:id` | its gardener, librarian | From its ripe day on, only a librarian may remove one that has a warning. Its gardener gets 409 `has_warning`, and its plot can't be removed either. The same goes for one that has a harvest (`has_harvest`), which even a librarian can't remove while that's pending |
 | `GET /warnings` | both gardeners, librarian | Newest first. `?commitment_id=` narrows them |
 | `POST /commitments/:id/harvest` | its gardener | `plants` is how many bore seed. The first report gets 201, and a correction 200. A refusal is 409, with `not_ripe` or `decided` |
@@ -89,18 +89,24 @@ write that's repeated with the same `idempotency-key` header is done once, apart
   is the whole year.
 - A commitment that's been removed gets no late warnings. Its harvest keeps `at_risk` as it was, and
   goes on dating the stock, whatever a neighbor registers afterward.
-- A gardener may withdraw warned seed before it's ripe, and its warnings go too. No harvest can then
-  come of it.
+- Seed that's already sown is judged by the crops that are still on record, even those that are over.
+  One that was removed, or went with its plot, isn't seen, though it may have flowered beside that
+  seed. So a librarian does well to leave a harvested commitment for 60 days after its last flower.
+- A gardener may withdraw warned seed before it's ripe, and its warnings go too. The days on which it
+  had been at risk are kept, and committing to it again gets `would_cross`. No route clears those days,
+  even if the planting was a mistake. Nothing checks that a `sow_on` or a plot's place is true.
 - `despite_warnings` covers every warning that a harvest has as it's decided, even one that came after
   the librarian last looked.
 
 ## What's proved
 The proofs are about decisions, given the rows that were loaded. None can see into SQL, so they stop
 where a row is read or saved.
-- A commitment is approved exactly when it has the minimum number of plants, is sown within 365 days,
-  is in season and has room for every plant on each day until it's ripe, and no relative flowers at
-  the same time within either one's distance, plus a margin for privacy. A relative is a crop that's
-  listed under the same species, and distance is between the points that plots are registered at.
+- A commitment is approved exactly when it has the minimum number of plants, is sown from 60 days ago
+  to 365 days on, isn't ripe before today, is in season and has room for every plant on each day from
+  sowing until it's ripe, and no relative flowers at the same time within either one's distance, plus
+  a margin for privacy. A relative is a crop that's listed under the same species, and distance is
+  between the points that plots are registered at.
+- An approval's flowering and ripe days are counted from the sowing day that was given.
 - A day is in season exactly when the season has opened, and hasn't closed since.
 - If two plots are within 85 m of their squares' centers, the margin never hides a threat, and never
   makes one of a plot that's over 340 m beyond the distance.
@@ -108,7 +114,8 @@ where a row is read or saved.
   relative within the commitment's distance plus the margin, for just the days when both flower.
 - A planting fits exactly when it overfills its plot on none of its days, past or future.
 - A page of offers has just the first varieties that would be approved in one of the gardener's plots,
-  in the order that they were loaded, each with its first such day in each plot.
+  if sown today or later. They're in the order that they were loaded, each with its first such day in
+  each plot, so no offer's day has passed.
 - A decision accepts a harvest exactly when the librarian says to, it has the variety's minimum number
   of plants, and it's either not at risk or accepted despite its warnings. It changes only the status.
 - The conditions by which crops are loaded leave out none that could change an approval, a warning or
@@ -119,7 +126,8 @@ The server checks that each new plot is within 85 m of its square's center. The 
 again, with its own arithmetic. It doesn't use the server's queries, and refuses to commit:
 - A commitment that could cross with another, or that a planting could pollinate.
 - A commitment with too few plants, a day out of season, or other dates or another distance than its
-  variety's. Nor may it be sown over a day outside the coming 365, by the database's clock.
+  variety's. Nor may it be sown over a day outside the last 60 and the coming 365, or have been ripe
+  before yesterday, by the database's clock.
 - A planting or a commitment that overfills its plot on any day, with all else that grows there. What
   a withdrawn commitment leaves behind may instead take over exactly that commitment's room.
 - A planting that lacks a warning, with the right days, for a commitment that it threatens. Nor can
@@ -144,6 +152,8 @@ serializable, or it could race past the checks on plantings' threats and warning
 - That a new plot has at most 2,500 m², and that square ones which touch are too close for relatives
   that need 100 m.
 - Which reason a refused commitment is given.
+- That seed which its gardener was warned of is refused if they commit to it again. The days at risk
+  are judged as a relative's would be, but keeping and finding them is only tested.
 - That the queries load the right crops, to the meter and the day, and the oldest stock first. An
   offer saves nothing, so the database's checks don't stand behind one.
 - That approvals, refusals, offers and each reader's warnings agree with a slow model of the spec, in
@@ -164,7 +174,8 @@ serializable, or it could race past the checks on plantings' threats and warning
 
 With 5,000 varieties of 100 species and 40,000 plantings within 30 km, a page of offers for 20 plots
 took 0.5 s, or 1.1 s if some variety needs 50 km. A commitment took about 5 ms and a planting 2 ms.
-Sixteen callers at once made about 680 writes a second.
+Sixteen callers at once made about 680 writes a second. Seed that was sown 60 days ago took 0.25 s, in a
+plot where 500 crops had been cleared on each of those days.
 
 Stock dates and renewals are worked out on each read. With 5,000 varieties, 100,000 commitments and
 90,000 harvests, a page of varieties took 0.04 to 0.06 s, or 0.11 s with `?taken=`, and they added about
