@@ -99,27 +99,38 @@ write that's repeated with the same `idempotency-key` header is done once, apart
   the librarian last looked.
 
 ## What's proved
-The proofs are about decisions, given the rows that were loaded. None can see into SQL, so they stop
-where a row is read or saved.
-- A commitment is approved exactly when it has the minimum number of plants, is sown from 60 days ago
-  to 365 days on, isn't ripe before today, is in season and has room for every plant on each day from
-  sowing until it's ripe, and no relative flowers at the same time within either one's distance, plus
-  a margin for privacy. A relative is a crop that's listed under the same species, and distance is
-  between the points that plots are registered at.
-- An approval's flowering and ripe days are counted from the sowing day that was given.
+The proofs cover decisions, given the request and the records that were loaded for it. Reading a request,
+and loading and saving records, are only tested.
+
+Here a relative is any crop listed under the same species, unless it's known to be the same variety.
+Distance is between the centers of two plots' squares (see Limits), with a margin of 170 m to make up
+for that.
+
+- A commitment is approved exactly when all of these hold:
+  - It has the minimum number of plants.
+  - It's sown from 60 days ago to 365 days on, and isn't ripe before today.
+  - Each day from sowing until it's ripe is in season, and has room for every plant.
+  - No relative that's on record flowers at the same time, within either one's distance plus the margin.
+- Its flowering and ripe days are counted from the sowing day that was given.
 - A day is in season exactly when the season has opened, and hasn't closed since.
-- If two plots are within 85 m of their squares' centers, the margin never hides a threat, and never
-  makes one of a plot that's over 340 m beyond the distance.
-- A new planting raises one warning for each commitment that it threatens, and no others. That's a
-  relative within the commitment's distance plus the margin, for just the days when both flower.
-- A planting fits exactly when it overfills its plot on none of its days, past or future.
-- A page of offers has just the first varieties that would be approved in one of the gardener's plots,
-  if sown today or later. They're in the order that they were loaded, each with its first such day in
-  each plot, so no offer's day has passed.
-- A decision accepts a harvest exactly when the librarian says to, it has the variety's minimum number
-  of plants, and it's either not at risk or accepted despite its warnings. It changes only the status.
-- The conditions by which crops are loaded leave out none that could change an approval, a warning or
-  a day's room. That's proved of a copy of each in sites_proofs.stet. That the SQL agrees is only tested.
+- Judging by squares never hides a threat, and never makes one of a plot that's over 340 m beyond the
+  distance. This relies on each plot being within 85 m of its square's center, which is checked as it runs.
+- A new planting warns each commitment that it threatens once, and no others. It threatens a relative
+  that's within the commitment's distance plus the margin, on just the days when both flower.
+- A planting has room exactly when it overfills its plot on none of its days, past or future.
+- A gardener is offered just the varieties that meet the conditions for a commitment in one of their
+  plots, with the minimum number of plants, sown today or later. Each offer has the first such day in each
+  plot, so no offer's day has passed in UTC. A page skips none and keeps their order, but putting the
+  oldest stock first is only tested.
+- A harvest is accepted exactly when the librarian says to, it has the variety's minimum number of
+  plants, and it's either not marked at risk or accepted despite its warnings. A decision changes only its
+  status. Marking it at risk isn't proved, but the database checks that.
+- The rules for which crops to load leave out none on record that could change an approval, a warning or a
+  day's room. That the SQL follows those rules is only tested.
+
+The proofs of commitments and offers leave out two more refusals: a plot that already has 500 crops, and
+sown seed that its gardener was warned of before. Nor is it proved that a warning reaches the librarian
+if its commitment is withdrawn and made again. REVIEWS.md has cases where it doesn't.
 
 ## What's checked as it runs
 The server checks that each new plot is within 85 m of its square's center. The database checks that
