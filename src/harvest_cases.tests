@@ -3,7 +3,7 @@ import keys
 import sql
 import server/scenarios { TestClient }
 import ./scenes {
-  Plan, accept, add_gardener, add_species, add_variety, added, commit, librarian, plant,
+  Plan, accept, add_gardener, add_plot_at, add_species, add_variety, added, commit, librarian, plant,
   refusal_code, reject, report, with_server,
 }
 
@@ -29,10 +29,6 @@ fn stock(name: Str) -> (Text, Int) {
   }
 
   panic("that variety is listed")
-}
-
-fn add_plot_at(gardener: TestClient, latitude: F64) -> Int {
-  added(gardener.post("/plots", scenes.plot_body_at((latitude, 7.0), 40, scenes.all_year)))
 }
 
 test "seed comes home, is called into doubt, and outlasts its plot" {

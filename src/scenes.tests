@@ -26,6 +26,11 @@ pub fn with_upgraded_server(stored: [Sql], steps_run: Int = 11, scene: fn()) {
   test_db.run(main.main, database.Migrations.steps[..steps_run], inserts: stored, scene)
 }
 
+// A scene begins on day 0.
+pub fn day(number: Int) -> Text {
+  "{time.Date { year: 2027, month: 3, day: 1 }.plus_days(number) else panic("that's a date")}"
+}
+
 // Time passes quickest while the server is off.
 pub fn skip_to(date: Str) {
   noon = (time.Date.parse(date) else panic("that's a date")).start_of_day() + 12h
@@ -94,6 +99,20 @@ pub fn add_variety(
   added(librarian().post("/varieties", body))
 }
 
+// `days_to` has the days from its sowing to its first flower, last flower and ripe seed.
+pub fn add_timed_variety(
+  species_id: Int,
+  name: Str,
+  days_to: (Int, Int, Int),
+  isolation_m: Int = 800,
+) -> Int {
+  body = variety_body(species_id, name, isolation_m)
+    .replace(`first_flower":50`, "first_flower\":{days_to.0}")
+    .replace(`last_flower":80`, "last_flower\":{days_to.1}")
+    .replace(`maturity":120`, "maturity\":{days_to.2}")
+  added(librarian().post("/varieties", body))
+}
+
 // The variety takes 10 square meters too, but flowers and is ripe on the day that it's sown.
 pub fn add_quick_variety(species_id: Int, stock_harvested_on: Str = "2020-09-01") -> Int {
   var body = variety_body(species_id, "Quick", stock_harvested_on: stock_harvested_on)
@@ -126,6 +145,11 @@ pub const all_year: (Str, Str) = ("01-01", "12-31")
 
 pub fn add_plot(gardener: TestClient, north_m: Int = 0, area_m2: Int = 100) -> Int {
   added(gardener.post("/plots", plot_body(north_m, area_m2)))
+}
+
+// It has 40 square meters, and a season of the whole year.
+pub fn add_plot_at(gardener: TestClient, latitude: F64) -> Int {
+  added(gardener.post("/plots", plot_body_at((latitude, 7.0), 40, all_year)))
 }
 
 // The distance over a spherical earth, which is within 0.6% of the true one.

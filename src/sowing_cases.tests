@@ -2,22 +2,13 @@
 // 2027-03-01.
 import keys
 import sql
-import time { Date }
 import server/scenarios { Reply, TestClient }
 import ./scenes {
-  Plan, accept, add_gardener, add_species, added, commit, librarian, plant, refusal_code, report,
+  Plan, accept, add_gardener, add_plot_at, add_species, added, commit, day, librarian, plant, refusal_code, report,
   with_server,
 }
 
 with scenarios, Keys, keys.KeyChecks = scenes.server_keys()
-
-fn day(number: Int) -> Text {
-  "{Date { year: 2027, month: 3, day: 1 }.plus_days(number) else panic("that's a date")}"
-}
-
-fn add_plot_at(gardener: TestClient, latitude: F64) -> Int {
-  added(gardener.post("/plots", scenes.plot_body_at((latitude, 7.0), 40, scenes.all_year)))
-}
 
 // Lists these fields of each of a list's items.
 fn listed(user: TestClient, list: Str, fields: [Str]) -> List<Text> {

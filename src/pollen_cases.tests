@@ -1,0 +1,108 @@
+// Pollen from crops that are gone, through the routes that it touches.
+import keys
+import server/scenarios { TestClient }
+import ./scenes {
+  Plan, add_gardener, add_plot_at, add_species, add_timed_variety, added, commit, day, librarian,
+  plant, refusal_code, with_server,
+}
+
+with scenarios, Keys, keys.KeyChecks = scenes.server_keys()
+
+const corn = 1
+const anns_plot = 1
+const bos_plot = 2
+
+// Their plots are 111 m apart.
+fn ann_and_bo() -> (TestClient, TestClient) {
+  (ann, bo) = (add_gardener("ann"), add_gardener("bo"))
+  _ = (add_species("Zea mays"), add_plot_at(ann, 46.0), add_plot_at(bo, 46.001))
+  (ann, bo)
+}
+
+fn add_corn(name: Str, days_to: (Int, Int, Int) = (5, 15, 60)) -> Int {
+  add_timed_variety(corn, name, days_to)
+}
+
+fn other_corn(plot_id: Int, sown: Int, flowering: (Int, Int), cleared: Int) -> Plan {
+  Plan {
+    plot_id,
+    species_id: corn,
+    area_m2: 2,
+    sow_on: day(sown),
+    flowers_from: day(flowering.0),
+    flowers_until: day(flowering.1),
+    clear_on: day(cleared),
+  }
+}
+
+fn remove(user: TestClient, path: Str) { expect user.delete(path).status() == 204 }
+
+test "a planting that has flowered still counts once it and its plot are removed" {
+  with_server(() => {
+    ((ann, bo), v) = (ann_and_bo(), add_corn("V"))
+    remove(bo, "/plantings/{added(plant(bo, other_corn(bos_plot, -50, (-30, -20), 0)))}")
+    remove(bo, "/plots/{bos_plot}")
+    for sown in [-30, -25] {
+      expect refusal_code(commit(ann, anns_plot, v, day(sown))) == "would_cross"
+    }
+
+    _ = added(commit(ann, anns_plot, v, day(-24)))
+    expect ann.get("/warnings").int_at("items.size") == 0
+  })
+}
+
+test "a planting that a librarian removes from someone else's plot was a mistake" {
+  with_server(() => {
+    ((ann, bo), v) = (ann_and_bo(), add_corn("V"))
+    remove(librarian(), "/plantings/{added(plant(bo, other_corn(bos_plot, -50, (-30, -20), 0)))}")
+    remove(bo, "/plots/{bos_plot}")
+    _ = added(commit(ann, anns_plot, v, day(-30)))
+  })
+}
+
+test "a planting that's removed in flower counts through that day, and is in no list" {
+  with_server(() => {
+    ((ann, bo), v) = (ann_and_bo(), add_corn("V"))
+    remove(bo, "/plantings/{added(plant(bo, other_corn(bos_plot, -10, (-5, 20), 30)))}")
+    for reader in [bo, librarian()] { expect reader.get("/plantings").int_at("items.size") == 0 }
+    expect refusal_code(commit(ann, anns_plot, v, day(-5))) == "would_cross"
+    _ = added(commit(ann, anns_plot, v, day(-4)))
+  })
+}
+
+test "a harvested commitment still counts once a librarian removes it" {
+  with_server(() => {
+    ((ann, bo), v, w) = (ann_and_bo(), add_corn("V", (30, 40, 50)), add_corn("W", (30, 40, 120)))
+    id = added(commit(ann, anns_plot, v, day(0)))
+    scenes.skip_to(day(51))
+    expect scenes.accept(added(scenes.report(ann, id, 20))).status() == 200
+    remove(librarian(), "/commitments/{id}")
+    expect refusal_code(commit(bo, bos_plot, w, day(0))) == "would_cross"
+    _ = added(commit(bo, bos_plot, w, day(11)))
+  })
+}
+
+test "a gardener can't shed a warning by withdrawing before it begins" {
+  with_server(() => {
+    ((ann, _), v) = (ann_and_bo(), add_corn("V", (30, 40, 120)))
+    id = added(commit(ann, anns_plot, v, day(0)))
+    expect plant(ann, other_corn(anns_plot, 0, (30, 40), 45)).int_at("warnings.size") == 1
+    scenes.skip_to(day(29))
+    remove(ann, "/commitments/{id}")
+    scenes.skip_to(day(46))
+    for planting in [1, 2] { remove(ann, "/plantings/{planting}") }
+    expect refusal_code(commit(ann, anns_plot, v, day(0))) == "would_cross"
+  })
+}
+
+test "a gardener can't shed a warning on seed that flowers on its sowing day" {
+  with_server(() => {
+    ((ann, bo), v) = (ann_and_bo(), add_corn("V", (0, 5, 60)))
+    id = added(commit(ann, anns_plot, v, day(0)))
+    remove(bo, "/plantings/{added(plant(bo, other_corn(bos_plot, -5, (-5, 5), 5)))}")
+    remove(ann, "/commitments/{id}")
+    expect refusal_code(commit(ann, anns_plot, v, day(0))) == "would_cross"
+    expect ann.get("/offers").text_at("items.0.plots.0.sow_on") == day(1)
+    _ = added(commit(ann, anns_plot, v, day(1)))
+  })
+}
