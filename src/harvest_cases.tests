@@ -3,8 +3,8 @@ import keys
 import sql
 import server/scenarios { TestClient }
 import ./scenes {
-  Plan, accept, add_gardener, add_plot_at, add_species, add_variety, added, commit, librarian, plant,
-  refusal_code, reject, report, with_server,
+  Plan, accept, add_gardener, add_plot_at, add_species, add_variety, added, commit, librarian,
+  plant, refusal_code, reject, report, with_server,
 }
 
 with scenarios, Keys, keys.KeyChecks = scenes.server_keys()

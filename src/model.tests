@@ -68,6 +68,7 @@ data Model {
   plots: List<Plot>,
   varieties: List<Variety>,
   crops: List<Crop> = [],
+  pollen: List<Crop> = [],  // for each day that a crop had flowered on when it was removed
   warnings: List<Warning> = [],
   harvests: List<Harvest> = [],
   withdrawn: List<Warning> = [],  // as far as they had come when their commitments were removed
@@ -130,7 +131,10 @@ fn Model.verdict(self, plot: Int, variety: Int, sown: Int, plants: Int) -> Liter
   }
 
   if not @has_room(new) { return "no_room" }
-  if @crops.any(crop => @spoils(crop, new) or @spoils(new, crop)) { return "would_cross" }
+  if (@crops + @pollen).any(crop => @spoils(crop, new) or @spoils(new, crop)) {
+    return "would_cross"
+  }
+
   if sown < @today and @was_warned(new) { return "would_cross" }
   "added"
 }
@@ -183,6 +187,12 @@ fn Model.remove(edit self, gone: Crop) {
   }
 
   if @harvest_of(gone) is some(at) { @harvests[at].commitment_id = none }
+}
+
+fn Model.keep_pollen_of(edit self, gone: Crop) {
+  for day in gone.flowering.0..=gone.flowering.1 {
+    if day <= @today { @pollen.push(Crop { ..gone, flowering: (day, day) }) }
+  }
 }
 
 // Returns its position.
@@ -457,6 +467,8 @@ fn Run.remove_crop(edit self) {
     plantings = owner.get("/plantings")
     id = plantings.int_at("items.{plantings.int_at("items.size") - 1}.id")
     @model.add(Crop { ..gone, id, isolation_m: none })
+  } else if gone.isolation_m is not none or not is_librarian {
+    @model.keep_pollen_of(gone)
   }
 }
 
@@ -473,7 +485,11 @@ fn Run.try_removing_plot(edit self, plot: Int) {
     expect scenes.refusal_code(reply) == "has_harvest"
   } else {
     expect reply.status() == 204
-    for crop in crops { @model.remove(crop) }
+    for crop in crops {
+      @model.remove(crop)
+      @model.keep_pollen_of(crop)
+    }
+
     @model.plots[plot].is_removed = true
   }
 }

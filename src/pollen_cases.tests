@@ -106,3 +106,50 @@ test "a gardener can't shed a warning on seed that flowers on its sowing day" {
     _ = added(commit(ann, anns_plot, v, day(1)))
   })
 }
+
+// Removes all that this user lists, and what that leaves behind.
+fn remove_all(user: TestClient, list: Str) {
+  while user.get(list).int_at("items.size") > 0 {
+    remove(user, "{list}/{user.get(list).int_at("items.0.id")}")
+  }
+}
+
+// Ann tries seed that flowers on just one day, for each of days 0 to 7, in a new plot.
+fn refused_days(ann: TestClient) -> List<Int> {
+  (v, plot_id) = (add_corn("V", (0, 0, 60)), add_plot_at(ann, 46.0))
+  List.filled_by(8, sown => sown).filter(sown => {
+    reply = commit(ann, plot_id, v, day(sown))
+    if reply.status() != 201 { return refusal_code(reply) == "would_cross" }
+    remove(ann, "/commitments/{added(reply)}")
+    false
+  })
+}
+
+test "whatever is removed, seed is refused on just the days that a registered relative flowered" {
+  with_server(() => {
+    (ann, bo) = ann_and_bo()
+    grower = each(ann, bo, librarian())
+    plot_id = add_plot_at(grower, 46.001)
+    is_planting = each(true, false)
+    _ = added(
+      if is_planting {
+        plant(grower, other_corn(plot_id, 0, (2, 4), 6))
+      } else {
+        commit(grower, plot_id, add_corn("W", (2, 4, 6)), day(0))
+      }
+    )
+
+    // Once the crop is over, it can go with its plot.
+    removed_on = each(1, 2, 3, 4, 6, 7)
+    goes_with_plot = removed_on > 6 and each(true, false)
+    scenarios.move_clock(24h * removed_on)
+    if not goes_with_plot {
+      if not is_planting { remove_all(each(grower, librarian()), "/commitments") }
+      remove_all(grower, "/plantings")
+    }
+
+    remove(grower, "/plots/{plot_id}")
+    if removed_on > 2 { scenarios.move_clock(24h * (60 - removed_on)) }
+    expect refused_days(ann) == [2, 3, 4].filter(flowered => flowered <= removed_on)
+  })
+}

@@ -4,8 +4,8 @@ import keys
 import sql
 import server/scenarios { Reply, TestClient }
 import ./scenes {
-  Plan, accept, add_gardener, add_plot_at, add_species, added, commit, day, librarian, plant, refusal_code, report,
-  with_server,
+  Plan, accept, add_gardener, add_plot_at, add_species, added, commit, day, librarian, plant,
+  refusal_code, report, with_server,
 }
 
 with scenarios, Keys, keys.KeyChecks = scenes.server_keys()
