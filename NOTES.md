@@ -1,10 +1,8 @@
 # Notes
 
 ## Open questions about the spec
-- Should a crop that has been removed still count against seed that was sown while it flowered? For now
-  it doesn't, unless it had warned that seed (see "Other rules"). Gardeners remove plantings that were
-  mistakes, or are the same plants, and nothing tells those from real ones. So a late commitment can be
-  approved though a relative flowered beside it, if that crop or its plot was removed first.
+- Should a librarian be able to clear a mistaken planting that its gardener has already removed? For now
+  no route does, so it counts for as long as a sowing can reach the days on which it flowered.
 
 ## Rules that must always hold
 1. Two varieties that can cross are never approved within the required distance while their flowering
@@ -13,7 +11,7 @@
    from sowing until the seed is ripe.
 3. My seed has time to ripen before my season ends.
 4. When a new planting threatens my commitment, I'm warned, and so is whoever planted it.
-5. No reply gives anyone else my address or coordinates, even a librarian's. No other gardener can see
+5. No reply tells anyone else where my plot is, or was, even a librarian. No other gardener can see
    or remove my plantings, or change anything that I've registered.
 6. I'm offered just the varieties that I could safely renew, oldest stock first, by the date that I'm
    shown.
@@ -24,6 +22,8 @@
    that a neighbor can do to one is raise a warning, by registering a planting that threatens its seed.
 10. My commitment's flowering and ripe days are counted from the day that I really sowed it.
 11. No offer tells me to sow on a day that has passed.
+12. Whatever gardeners remove or withdraw, my seed is never approved if a registered relative flowered
+    too close at the same time, unless a librarian removed that planting.
 
 ## Other rules
 - Neighbors are judged by the square of about 110 m that each plot lies in. So plots up to about 340 m
@@ -35,10 +35,16 @@
   today. Its refusals come in the order 404, `too_many_crops`, `too_few_plants`, 400 for `sow_on`,
   `out_of_season`, `no_room`, `would_cross`.
 - Rules 1 to 3 cover a commitment's past days too. So crops that have since finished flowering, or been
-  cleared, count against it. So does a planting of the same plants, until its gardener removes that.
+  cleared, count against it. So does a planting of the same plants.
+- A removed crop counts against new commitments and offers as it did on record, on the days that it had
+  flowered, through the day of its removal. That holds in its gardener's own plot, and once its plot is
+  gone. It takes no room, is in no list, and raises no new warning.
+- A planting that a librarian removes from someone else's plot is taken as a mistake, and doesn't count.
+  One that they remove from their own plot does, and so does any commitment that they remove.
 - Committing again can't shed a warning (rule 7). Seed that was sown before today gets `would_cross` if it
   flowered on a day when its gardener's seed of that variety was at risk in the same square, even if the
-  planting and the warned commitment are gone. If that plot is gone too, this holds in all their plots.
+  warned commitment is gone and a librarian removed the planting. If that plot is gone too, this holds in
+  all their plots.
 - Nothing counts packets. A variety that's taken is still offered, unless `?taken=false` leaves it
   out, and anyone may commit to it.
 - A variety's `renewals` counts everyone's commitments that are under way, the reader's too. One with a
@@ -69,13 +75,13 @@
 - An empty `?species_id=`, `?flowering_on=`, `?taken=`, `?status=` or `?variety_id=` is malformed, and
   gets 400.
 - A commitment that's withdrawn between its sowing day and ripeness becomes a planting, until its
-  gardener or a librarian removes that.
+  gardener or a librarian removes that. It counts as that planting alone, with no distance of its own.
 - Each offer stands alone, so taking one may rule out others. Stock of the same age is in the order
   it was entered.
 - A variety's needs can't change (`in_use`) while it has a commitment that isn't past its ripe day.
   Its species never changes, and its stock can't be dated in the future.
 - A plot can't be changed. It can be removed once its crops are over (`in_use`) and none of its
-  commitments has a warning (`has_warning`) or a harvest (`has_harvest`), and they go with it. That holds
+  commitments has a warning (`has_warning`) or a harvest (`has_harvest`), and they're removed with it. That holds
   for a librarian's own plot too. Anyone else's plot gets 404, whatever it holds.
 - Species' names are unique whatever their case, spacing and invisible characters. Varieties' are
   unique in their species just as they're typed, so "Delicata" and "delicata" are kept apart as two.

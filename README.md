@@ -62,7 +62,7 @@ The librarian accepts it. The cress's stock is then dated today, so it's listed 
 | `PATCH /varieties/:id` | librarian | Changes `name`, `needs` or `stock_harvested_on`. The date that's shown is the latest of that and its accepted harvests' `ripe_on` |
 | `GET`, `POST /plots`, `DELETE /plots/:id` | its gardener | `address` is optional. A new plot may have up to 2,500 m², so register a field as several |
 | `POST /plantings` | its gardener | `variety_id`, `flowers_from` and `flowers_until` are optional. The reply has its `warnings` |
-| `GET /plantings`, `DELETE /plantings/:id` | its gardener, librarian | Each has its `gardener_id`. `?species_id=` and `?flowering_on=DATE` narrow them, as to find one that's in a neighbor's way |
+| `GET /plantings`, `DELETE /plantings/:id` | its gardener, librarian | Each has its `gardener_id`. `?species_id=` and `?flowering_on=DATE` narrow them, as to find one that's in a neighbor's way. If its gardener removes it, the days on which it had flowered still count (see Limits) |
 | `GET /offers` | any account | Oldest stock first, with the first safe sowing day from today on in each of the caller's plots. `?taken=` narrows them, as it does varieties |
 | `POST /commitments` | its gardener | `sow_on` may be from 60 days before today to 365 days after, so long as the seed's ripe day isn't before today. Any other gets 400. `plants` defaults to the minimum. A refusal is 409, with the `code` `too_few_plants`, `out_of_season`, `no_room` or `would_cross`, even for a day that has passed. If the same plants are registered as a planting, remove that first |
 | `GET /commitments`, `DELETE /commitments/:id` | its gardener, librarian | From its ripe day on, only a librarian may remove one that has a warning. Its gardener gets 409 `has_warning`, and its plot can't be removed either. The same goes for one that has a harvest (`has_harvest`), which even a librarian can't remove while that's pending |
@@ -89,12 +89,19 @@ write that's repeated with the same `idempotency-key` header is done once, apart
   is the whole year.
 - A commitment that's been removed gets no late warnings. Its harvest keeps `at_risk` as it was, and
   goes on dating the stock, whatever a neighbor registers afterward.
-- Seed that's already sown is judged by the crops that are still on record, even those that are over.
-  One that was removed, or went with its plot, isn't seen, though it may have flowered beside that
-  seed. So a librarian does well to leave a harvested commitment for 60 days after its last flower.
+- A removed crop still counts against new commitments and offers, on the days that it had flowered,
+  through the day of its removal. Nothing tells a gardener's mistake from real plants, so that goes for
+  any planting that its gardener removes, and no route clears it afterward. So **have a librarian remove
+  a planting** whose first flowering day has come, if it's a mistake, or if it's the same plants that you
+  want to commit to and has no `variety_id`. One that a librarian removes from someone else's plot doesn't
+  count, so they should leave real plants to their gardener. A librarian's own mistake takes another
+  librarian.
+- A removed crop's square is kept, even once its plot is gone, with no address, coordinates or gardener.
+  Crops that an earlier release removed weren't kept, and don't count.
 - A gardener may withdraw warned seed before it's ripe, and its warnings go too. The days on which it
-  had been at risk are kept, and committing to it again gets `would_cross`. No route clears those days,
-  even if the planting was a mistake. Nothing checks that a `sow_on` or a plot's place is true.
+  had been at risk are kept, and committing to it again gets `would_cross` if it was sown before today,
+  even if a librarian removed the planting. No route clears those days. Nothing checks that a `sow_on` or
+  a plot's place is true.
 - `despite_warnings` covers every warning that a harvest has as it's decided, even one that came after
   the librarian last looked.
 
@@ -111,6 +118,7 @@ for that.
   - It's sown from 60 days ago to 365 days on, and isn't ripe before today.
   - Each day from sowing until it's ripe is in season, and has room for every plant.
   - No relative that's on record flowers at the same time, within either one's distance plus the margin.
+    That a removed crop's days stay on record is only tested.
 - Its flowering and ripe days are counted from the sowing day that was given.
 - A day is in season exactly when the season has opened, and hasn't closed since.
 - Judging by squares never hides a threat, and never makes one of a plot that's over 340 m beyond the
@@ -129,8 +137,7 @@ for that.
   day's room. That the SQL follows those rules is only tested.
 
 The proofs of commitments and offers leave out two more refusals: a plot that already has 500 crops, and
-sown seed that its gardener was warned of before. Nor is it proved that a warning reaches the librarian
-if its commitment is withdrawn and made again. REVIEWS.md has cases where it doesn't.
+sown seed that its gardener was warned of before.
 
 ## What's checked as it runs
 The server checks that each new plot is within 85 m of its square's center. The database checks that
@@ -163,6 +170,7 @@ serializable, or it could race past the checks on plantings' threats and warning
 - That a new plot has at most 2,500 m², and that square ones which touch are too close for relatives
   that need 100 m.
 - Which reason a refused commitment is given.
+- That a removed crop counts on just the days that it had flowered, whoever removes it and when.
 - That seed which its gardener was warned of is refused if they commit to it again. The days at risk
   are judged as a relative's would be, but keeping and finding them is only tested.
 - That the queries load the right crops, to the meter and the day, and the oldest stock first. An

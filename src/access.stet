@@ -335,6 +335,53 @@ pub fn reopen_warned_harvests(gardener: SignedIn<Text>, planting_id: Int) -> sql
     """
 }
 
+// ## Removed crops
+// Removing a crop can't call back its pollen, so the days on which it had flowered are kept. They
+// have its plot's square, and nothing of whose it was. No reply shows them.
+
+pub type RemovedCrops {}
+RemovedCrops is tables.Shared { name = "removed_crop" }
+
+data LeavingCrop is Row {
+  plot_id: Int,
+  species_id: Int,
+  variety_id: Int?,
+  flowers_from: Date,
+  flowers_until: Date,
+  isolation_m: Int?,
+}
+
+fn keep_pollen(crops: sql.Rows<LeavingCrop>, today: Date) -> sql.Statement {
+  """
+    insert into {RemovedCrops.rows()} (
+      species_id, variety_id, flowers_from, flowers_until, x, y, z, isolation_m)
+    select species_id, variety_id, flowers_from, least(flowers_until, {today}), x, y, z, isolation_m
+    from {crops} join {any_plots()} on plot.id = plot_id
+    where flowers_from <= {today}
+    """
+}
+
+// It takes only the caller's own, since a planting that a librarian removes from someone else's
+// plot is taken as a mistake.
+pub fn keep_pollen_of_plantings(
+  gardener: SignedIn<Text>,
+  leaving: sql.Where<Plantings>,
+  today: Date,
+) -> sql.Statement {
+  crops: sql.Rows<LeavingCrop> = """
+    select plot_id, species_id, variety_id, flowers_from, flowers_until, null::int as isolation_m
+    from {Plantings.readable(gardener.owner()).where(leaving)}
+    """
+  keep_pollen(crops, today)
+}
+
+pub fn keep_pollen_of_commitments(leaving: sql.Rows<Commitments>, today: Date) -> sql.Statement {
+  crops: sql.Rows<LeavingCrop> = """
+    select plot_id, species_id, variety_id, flowers_from, flowers_until, isolation_m from {leaving}
+    """
+  keep_pollen(crops, today)
+}
+
 // ## The library's stock
 // Everyone's commitments and harvests go into this, and it says nothing of whose they are.
 
@@ -406,3 +453,5 @@ pub fn any_plantings() -> sql.Rows<AnyPlanting> {
 pub fn any_commitments() -> sql.Rows<AnyCommitment> {
   Commitments.whole().any_owner_read<AnyCommitment>("true")
 }
+
+pub fn any_removed_crops() -> sql.Rows<RemovedCrops> { RemovedCrops.rows().read_only() }

@@ -112,12 +112,16 @@ fn withdraw(user: MaybeStaff<Text>, edit tx: Tx, id: Int) {
   }
 
   harvests.check_commitment_may_go(edit tx, user, id)
+  leaving = access.visible_commitments(user).where("id = {id}")
   still_growing = tx.one<Leftover>("""
     select *, id as withdrawn_commitment_id, ripe_on as clear_on
-    from {access.visible_commitments(user)}
-    where id = {id} and {today} between sow_on and ripe_on
+    from {leaving} where {today} between sow_on and ripe_on
     """)
-  if still_growing is some(plants) { access.add_leftover(edit tx, user, plants) }
+  match still_growing {
+    some(plants) => access.add_leftover(edit tx, user, plants)
+    none => tx.execute(access.keep_pollen_of_commitments(leaving, today))
+  }
+
   warnings.keep_days_at_risk(edit tx, user, id, today)
   tx.must_change(access.delete_commitment(user, id))
 }

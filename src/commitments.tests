@@ -137,7 +137,7 @@ test "seed that's already sown is refused if a relative flowered beside it, thou
   })
 }
 
-test "a planting of the same plants is in the way until its gardener removes it" {
+test "a planting of the same plants is in the way until it's removed, if need be by a librarian" {
   with_server(() => {
     (ann, squash) = (add_gardener("ann"), add_species())
     (plot_id, delicata) = (add_plot(ann, area_m2: 15), add_variety(squash, "Delicata"))
@@ -145,7 +145,8 @@ test "a planting of the same plants is in the way until its gardener removes it"
     id = added(plant(ann, Plan { plot_id, species_id: squash, variety_id, area_m2 }))
     scenes.skip_to("2027-06-30")
     expect refusal_code(commit(ann, plot_id, delicata)) == code
-    expect ann.delete("/plantings/{id}").status() == 204
+    remover = if variety_id is none { librarian() } else { ann }
+    expect remover.delete("/plantings/{id}").status() == 204
     _ = added(commit(ann, plot_id, delicata))
   })
 }

@@ -520,6 +520,25 @@ pub Migrations is db.Schema {
         create index past_risk_by_plot on past_risk (plot_id)
         """,
     ),
+    db.step(
+      "create_removed_crop",
+      """
+        create table removed_crop (
+          id bigserial primary key,
+          species_id bigint not null references species,
+          variety_id bigint references variety,
+          flowers_from date not null,
+          flowers_until date not null,
+          -- The center of its plot's square.
+          x bigint not null,
+          y bigint not null,
+          z bigint not null,
+          -- Null if it was a planting.
+          isolation_m integer,
+          check (flowers_from <= flowers_until));
+        create index removed_crop_by_species on removed_crop (species_id, flowers_until)
+        """,
+    ),
   ]
 }
 

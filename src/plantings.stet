@@ -144,6 +144,8 @@ fn check_species(edit tx: Tx, new: NewPlanting) {
 }
 
 fn remove_planting(user: MaybeStaff<Text>, edit tx: Tx, id: Int) {
-  warnings.end(edit tx, user, id, api.today())
+  today = api.today()
+  warnings.end(edit tx, user, id, today)
+  tx.execute(access.keep_pollen_of_plantings(user.caller, "id = {id}", today))
   tx.must_change(access.delete_planting(user, id))
 }

@@ -72,7 +72,7 @@ fn create_plot(gardener: SignedIn<Text>, edit tx: Tx, new: NewPlot) -> Created<P
     """)))
 }
 
-// Its past crops go with it.
+// Its past crops go with it, but their pollen still counts.
 fn remove_plot(gardener: SignedIn<Text>, edit tx: Tx, id: Int) {
   today = api.today()
   ground = sites.own_ground(edit tx, gardener, id)
@@ -82,5 +82,8 @@ fn remove_plot(gardener: SignedIn<Text>, edit tx: Tx, id: Int) {
 
   warnings.keep_those_on_ripe_seed(edit tx, gardener, "plot_id = {id}", today)
   harvests.check_plot_may_go(edit tx, gardener, id)
+  commitments = access.own_commitments(gardener).read_only().where("plot_id = {id}")
+  tx.execute(access.keep_pollen_of_commitments(commitments, today))
+  tx.execute(access.keep_pollen_of_plantings(gardener, "plot_id = {id}", today))
   tx.must_change("delete from {access.own_plots(gardener)} where id = {id}")
 }

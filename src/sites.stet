@@ -99,21 +99,27 @@ fn BloomRow.bloom(self) -> Bloom {
 }
 
 // Returns every crop, whoever's it is, that could cross with one of these varieties if that were
-// sown here on the day `since` or later, in the order of their first flowers. It looks in a box
-// around the plot, so it may return a few more.
+// sown here on the day `since` or later, in the order of their first flowers. That includes those
+// that have been removed. It looks in a box around the plot, so it may return a few more.
 pub fn neighbors_of(edit tx: Tx, ground: Ground, varieties: [Variety], since: Date) -> List<Bloom> {
   species_ids = Set.of(varieties.map(variety => variety.species_id)).keys()
   reach = varieties.map(variety => variety.needs.isolation_m).max() else return []
   rows = tx.all<BloomRow>("""
     select species_id, variety_id, flowers_from, flowers_until, x, y, z, isolation_m
     from (
-      select plot_id, species_id, variety_id, flowers_from, flowers_until, isolation_m
-      from {access.any_commitments()}
+      select species_id, variety_id, flowers_from, flowers_until, x, y, z, isolation_m
+      from (
+        select plot_id, species_id, variety_id, flowers_from, flowers_until, isolation_m
+        from {access.any_commitments()}
+        union all
+        select plot_id, species_id, variety_id, flowers_from, flowers_until, null
+        from {access.any_plantings()}
+      ) on_record
+      join {access.any_plots()} on plot.id = on_record.plot_id
       union all
-      select plot_id, species_id, variety_id, flowers_from, flowers_until, null
-      from {access.any_plantings()}
+      select distinct species_id, variety_id, flowers_from, flowers_until, x, y, z, isolation_m
+      from {access.any_removed_crops()}
     ) crop
-    join {access.any_plots()} on plot.id = crop.plot_id
     where species_id = any({species_ids}) and flowers_until >= {since}
       and {least_gap_to(ground.square)} <= greatest(isolation_m, {reach})
     """)

@@ -113,8 +113,8 @@ pub fn keep_days_at_risk(edit tx: Tx, user: MaybeStaff<Text>, commitment_id: Int
 data DaysAtRisk is Row { at_risk_from: Date, at_risk_until: Date }
 
 // Returns the days since a sowing on which the gardener's seed of this variety was at risk in this
-// square, each as a relative that flowered there. The plantings behind them may be gone. Where a
-// removed plot was isn't kept, so its days count everywhere.
+// square, each as a relative that flowered there. These count even if a librarian has removed the
+// plantings behind them. They don't say where a removed plot was, so its days count everywhere.
 pub fn pollen_warned_of(
   edit tx: Tx,
   gardener: SignedIn<Text>,

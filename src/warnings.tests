@@ -160,19 +160,20 @@ test "a warned commitment is its gardener's to withdraw until its ripe day, and 
 const far_plot = 3
 
 // Ann's seed was at risk from July 10 to 12, and the planting is gone. This is July 12.
-fn ann_with_crossed_seed() -> TestClient {
+fn ann_with_crossed_seed(was_a_mistake: Bool) -> TestClient {
   Neighbors { ann, bo, plan } = neighbors()
   plot_id = added(ann.post("/plots", scenes.plot_body_at((10.0, 7.0), season: scenes.all_year)))
   expect plot_id == far_plot
   id = added(plant(bo, plan))
   scenes.skip_to("2027-07-12")
-  expect bo.delete("/plantings/{id}").status() == 204
+  remover = if was_a_mistake { librarian() } else { bo }
+  expect remover.delete("/plantings/{id}").status() == 204
   ann
 }
 
 test "a gardener can't shed a warning by committing to the same seed again" {
   with_server(() => {
-    ann = ann_with_crossed_seed()
+    ann = ann_with_crossed_seed(was_a_mistake: each(false, true))
     if each(none, some(ann), some(librarian())) is some(withdrawer) {
       expect withdrawer.delete("/commitments/1").status() == 204
       expect ann.delete("/plantings/2").status() == 204
@@ -190,7 +191,7 @@ test "a gardener can't shed a warning by committing to the same seed again" {
 
 test "a gardener can't shed a warning by registering their plot again" {
   with_server(() => {
-    ann = ann_with_crossed_seed()
+    ann = ann_with_crossed_seed(was_a_mistake: each(false, true))
     for path in ["/commitments/1", "/plantings/2", "/plots/1"] {
       expect ann.delete(path).status() == 204
     }
@@ -199,10 +200,11 @@ test "a gardener can't shed a warning by registering their plot again" {
   })
 }
 
-test "a warning that was withdrawn only counts against the same gardener's seed of that variety" {
+test "a warning of a mistaken planting only counts against the same gardener's seed of that variety" {
   with_server(() => {
-    (ann, cy) = (ann_with_crossed_seed(), add_gardener("cy"))
-    for path in ["/commitments/1", "/plantings/2"] { expect ann.delete(path).status() == 204 }
+    (ann, cy) = (ann_with_crossed_seed(was_a_mistake: true), add_gardener("cy"))
+    expect ann.delete("/commitments/1").status() == 204
+    expect librarian().delete("/plantings/2").status() == 204
     (gardener, variety_id) = each((cy, 1), (ann, add_variety(1, "Acorn")))
     _ = added(commit(gardener, add_plot(gardener), variety_id, "2027-05-23"))
   })
@@ -215,7 +217,7 @@ test "a warning that's withdrawn before its planting goes only counts for the da
     has_begun = each(true, false)
     scenes.skip_to(if has_begun { "2027-07-10" } else { "2027-07-09" })
     expect ann.delete("/commitments/1").status() == 204
-    expect bo.delete("/plantings/{id}").status() == 204
+    expect each(bo, librarian()).delete("/plantings/{id}").status() == 204
 
     // Seed that's sown on May 21 first flowers on July 10.
     expect commit(ann, 1, 1, "2027-05-21").status() == if has_begun { 409 } else { 201 }
@@ -225,7 +227,7 @@ test "a warning that's withdrawn before its planting goes only counts for the da
 
 test "crossed seed is refused even as its warned commitment is withdrawn" {
   with_server(() => {
-    ann = ann_with_crossed_seed()
+    ann = ann_with_crossed_seed(was_a_mistake: each(false, true))
     statuses = simulate(only: [], () => tasks.map_index(2, i => {
       (if i == 0 { ann.delete("/commitments/1") } else { commit(ann, 1, 1, "2027-05-23") }).status()
     }))
