@@ -142,7 +142,8 @@ sown seed that its gardener was warned of before.
 ## What's checked as it runs
 The server checks that each new plot is within 85 m of its square's center. The database checks that
 again, with its own arithmetic. It doesn't use the server's queries, and refuses to commit:
-- A commitment that could cross with another, or that a planting could pollinate.
+- A commitment that could cross with another, or that a planting could pollinate. The same goes for a
+  removed crop's days, but the database doesn't check that those were kept.
 - A commitment with too few plants, a day out of season, or other dates or another distance than its
   variety's. Nor may it be sown over a day outside the last 60 and the coming 365, or have been ripe
   before yesterday, by the database's clock.
@@ -161,7 +162,7 @@ again, with its own arithmetic. It doesn't use the server's queries, and refuses
 
 A refusal there means a bug, so the request gets 500 and the log names the rule. Rows that were saved
 before a rule was added aren't checked. If another program writes to the database, it has to be
-serializable, or it could race past the checks on plantings' threats and warnings.
+serializable, or it could race past the checks on plantings' threats, warnings and removed crops.
 
 ## What's only tested
 - Turning coordinates into meters, including at the poles and the date line, and reading a season's

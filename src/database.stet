@@ -539,6 +539,27 @@ pub Migrations is db.Schema {
         create index removed_crop_by_species on removed_crop (species_id, flowers_until)
         """,
     ),
+
+    // This is a plain trigger, like the one for plantings, so that removals needn't take turns.
+    db.step(
+      "commitment_is_clear_of_removed_crops",
+      """
+        create function check_removed_crops() returns trigger language plpgsql as $$ begin
+          if exists (
+            select 1 from removed_crop gone join plot here on here.id = new.plot_id
+            where gone.species_id = new.species_id and gone.variety_id is distinct from new.variety_id
+              and gone.flowers_from <= new.flowers_until and gone.flowers_until >= new.flowers_from
+              and (here.x - gone.x) ^ 2 + (here.y - gone.y) ^ 2 + (here.z - gone.z) ^ 2
+                <= (greatest(gone.isolation_m, new.isolation_m) + 170) ^ 2
+          ) then
+            raise 'a relative flowered beside it' using errcode = '23R01', constraint = tg_name;
+          end if;
+          return null;
+        end $$;
+        create constraint trigger commitment_is_clear_of_removed_crops after insert on commitment
+          initially deferred for each row execute function check_removed_crops()
+        """,
+    ),
   ]
 }
 

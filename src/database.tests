@@ -229,6 +229,49 @@ test "the database refuses a commitment that a planting could pollinate" {
   })
 }
 
+// It was in plot 1.
+data RemovedCrop {
+  species_id: Int = 1,
+  variety_id: Int? = none,
+  isolation_m: Int? = none,
+  days: (Int, Int) = (0, 99),
+}
+
+fn RemovedCrop.insert(self) -> sql.Statement {
+  """
+    insert into removed_crop (
+      species_id, variety_id, isolation_m, flowers_from, flowers_until, x, y, z)
+    select {@species_id}, {@variety_id}, {@isolation_m}::int,
+      date '2027-05-01' + {@days.0}::int, date '2027-05-01' + {@days.1}::int, x, y, z
+    from plot where id = 1
+    """
+}
+
+test "the database refuses a commitment that a removed relative flowered beside" {
+  with_server(() => {
+    ann = set_up()
+    far = Commitment { plot_id: add_plot(ann, north_m: 1_150) }
+    for harmless in [
+      RemovedCrop { days: (0, 49) },
+      RemovedCrop { days: (81, 99) },
+      RemovedCrop { variety_id: delicata },
+      RemovedCrop { species_id: add_species("Zea mays") },
+    ] {
+      expect outcome([harmless.insert()]) == "saved"
+    }
+
+    for (relative, seed) in [
+      (RemovedCrop { days: (0, 50) }, Commitment {}),
+      (RemovedCrop { days: (80, 99), variety_id: acorn }, Commitment {}),
+      (RemovedCrop { variety_id: acorn, isolation_m: 1_150 }, far),
+    ] {
+      expect outcome([relative.insert(), seed.insert()]) == "commitment_is_clear_of_removed_crops"
+    }
+
+    expect Commitment {}.send() == "saved"
+  })
+}
+
 test "the database refuses a planting unless each commitment that it threatens is warned" {
   with_server(() => {
     ann = set_up()
@@ -309,6 +352,7 @@ test "the database has the server's margin, to the meter" {
     (neighbor, rule) = each(
       (Commitment { variety_id: acorn }.insert(), "relatives_are_kept_apart"),
       (Planting { days: (0, 99) }.insert(), "commitment_is_not_threatened"),
+      (RemovedCrop {}.insert(), "commitment_is_clear_of_removed_crops"),
     )
     expect outcome([neighbor]) == "saved"
     expect Commitment { plot_id, variety_id: just_enough, isolation_m: reach }.send() == rule
