@@ -187,8 +187,8 @@ serializable, or it could race past the checks on plantings' threats, warnings a
   is asking, so it doesn't check that.
 - That requests at the same time, even to two servers, can't get around a rule.
 - That nothing sent to another gardener or a librarian depends on a plot's address or its place in its
-  square, or on which square it's in, beyond whether it's too close. How long a reply takes isn't
-  compared.
+  square, or on which square it's in or was in, beyond whether it's too close. How long a reply takes
+  isn't compared.
 - That gardeners can't read or change each other's plots, plantings, commitments or harvests, apart
   from raising a warning, and that a librarian can find and remove any planting.
 

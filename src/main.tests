@@ -173,6 +173,31 @@ test "a warning or a refusal says nothing of which square the other plot is in" 
   })
 }
 
+// Ann's plot was 600 m north of Bo's or 300 m west of it.
+test "a refusal or an offer says nothing of where a removed plot was" {
+  set_time_limit(5m)
+  two_worlds.run(with_server, worlds => {
+    (ann, bo, squash) = (add_gardener("ann"), add_gardener("bo"), add_species())
+    quick = scenes.add_quick_variety(squash)
+    plot_id = added(
+      worlds.secretly_either(
+        owner: ann,
+        outsiders: [bo, librarian(), anonymous()],
+        () => ann.post("/plots", plot_body(north_m: 600)),
+        () => ann.post("/plots", plot_body_at((45.0004, 6.9964))),
+      )
+    )
+    id = added(plant(ann, Plan { plot_id, species_id: squash, sow_on: scenes.day(0) }))
+    expect ann.get("/plots").int_at("items.size") == 1
+    for path in ["/plantings/{id}", "/plots/{plot_id}"] { expect ann.delete(path).status() == 204 }
+
+    near = added(bo.post("/plots", plot_body_at((45.0004, 7.0002), season: scenes.all_year)))
+    expect scenes.refusal_code(commit(bo, near, quick, scenes.day(0))) == "would_cross"
+    expect first_sowing_day(bo, quick) == scenes.day(1)
+    _ = added(commit(bo, near, quick, scenes.day(1)))
+  })
+}
+
 fn set_up_gardener(name: Str) -> Customer {
   gardener = add_gardener(name)
   _ = set_up_harvests(gardener, scenes.add_quick_variety(add_species("Corn of {name}")))

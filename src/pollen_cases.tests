@@ -1,5 +1,7 @@
 // Pollen from crops that are gone, through the routes that it touches.
 import keys
+import sql
+import tasks
 import server/scenarios { TestClient }
 import ./scenes {
   Plan, add_gardener, add_plot_at, add_species, add_timed_variety, added, commit, day, librarian,
@@ -151,5 +153,86 @@ test "whatever is removed, seed is refused on just the days that a registered re
     remove(grower, "/plots/{plot_id}")
     if removed_on > 2 { scenarios.move_clock(24h * (60 - removed_on)) }
     expect refused_days(ann) == [2, 3, 4].filter(flowered => flowered <= removed_on)
+  })
+}
+
+test "a removed commitment keeps its distance, unless it became a planting" {
+  with_server(() => {
+    (ann, bo) = ann_and_bo()
+    wide = add_timed_variety(corn, "Wide", (2, 4, 6), isolation_m: 5_000)
+    id = added(commit(bo, add_plot_at(bo, 46.03), wide, day(0)))
+    is_growing = each(true, false)
+    scenarios.move_clock(24h * if is_growing { 6 } else { 7 })
+    remove(bo, "/commitments/{id}")
+    remove_all(bo, "/plantings")
+    expect refused_days(ann) == if is_growing { [] } else { [2, 3, 4] }
+  })
+}
+
+test "a withdrawn commitment doesn't count once a librarian removes the planting that it became" {
+  with_server(() => {
+    (ann, bo) = ann_and_bo()
+    id = added(commit(bo, bos_plot, add_corn("W", (2, 4, 6)), day(0)))
+    scenarios.move_clock(24h * 5)
+    remove(bo, "/commitments/{id}")
+    remove_all(librarian(), "/plantings")
+    expect refused_days(ann).is_empty()
+  })
+}
+
+test "a removed crop takes no room, and is no obstacle to its own variety" {
+  with_server(() => {
+    ((ann, _), v) = (ann_and_bo(), add_corn("V"))
+    whole_plot = Plan { ..other_corn(anns_plot, -10, (-5, 5), 50), variety_id: v, area_m2: 40 }
+    remove(ann, "/plantings/{added(plant(ann, whole_plot))}")
+    _ = added(commit(ann, anns_plot, v, day(-10), plants: 80))
+  })
+}
+
+test "a removal that's refused keeps nothing" {
+  with_server(() => {
+    (ann, bo) = ann_and_bo()
+    id = added(plant(bo, other_corn(bos_plot, 0, (0, 4), 6)))
+    expect ann.delete("/plantings/{id}").status() == 404
+    expect refusal_code(bo.delete("/plots/{bos_plot}")) == "in_use"
+    remove(librarian(), "/plantings/{id}")
+    expect refused_days(ann).is_empty()
+  })
+}
+
+test "sown seed is refused even as the relative that flowered beside it is removed" {
+  with_server(() => {
+    ((ann, bo), v) = (ann_and_bo(), add_corn("V"))
+    id = added(plant(bo, other_corn(bos_plot, -50, (-30, -20), 0)))
+    scenarios.move_clock(24h)
+    paths = ["/plantings/{id}", "/plots/{bos_plot}"]
+    statuses = simulate(only: [], () => tasks.map_index(3, i => {
+      (if i < 2 { bo.delete(paths[i]) } else { commit(ann, anns_plot, v, day(-30)) }).status()
+    }))
+
+    expect statuses[1..] == [204, 409]
+    expect refusal_code(commit(ann, anns_plot, v, day(-30))) == "would_cross"
+  })
+}
+
+const steps_before_removed_crops = 39
+
+test "a crop in a database from before still counts once it's removed" {
+  stored: Sql = """
+    insert into account (name, role) values ('bo', 'gardener');
+    insert into species (name, name_key) values ('corn', 'corn');
+    insert into plot values (default, 2, 'Raft', null, 0, 0, 6378137, 0, 0, 40, '01-01', '12-31');
+    insert into planting values
+      (default, 2, 1, 1, null, 2, '2027-01-10', '2027-02-10', '2027-01-30', '2027-02-09')
+    """
+  scenes.with_upgraded_server([stored], steps_run: steps_before_removed_crops, () => {
+    remove(
+      scenes.with_token("bo", librarian().post("/accounts/2/token", "").text_at("token")),
+      "/plots/1",
+    )
+    (ann, v) = (add_gardener("ann"), add_corn("V"))
+    plot_id = added(ann.post("/plots", scenes.plot_body_at((0.001, 0.0), 40, scenes.all_year)))
+    expect refusal_code(commit(ann, plot_id, v, day(-25))) == "would_cross"
+    _ = added(commit(ann, plot_id, v, day(-24)))
   })
 }

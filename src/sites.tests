@@ -68,9 +68,18 @@ fn around(center: Point, meters: Int) -> List<Point> {
   points
 }
 
+// Removes the crops once they're over, with their plot.
+fn remove_crops() {
+  scenes.skip_to("2027-10-01")
+  ann = scenes.with_token("ann", librarian().post("/accounts/2/token", "").text_at("token"))
+  expect librarian().delete("/commitments/1").status() == 204
+  expect ann.delete("/plots/1").status() == 204
+}
+
 test "the query for neighbors picks what the proof says it does, in flowering order" {
   with_server(() => {
     crops = set_up_crops()
+    if each(false, true) { remove_crops() }
     catalog = json.decode<List<Variety>>(librarian().get("/varieties").json_at("items"))
     season = json.decode<Season>(`{"opens_on": "01-01", "closes_on": "12-31"}`)
     var sizes = Set<Int>()
