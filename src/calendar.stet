@@ -35,6 +35,18 @@ pub fn Span.overlap(self, other: Span) -> Span? {
 // A planting or a commitment, as far as it takes up room.
 pub data Crop { in_ground: Span, area: Area }
 
+const max_crops = 500  // for each plot, not counting those that have been cleared
+
+pub spec fn current_count(crops: [Crop], today: Int) -> Int {
+  crops.count(crop => crop.in_ground.last >= today)
+}
+
+pub fn fill_the_quota(crops: [Crop], today: Int) -> Bool {
+  claim result == (current_count(crops, today) >= 500)
+
+  crops.count(crop => crop.in_ground.last >= today) >= max_crops
+}
+
 pub const max_days_since_sowing = 60
 pub const max_days_until_sowing = 365
 
@@ -52,11 +64,13 @@ pub type Calendar {
   pub readonly season: Season,
   pub readonly area: Area,
   pub readonly crops: List<Crop>,
+  pub readonly has_its_quota: Bool,
 
   // These have an item for each day, so that a search for a sowing day needn't work them out again.
   is_open: List<Bool>,
   taken: List<Int>,
 }
+  claim @has_its_quota == (current_count(@crops, @today) >= 500)
   claim @is_open.size == days_covered and @taken.size == days_covered
   claim every i in 0..days_covered { @is_open[i] == is_in_season(@season, first_day(@today) + i) }
   claim every i in 0..days_covered { @taken[i] == taken_on(@crops, first_day(@today) + i) }
@@ -84,7 +98,8 @@ pub fn Calendar.new(today: Today, open: Season, area: Area, take crops: List<Cro
   first = first_day(today)
   is_open = List.filled_by(days_covered, i => open.has(Date.from_day_number(first + i)))
   taken = List.filled_by(days_covered, i => room_taken(crops, first + i))
-  Calendar { today, season: open, area, crops, is_open, taken }
+  has_its_quota = fill_the_quota(crops, today)
+  Calendar { today, season: open, area, crops, has_its_quota, is_open, taken }
 }
 
 fn room_taken(crops: [Crop], day: Int) -> Int {

@@ -56,8 +56,6 @@ fn create_commitment(
   variety = error.found(tx.find<Variety>(access.varieties(), new.variety_id))
   since = sites.first_day_to_load(new.sow_on, today)
   plot = sites.calendar_of(edit tx, gardener, ground, today, since)
-  sites.check_crop_quota(plot.crops, today)
-
   var neighbors = sites.neighbors_of(edit tx, ground, [variety], since)
   if new.sow_on < today {
     neighbors += warnings.pollen_warned_of(edit tx, gardener, ground, variety, since)
@@ -75,6 +73,8 @@ fn create_commitment(
 // These say nothing of whose crop is in the way, or where it is.
 fn explain(reason: Refusal) -> error.Error {
   match reason {
+    :too_many_crops =>
+      error.conflict("That plot has as many crops as are allowed.", code: "too_many_crops")
     :too_few_plants => error.conflict("That's under the variety's minimum.", code: "too_few_plants")
     :bad_sowing_day =>
       api.invalid("sow_on", "isn't between 60 days before today and 365 days after")

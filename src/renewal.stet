@@ -13,6 +13,7 @@ pub data Site { plot: read Calendar, square: Point, neighbors: [Bloom] }
 pub data Proposal { species_id: Int, variety_id: Int, needs: Needs, plants: PlantCount }
 
 pub type Refusal =
+  | too_many_crops
   | too_few_plants
   | bad_sowing_day
   | already_over
@@ -20,10 +21,11 @@ pub type Refusal =
   | no_room
   | would_cross
 
-// The rules, in the spec's words. The 60 and the 365 are written out, so that they don't follow the
+// The rules, in the spec's words. The numbers are written out, so that they don't follow the
 // code's.
 pub spec fn is_safe(site: Site, proposal: Proposal, sown: Int) -> Bool {
-  proposal.plants >= proposal.needs.min_plants
+  calendar.current_count(site.plot.crops, site.plot.today) < 500
+    and proposal.plants >= proposal.needs.min_plants
     and site.plot.today - 60 <= sown <= site.plot.today + 365
     and sown + proposal.needs.days_to_maturity >= site.plot.today
     and every day in sown..=sown + proposal.needs.days_to_maturity {
@@ -80,6 +82,7 @@ pub fn approve(site: Site, proposal: Proposal, sown: time.DayNumber) -> Approval
     }
   }
 
+  if site.plot.has_its_quota { fail Refusal.too_many_crops }
   if proposal.plants < proposal.needs.min_plants { fail Refusal.too_few_plants }
   today = site.plot.today
   if sown < today - max_days_since_sowing or sown > today + max_days_until_sowing {

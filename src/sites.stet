@@ -59,10 +59,8 @@ pub fn calendar_of(
   Calendar(today.day_number(), ground.season, ground.area_m2, crops)
 }
 
-const max_crops = 500  // for each plot, not counting those that have been cleared
-
 pub fn check_crop_quota(crops: [Crop], today: Date) {
-  if crops.count(crop => crop.in_ground.last >= today.day_number()) >= max_crops {
+  if calendar.fill_the_quota(crops, today.day_number()) {
     fail error.conflict("That plot has as many crops as are allowed.", code: "too_many_crops")
   }
 }

@@ -75,6 +75,12 @@ pub proof fn no_room_is_left_out(crops: [Crop], since: Int, day: Int) {
     == calendar.taken_on(crops, day)
 }
 
+pub proof fn no_current_crop_is_left_out(crops: [Crop], since: Int, today: Int) {
+  require since <= today
+  claim calendar.current_count(crops.filter(crop => is_still_there(crop, since)), today)
+    == calendar.current_count(crops, today)
+}
+
 proof fn box_holds_ball(a: Point, b: Point, meters: Int) {
   require meters >= 0
   claim if place.are_within(a, b, meters + place.margin) { least_gap(a, b) <= meters }
