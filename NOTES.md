@@ -24,6 +24,7 @@
 11. No offer tells me to sow on a day that has passed.
 12. Whatever gardeners remove or withdraw, my seed is never approved if a registered relative flowered
     too close at the same time, unless a librarian removed that planting.
+13. An offer that I take at once is approved.
 
 ## Other rules
 - Neighbors are judged by the square of about 110 m that each plot lies in. So plots up to about 340 m
@@ -86,7 +87,7 @@
 - Species' names are unique whatever their case, spacing and invisible characters. Varieties' are
   unique in their species just as they're typed, so "Delicata" and "delicata" are kept apart as two.
 - A gardener may have 20 plots, with 500 current crops in each, and may send each server 1,000
-  plantings an hour.
+  plantings an hour. A plot that has its 500 is left out of offers, even for days after they're cleared.
 - Each server runs 8 searches for offers at once, and gardeners take turns. A search that has waited
   20 s gets 503.
 - A variety may need up to 730 days, 50 km and a million plants. An area is 0.01 to a million square

@@ -63,8 +63,8 @@ The librarian accepts it. The cress's stock is then dated today, so it's listed 
 | `GET`, `POST /plots`, `DELETE /plots/:id` | its gardener | `address` is optional. A new plot may have up to 2,500 m², so register a field as several |
 | `POST /plantings` | its gardener | `variety_id`, `flowers_from` and `flowers_until` are optional. The reply has its `warnings` |
 | `GET /plantings`, `DELETE /plantings/:id` | its gardener, librarian | Each has its `gardener_id`. `?species_id=` and `?flowering_on=DATE` narrow them, as to find one that's in a neighbor's way. If its gardener removes it, the days on which it had flowered still count (see Limits) |
-| `GET /offers` | any account | Oldest stock first, with the first safe sowing day from today on in each of the caller's plots. `?taken=` narrows them, as it does varieties |
-| `POST /commitments` | its gardener | `sow_on` may be from 60 days before today to 365 days after, so long as the seed's ripe day isn't before today. Any other gets 400. `plants` defaults to the minimum. A refusal is 409, with the `code` `too_few_plants`, `out_of_season`, `no_room` or `would_cross`, even for a day that has passed. If the same plants are registered as a planting, remove that first |
+| `GET /offers` | any account | Oldest stock first, with the first safe sowing day from today on in each of the caller's plots, apart from any that has its 500 crops. `?taken=` narrows them, as it does varieties |
+| `POST /commitments` | its gardener | `sow_on` may be from 60 days before today to 365 days after, so long as the seed's ripe day isn't before today. Any other gets 400. `plants` defaults to the minimum. A refusal is 409, with the `code` `too_many_crops`, `too_few_plants`, `out_of_season`, `no_room` or `would_cross`, even for a day that has passed. If the same plants are registered as a planting, remove that first |
 | `GET /commitments`, `DELETE /commitments/:id` | its gardener, librarian | From its ripe day on, only a librarian may remove one that has a warning. Its gardener gets 409 `has_warning`, and its plot can't be removed either. The same goes for one that has a harvest (`has_harvest`), which even a librarian can't remove while that's pending |
 | `GET /warnings` | both gardeners, librarian | Newest first. `?commitment_id=` narrows them |
 | `POST /commitments/:id/harvest` | its gardener | `plants` is how many bore seed. The first report gets 201, and a correction 200. A refusal is 409, with `not_ripe` or `decided` |
@@ -114,6 +114,7 @@ Distance is between the centers of two plots' squares (see Limits), with a margi
 for that.
 
 - A commitment is approved exactly when all of these hold:
+  - Its plot has under 500 crops that aren't over.
   - It has the minimum number of plants.
   - It's sown from 60 days ago to 365 days on, and isn't ripe before today.
   - Each day from sowing until it's ripe is in season, and has room for every plant.
@@ -136,8 +137,9 @@ for that.
 - The rules for which crops to load leave out none on record that could change an approval, a warning or a
   day's room. That the SQL follows those rules is only tested.
 
-The proofs of commitments and offers leave out two more refusals: a plot that already has 500 crops, and
-sown seed that its gardener was warned of before.
+The proofs of commitments leave out one more refusal, of seed that was sown before today and that its
+gardener was warned of. That can't touch an offer, so one that's taken on the same day and the same
+records is approved.
 
 ## What's checked as it runs
 The server checks that each new plot is within 85 m of its square's center. The database checks that

@@ -110,7 +110,7 @@ pub fn earliest_sowing(site: Site, proposal: Proposal) -> Int? {
     }
   }
 
-  if proposal.plants < proposal.needs.min_plants { return none }
+  if site.plot.has_its_quota or proposal.plants < proposal.needs.min_plants { return none }
   var sown: Int = site.plot.today
   while sown <= site.plot.today + max_days_until_sowing {
     found = obstacle(site, proposal, sown) else return sown
@@ -149,6 +149,7 @@ spec fn in_flowering_order(crops: [Bloom]) -> Bool {
 data Obstacle { reason: Refusal, until: Int }
 
 fn obstacle(site: Site, proposal: Proposal, sown: Int) -> Obstacle? {
+  proved require not site.plot.has_its_quota
   require proposal.plants >= proposal.needs.min_plants
   require -max_days_since_sowing <= sown - site.plot.today <= max_days_until_sowing
   require sown + proposal.needs.days_to_maturity >= site.plot.today

@@ -63,6 +63,13 @@ test "the plot has to hold every plant, and there have to be enough" {
   expect refusal(11, crops: [late_crop]) == :no_room
 }
 
+test "a plot's 500th crop is its last, and that's the first reason to refuse" {
+  crop = Crop { in_ground: Span { first: 0, last: 5 }, area: 0.01 }
+  expect refusal(10, crops: List.filled(499, crop), today: 5) is none
+  expect refusal(each(10, 999), each(11, 12), List.filled(500, crop), today: 5) == :too_many_crops
+  expect refusal(10, crops: List.filled(500, crop), today: 6) is none
+}
+
 test "the seed has to ripen within the season" {
   expect refusal(each(10, 20)) is none
   expect refusal(each(9, 21)) == :out_of_season
