@@ -109,6 +109,30 @@ test "a gardener can't shed a warning on seed that flowers on its sowing day" {
   })
 }
 
+test "a gardener whose sown seed is refused is told to register it, and that warns the neighbor" {
+  with_server(() => {
+    ((ann, bo), v, w) = (ann_and_bo(), add_corn("V"), add_corn("W"))
+    _ = added(commit(bo, bos_plot, w, day(-10)))
+    too_close = "A relative flowers too close on those dates."
+    sown = commit(ann, anns_plot, v, day(-10))
+    expect refusal_code(sown) == "would_cross"
+    expect sown.text_at("error") == "{too_close} {scenes.advice_on_sown_seed}"
+    expect bo.get("/warnings").int_at("items.size") == 0
+    for list in ["/plantings", "/commitments"] { expect ann.get(list).int_at("items.size") == 0 }
+
+    few = commit(ann, anns_plot, v, day(-10), plants: 19)
+    expect refusal_code(few) == "too_few_plants"
+    expect few.text_at("error").ends_with(scenes.advice_on_sown_seed)
+    unsown = commit(ann, anns_plot, v, day(0))
+    expect refusal_code(unsown) == "would_cross" and unsown.text_at("error") == too_close
+
+    _ = added(plant(ann, Plan { ..other_corn(anns_plot, -10, (-5, 5), 50), variety_id: v }))
+    warnings = bo.get("/warnings")
+    expect warnings.text_at("items.0.at_risk_from") == day(-5)
+    expect warnings.text_at("items.0.at_risk_until") == day(5)
+  })
+}
+
 // Removes all that this user lists, and what that leaves behind.
 fn remove_all(user: TestClient, list: Str) {
   while user.get(list).int_at("items.size") > 0 {

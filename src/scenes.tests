@@ -62,6 +62,9 @@ pub fn refusal_code(reply: Reply) -> Text {
   reply.text_at("code")
 }
 
+pub const advice_on_sown_seed: Str =
+  "If these plants are in the ground, register them as a planting, so that neighbors are warned."
+
 pub fn add_species(name: Str = "Cucurbita pepo") -> Int {
   added(librarian().post("/species", json.object().put("name", name).finish()))
 }
