@@ -151,6 +151,38 @@ test "a planting of the same plants is in the way until it's removed, if need be
   })
 }
 
+test "each 409 for seed that's already sown says to register it, and no other reply does" {
+  full_plot: Sql = """
+    insert into account (name, role) values ('ann', 'gardener');
+    insert into species (name, name_key) values ('squash', 'squash');
+    insert into plot values (default, 2, 'Raft', null, 0, 0, 6378137, 0, 0, 40, '01-01', '12-31');
+    insert into planting (
+      gardener_id, plot_id, species_id, area_m2, sow_on, clear_on, flowers_from, flowers_until)
+    select 2, 1, 1, 0.01, '2027-01-01', '2027-12-31', '2027-01-01', '2027-12-31'
+    from generate_series(1, 500)
+    """
+  scenes.with_upgraded_server([full_plot], () => {
+    ann = scenes.with_token("ann", librarian().post("/accounts/2/token", "").text_at("token"))
+    (delicata, in_summer) = (add_variety(1, "Delicata"), add_plot(ann))
+    beside = added(ann.post("/plots", scenes.plot_body_at((0.0, 0.0), 40, scenes.all_year)))
+    var codes = Set<Text>()
+    for plot_id in [1, in_summer, beside, 99] {
+      for sown in [-61, -60, -1, 0, 1, 366] {
+        for plants in [19, 20, 81] {
+          reply = commit(ann, plot_id, delicata, scenes.day(sown), plants)
+          is_advised = reply.text_at("error").ends_with(". {scenes.advice_on_sown_seed}")
+          expect is_advised == (reply.status() == 409 and sown < 0)
+          if is_advised { codes.add(refusal_code(reply)) }
+        }
+      }
+    }
+
+    expect codes.keys().sorted()
+      == ["no_room", "out_of_season", "too_few_plants", "too_many_crops", "would_cross"]
+    expect ann.get("/commitments").int_at("items.size") == 0
+  })
+}
+
 test "a variety's needs can't change under a commitment" {
   with_server(() => {
     (ann, delicata) = (add_gardener("ann"), add_variety(add_species(), "Delicata"))

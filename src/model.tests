@@ -417,6 +417,8 @@ fn Run.try_commitment(edit self) {
 
   plants = asked else least
   expect verdict_of(reply) == @model.verdict(plot, variety, sown, plants)
+  expect reply.contains(scenes.advice_on_sown_seed)
+    == (reply.status() == 409 and sown < @model.today)
   if reply.status() == 201 {
     @model.add(Crop { ..@model.seed_crop(plot, variety, sown, plants), id: added(reply) })
   }
