@@ -35,6 +35,8 @@
 - A commitment may be sown from the 60th day before today to the 365th after, and can't be ripe before
   today. Its refusals come in the order 404, `too_many_crops`, `too_few_plants`, 400 for `sow_on`,
   `out_of_season`, `no_room`, `would_cross`.
+- Each of those 409s for seed that was sown before today tells its gardener to register the plants as a
+  planting, even if the plot couldn't take one. A 409 about an `idempotency-key` judges no seed, and doesn't.
 - Rules 1 to 3 cover a commitment's past days too. So crops that have since finished flowering, or been
   cleared, count against it. So does a planting of the same plants.
 - A removed crop counts against new commitments and offers as it did on record, on the days that it had

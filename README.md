@@ -64,7 +64,7 @@ The librarian accepts it. The cress's stock is then dated today, so it's listed 
 | `POST /plantings` | its gardener | `variety_id`, `flowers_from` and `flowers_until` are optional. The reply has its `warnings` |
 | `GET /plantings`, `DELETE /plantings/:id` | its gardener, librarian | Each has its `gardener_id`. `?species_id=` and `?flowering_on=DATE` narrow them, as to find one that's in a neighbor's way. If its gardener removes it, the days on which it had flowered still count (see Limits) |
 | `GET /offers` | any account | Oldest stock first, with the first safe sowing day from today on in each of the caller's plots, apart from any that has its 500 crops. `?taken=` narrows them, as it does varieties |
-| `POST /commitments` | its gardener | `sow_on` may be from 60 days before today to 365 days after, so long as the seed's ripe day isn't before today. Any other gets 400. `plants` defaults to the minimum. A refusal is 409, with the `code` `too_many_crops`, `too_few_plants`, `out_of_season`, `no_room` or `would_cross`, even for a day that has passed. If the same plants are registered as a planting, remove that first |
+| `POST /commitments` | its gardener | `sow_on` may be from 60 days before today to 365 days after, so long as the seed's ripe day isn't before today. Any other gets 400. `plants` defaults to the minimum. A refusal is 409, with the `code` `too_many_crops`, `too_few_plants`, `out_of_season`, `no_room` or `would_cross`, even for a day that has passed. It saves nothing, so for seed that was sown before today its `error` says to register the plants as a planting. If the same plants are registered as one already, remove that first, and register it again if you're refused. If it has no `variety_id`, have a librarian remove it (see Limits) |
 | `GET /commitments`, `DELETE /commitments/:id` | its gardener, librarian | From its ripe day on, only a librarian may remove one that has a warning. Its gardener gets 409 `has_warning`, and its plot can't be removed either. The same goes for one that has a harvest (`has_harvest`), which even a librarian can't remove while that's pending |
 | `GET /warnings` | both gardeners, librarian | Newest first. `?commitment_id=` narrows them |
 | `POST /commitments/:id/harvest` | its gardener | `plants` is how many bore seed. The first report gets 201, and a correction 200. A refusal is 409, with `not_ripe` or `decided` |
@@ -172,7 +172,7 @@ serializable, or it could race past the checks on plantings' threats, warnings a
 - That a species isn't listed twice with other case or spacing, and that an account has one token.
 - That a new plot has at most 2,500 m², and that square ones which touch are too close for relatives
   that need 100 m.
-- Which reason a refused commitment is given.
+- Which reason a refused commitment is given, and that sown seed's gardener is told to register it.
 - That a removed crop counts on just the days that it had flowered, whoever removes it and when.
 - That seed which its gardener was warned of is refused if they commit to it again. The days at risk
   are judged as a relative's would be, but keeping and finding them is only tested.

@@ -57,36 +57,39 @@ fn create_commitment(
   since = sites.first_day_to_load(new.sow_on, today)
   plot = sites.calendar_of(edit tx, gardener, ground, today, since)
   var neighbors = sites.neighbors_of(edit tx, ground, [variety], since)
-  if new.sow_on < today {
+  is_sown = new.sow_on < today
+  if is_sown {
     neighbors += warnings.pollen_warned_of(edit tx, gardener, ground, variety, since)
   }
 
   site = Site { plot, square: ground.square, neighbors }
   proposal = sites.proposal_for(variety, new.plants else variety.needs.min_plants)
   approval = renewal.approve(site, proposal, new.sow_on.day_number()) catch reason {
-    fail explain(reason)
+    fail explain(reason, is_sown)
   }
 
   Created(save(edit tx, gardener, ground.id, approval))
 }
 
 // These say nothing of whose crop is in the way, or where it is.
-fn explain(reason: Refusal) -> error.Error {
-  match reason {
-    :too_many_crops =>
-      error.conflict("That plot has as many crops as are allowed.", code: "too_many_crops")
-    :too_few_plants => error.conflict("That's under the variety's minimum.", code: "too_few_plants")
+fn explain(reason: Refusal, is_sown: Bool) -> error.Error {
+  (why, code): (Literal, Literal) = match reason {
     :bad_sowing_day =>
-      api.invalid("sow_on", "isn't between 60 days before today and 365 days after")
-    :already_over => api.invalid("sow_on", "would put the ripe day before today")
-    :out_of_season =>
-      error.conflict("The seed wouldn't ripen within the season.", code: "out_of_season")
-    :no_room =>
-      error.conflict("The plot can't hold that many plants on those dates.", code: "no_room")
-    :would_cross =>
-      error.conflict("A relative flowers too close on those dates.", code: "would_cross")
+      return api.invalid("sow_on", "isn't between 60 days before today and 365 days after")
+    :already_over => return api.invalid("sow_on", "would put the ripe day before today")
+    :too_many_crops => ("That plot has as many crops as are allowed.", "too_many_crops")
+    :too_few_plants => ("That's under the variety's minimum.", "too_few_plants")
+    :out_of_season => ("The seed wouldn't ripen within the season.", "out_of_season")
+    :no_room => ("The plot can't hold that many plants on those dates.", "no_room")
+    :would_cross => ("A relative flowers too close on those dates.", "would_cross")
   }
+
+  error.conflict(if is_sown { "{why} {advice_on_sown_seed}" } else { "{why}" }, code: "{code}")
 }
+
+// A refusal saves nothing, so the library wouldn't know of plants that go on growing.
+const advice_on_sown_seed: Literal =
+  "If these plants are in the ground, register them as a planting, so that neighbors are warned."
 
 fn save(edit tx: Tx, gardener: SignedIn<Text>, plot_id: Int, approval: Approval) -> Commitment {
   (crop, bloom) = (approval.crop, approval.bloom)
