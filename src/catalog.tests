@@ -64,6 +64,36 @@ test "a species is the same whatever its case and gaps, and only then" {
   })
 }
 
+test "a species can't be listed again with a control character or a blank" {
+  with_server(() => {
+    _ = add_species("Cucurbita pepo")
+    again = each("Cucurbita pepo\u{7f}", "Cucurbita\u{1} pepo", "Cucurbita\u{2800}pepo")
+    expect refusal_code(list_species_named(again)) == "name_taken"
+    _ = add_species("Cucurbita maxima")
+  })
+}
+
+// Gives this name to a new species, variety and plot, and to variety 1 of species 1.
+fn name_everything(name: Str) -> List<Reply> {
+  [
+    list_species_named(name),
+    librarian().post("/varieties", variety_body(1, name)),
+    librarian().post("/plots", scenes.plot_body().replace(`"Back garden"`, json.quote(name))),
+    librarian().patch("/varieties/1", json.object().put("name", name).finish()),
+  ]
+}
+
+fn refuses_the_name(reply: Reply) -> Bool {
+  reply.status() == 400 and reply.text_at("field") == "name"
+}
+
+test "a new name needs something visible" {
+  with_server(() => {
+    _ = add_variety(add_species(), "Delicata")
+    for reply in name_everything(each("   ", "\u{200b}")) { expect refuses_the_name(reply) }
+  })
+}
+
 test "a species that an earlier release listed isn't listed again" {
   stored: List<Sql> = ["insert into species (name, name_key) values ('Sweet corn', 'sweet corn')"]
   scenes.with_upgraded_server(stored, () => {
