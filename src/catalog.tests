@@ -2,6 +2,7 @@ import json
 import keys
 import sql
 import tasks
+import unicode
 import server/scenarios { Reply }
 import ./scenes {
   add_gardener, add_species, add_variety, librarian, refusal_code, variety_body, with_server,
@@ -91,6 +92,71 @@ test "a new name needs something visible" {
   with_server(() => {
     _ = add_variety(add_species(), "Delicata")
     for reply in name_everything(each("   ", "\u{200b}")) { expect refuses_the_name(reply) }
+  })
+}
+
+// These are letters, marks or symbols to Unicode, but they're drawn as nothing.
+const blank_glyphs: Str =
+  "\u{115f}\u{2800}\u{3164}\u{ffa0}\u{fffc}\u{13441}\u{13442}\u{16fe4}\u{1d159}"
+
+// Of a long run of characters, this takes the first 40 and the last.
+fn unseen_characters() -> List<Char> {
+  var all = blank_glyphs.char_list()
+  for property in ["Cc", "Cf", "Z", "White_Space", "Default_Ignorable_Code_Point"] {
+    for ends in (unicode.property_ranges(property) else panic("Unicode has that")).chunks(2) {
+      for code in ends[0]..=ends[1] {
+        if code >= ends[0] + 40 and code < ends[1] { continue }
+        all.push_unique(Char.of(u32(code)) else panic("that's a character"))
+      }
+    }
+  }
+
+  all
+}
+
+test "no character that can't be seen makes a new species, or a name of its own" {
+  with_server(() => {
+    _ = add_variety(add_species("Zea mays"), "Bloody Butcher")
+    for c in unseen_characters() {
+      expect refusal_code(list_species_named("{c}Z{c}ea{c}mays{c}")) == "name_taken"
+      for reply in name_everything("{c} {c}") { expect refuses_the_name(reply) }
+    }
+  })
+}
+
+test "one visible character is enough for a name, and it's kept as it was typed" {
+  with_server(() => {
+    _ = add_variety(add_species(), "Delicata")
+    name = " {each("a", "7", "×", "?", "瓜", "\u{2801}", "🌽")}\u{7f}"
+    replies = name_everything(name)
+    for reply in replies[..3] {
+      expect reply.status() == 201 and reply.text_at("name") == name
+    }
+
+    expect replies[3].status() == 409  // The new variety has taken it.
+  })
+}
+
+test "names that an earlier release stored stay usable" {
+  stored: Sql = """
+    insert into species (name, name_key)
+      values ('   ', ''), ('Kale', 'kale'), ('Kale' || chr(127), 'kale' || chr(127));
+    insert into variety values (default, 1, ' ', '2020-09-01', 20, 0.5, 50, 80, 120, 800);
+    insert into plot values (default, 1, ' ', null, 0, 0, 6378137, 0, 0, 40, '01-01', '12-31')
+    """
+  scenes.with_upgraded_server([stored], () => {
+    for species_id in 1..=3 { _ = add_variety(species_id, "Red") }
+    for changes in [`{"needs": {"min_plants": 25}}`, `{"name": " "}`] {
+      expect librarian().patch("/varieties/1", changes).text_at("name") == " "
+    }
+
+    for reply in name_everything("  ") { expect refuses_the_name(reply) }
+    expect refusal_code(list_species_named("Kale\u{1}")) == "name_taken"
+    expect librarian().get("/species").int_at("items.size") == 3
+    expect librarian().get("/plots").text_at("items.0.name") == " "
+    expect librarian().get("/offers").text_at("items.0.variety.name") == " "
+    expect scenes.commit(librarian(), 1, 1).status() == 201
+    expect librarian().patch("/varieties/1", `{"name": "Green"}`).status() == 200
   })
 }
 
