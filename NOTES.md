@@ -86,8 +86,11 @@
 - A plot can't be changed. It can be removed once its crops are over (`in_use`) and none of its
   commitments has a warning (`has_warning`) or a harvest (`has_harvest`), and they're removed with it. That holds
   for a librarian's own plot too. Anyone else's plot gets 404, whatever it holds.
-- Species' names are unique whatever their case, spacing and invisible characters. Varieties' are
-  unique in their species just as they're typed, so "Delicata" and "delicata" are kept apart as two.
+- Species' names are unique whatever their case, spacing and invisible characters, which include control
+  characters and blanks such as U+2800. Varieties' are unique in their species just as they're typed, so
+  "Delicata" and "delicata" are kept apart as two.
+- A new name for a species, a variety or a plot gets 400 if it has nothing visible. One that's already
+  stored stays usable, and a `PATCH` may repeat it. An account's name isn't held to this.
 - A gardener may have 20 plots, with 500 current crops in each, and may send each server 1,000
   plantings an hour. A plot that has its 500 is left out of offers, even for days after they're cleared.
 - Each server runs 8 searches for offers at once, and gardeners take turns. A search that has waited

@@ -58,7 +58,7 @@ The librarian accepts it. The cress's stock is then dated today, so it's listed 
 | `GET`, `POST /accounts` | librarian | A `role` is `gardener` or `librarian` |
 | `POST /accounts/:id/token` | librarian | A new token, which ends the last. Account 1's is LIBRARIAN_TOKEN, so change that and restart instead |
 | `GET /species`, `GET /varieties` | any account | The catalog. A variety's `renewals` counts its commitments that are under way. `?taken=false` keeps those with none, and `?taken=true` the others |
-| `POST /species`, `POST /varieties` | librarian | |
+| `POST /species`, `POST /varieties` | librarian | A `name` needs something visible, as a plot's does. A species that's listed already gets 409 `name_taken` |
 | `PATCH /varieties/:id` | librarian | Changes `name`, `needs` or `stock_harvested_on`. The date that's shown is the latest of that and its accepted harvests' `ripe_on` |
 | `GET`, `POST /plots`, `DELETE /plots/:id` | its gardener | `address` is optional. A new plot may have up to 2,500 m², so register a field as several |
 | `POST /plantings` | its gardener | `variety_id`, `flowers_from` and `flowers_until` are optional. The reply has its `warnings` |
@@ -84,7 +84,8 @@ write that's repeated with the same `idempotency-key` header is done once, apart
   tokens, and could sign in with a gardener's new one. The gardener's own token then stops working.
 - It's the librarian's job to list each species once, in one spelling, and to list species that cross
   with each other as one. Crosses between "Fragaria x ananassa" and "Fragaria × ananassa" would be
-  missed, and no route merges them.
+  missed, as they would if two names differ by letters that look alike, such as a Latin and a Cyrillic "a".
+  No route merges them, or two that an earlier release let differ by an invisible character.
 - Every day from sowing to ripe seed has to be in season, so a biennial only fits a plot whose season
   is the whole year.
 - A commitment that's been removed gets no late warnings. Its harvest keeps `at_risk` as it was, and
@@ -169,7 +170,8 @@ serializable, or it could race past the checks on plantings' threats, warnings a
 ## What's only tested
 - Turning coordinates into meters, including at the poles and the date line, and reading a season's
   dates.
-- That a species isn't listed twice with other case or spacing, and that an account has one token.
+- That a species isn't listed twice with other case, spacing or invisible characters, that a new name has
+  something visible, and that an account has one token.
 - That a new plot has at most 2,500 m², and that square ones which touch are too close for relatives
   that need 100 m.
 - Which reason a refused commitment is given, and that sown seed's gardener is told to register it.

@@ -9,7 +9,7 @@ import server/http { Created, SignedIn, Staff }
 import server/row
 import server/verbs { Verbs }
 import ./access { Entry, Species, Stock, Variety }
-import ./api { Name, Paging }
+import ./api { Name, NewName, Paging }
 import ./growing { Needs }
 
 pub fn add_routes(edit router: http.Router<Text>) {
@@ -24,12 +24,12 @@ fn list_species(_: SignedIn<Text>, paging: Paging) -> Page<Species> {
   db.page<Species>(access.species(), "name", paging.page())
 }
 
-data NewSpecies is Json { name: Name }
+data NewSpecies is Json { name: NewName }
 
 // A species that was entered twice would hide crosses, so names that differ only in case, spacing
 // or invisible characters have the same key.
 fn species_key(name: Str) -> Text {
-  visible = unicode.split_where(name, c => c.is_space() or unicode.is_default_ignorable(c))
+  visible = unicode.split_where(name, c => api.is_invisible(c))
   unicode.name_key(visible.join(""))
 }
 
@@ -64,7 +64,7 @@ fn list_varieties(_: SignedIn<Text>, filter: Filter, paging: Paging) -> Page<Sto
   db.page<Stock>(filter.stocks(api.today()), "stock_harvested_on, id", paging.page())
 }
 
-data NewVariety is Json { species_id: Int, name: Name, stock_harvested_on: Date, needs: Needs }
+data NewVariety is Json { species_id: Int, name: NewName, stock_harvested_on: Date, needs: Needs }
 
 fn create_variety(librarian: Staff<Text>, edit tx: Tx, new: NewVariety) -> Created<Stock> {
   species = error.found(tx.find<Species>(access.species(), new.species_id))
@@ -101,6 +101,10 @@ fn change_variety(
     stock_harvested_on: before.stock_harvested_on,
     needs: before.variety.needs,
   })
+
+  if name != before.variety.name and NewName.of(name) is none {
+    fail api.invalid("name", "has nothing visible")
+  }
 
   check_stock_date(stock_harvested_on)
 

@@ -8,7 +8,7 @@ import server/row
 import server/row_ids { Id }
 import server/verbs { Verbs }
 import ./access { Plots }
-import ./api { Name, Paging }
+import ./api { NewName, Paging }
 import ./growing { Area }
 import ./harvests
 import ./place { Latitude, Longitude }
@@ -48,7 +48,7 @@ type NewArea = growing.SquareMeters
   where 0 < it, it <= 2_500, "is over 2,500 square meters, so register it as several plots"
 
 data NewPlot is Json {
-  name: Name,
+  name: NewName,
   address: Address? = none,
   latitude: Latitude,
   longitude: Longitude,
