@@ -84,8 +84,8 @@
 - A variety's needs can't change (`in_use`) while it has a commitment that isn't past its ripe day.
   Its species never changes, and its stock can't be dated in the future.
 - A plot can't be changed. It can be removed once its crops are over (`in_use`) and none of its
-  commitments has a warning (`has_warning`) or a harvest (`has_harvest`), and they're removed with it. That holds
-  for a librarian's own plot too. Anyone else's plot gets 404, whatever it holds.
+  commitments has a warning (`has_warning`) or a harvest (`has_harvest`), and they're removed with it.
+  That holds for a librarian's own plot too. Anyone else's plot gets 404, whatever it holds.
 - Species' names are unique whatever their case, spacing and invisible characters, which include control
   characters and blanks such as U+2800. Varieties' are unique in their species just as they're typed, so
   "Delicata" and "delicata" are kept apart as two.

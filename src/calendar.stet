@@ -41,7 +41,7 @@ pub spec fn current_count(crops: [Crop], today: Int) -> Int {
   crops.count(crop => crop.in_ground.last >= today)
 }
 
-pub fn fill_the_quota(crops: [Crop], today: Int) -> Bool {
+pub fn is_at_quota(crops: [Crop], today: Int) -> Bool {
   claim result == (current_count(crops, today) >= 500)
 
   crops.count(crop => crop.in_ground.last >= today) >= max_crops
@@ -98,7 +98,7 @@ pub fn Calendar.new(today: Today, open: Season, area: Area, take crops: List<Cro
   first = first_day(today)
   is_open = List.filled_by(days_covered, i => open.has(Date.from_day_number(first + i)))
   taken = List.filled_by(days_covered, i => room_taken(crops, first + i))
-  has_its_quota = fill_the_quota(crops, today)
+  has_its_quota = is_at_quota(crops, today)
   Calendar { today, season: open, area, crops, has_its_quota, is_open, taken }
 }
 

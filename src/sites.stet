@@ -60,7 +60,7 @@ pub fn calendar_of(
 }
 
 pub fn check_crop_quota(crops: [Crop], today: Date) {
-  if calendar.fill_the_quota(crops, today.day_number()) {
+  if calendar.is_at_quota(crops, today.day_number()) {
     fail error.conflict("That plot has as many crops as are allowed.", code: "too_many_crops")
   }
 }
