@@ -204,3 +204,7 @@ plot where 500 crops had been cleared on each of those days.
 Stock dates and renewals are worked out on each read. With 5,000 varieties, 100,000 commitments and
 90,000 harvests, a page of varieties took 0.04 to 0.06 s, or 0.11 s with `?taken=`, and they added about
 0.11 s to a page of offers. A late planting that sent 2,000 harvests back took 0.3 s.
+
+No quota counts removed crops. Removing a plot with 30,000 past crops took 1 s. With 100,000 different
+removed relatives nearby that had flowered in the last 60 days, seed that was sown 60 days ago took 0.2 s,
+and offers hardly slowed. With 500,000, that commitment often ran out of CPU time, and got 500.

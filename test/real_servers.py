@@ -106,11 +106,13 @@ def fill_the_quotas():
         add(gardener, "/plantings", planting(plots[1], i))
     assert call(gardener, "/plantings", planting(plots[2], 0))[0] == 429
 
-    # Each planting ends a day after the last, so the search tries every day until they're over.
+    # Each planting ends a day after the last, so the search tries every day until they're over. The
+    # first plot has its 500 crops, and is left out.
     status, page = call(gardener, "/offers?after=2020-09-01_8")
     assert status == 200 and len(page["items"]) == 100, (status, page)
     for offer in page["items"]:
-        assert [plot["sow_on"] for plot in offer["plots"]] == [day(302)] * 20, offer
+        openings = [(plot["plot_id"], plot["sow_on"]) for plot in offer["plots"]]
+        assert openings == [(plot_id, day(302)) for plot_id in plots[1:]], offer
 
 
 def fill_a_plot_with_sown_seed():
@@ -129,10 +131,45 @@ def fill_a_plot_with_sown_seed():
     for i in range(500):
         flowering = {"sow_on": day(-59 + i % 25), "flowers_until": day(-30 + i // 25)}
         planting = add(neighbor, "/plantings", {**crop, **flowering, "clear_on": day(9)})
-        assert call(neighbor, f"/plantings/{planting['id']}", method="DELETE")[0] == 204
+        assert call(LIBRARIAN, f"/plantings/{planting['id']}", method="DELETE")[0] == 204
     assert call(keeper, f"/commitments/{commitment_id}", method="DELETE")[0] == 204
     assert call(keeper, "/commitments", body)[1]["code"] == "would_cross"
     add(keeper, "/commitments", {**body, "sow_on": day(-10)})
+
+
+def race_sown_seed_against_removals():
+    """A relative that has flowered is in the way before, while and after it's removed."""
+    species_id = add(LIBRARIAN, "/species", {"name": "Secale cereale"})["id"]
+    variety_id = add_variety(species_id, "Rye")
+    keeper, neighbor = add_gardener(), add_gardener()
+    for latitude in range(20):
+        body = {"plot_id": add_plot(keeper, latitude), "variety_id": variety_id, "sow_on": day(-9)}
+        crop = {"plot_id": add_plot(neighbor, latitude), "species_id": species_id, "area_m2": 1}
+        planting = add(neighbor, "/plantings", {**crop, "sow_on": day(-9), "clear_on": day(9)})
+
+        with ThreadPoolExecutor(3) as pool:
+            commits = [pool.submit(call, keeper, "/commitments", body, copy) for copy in range(2)]
+            assert call(neighbor, f"/plantings/{planting['id']}", method="DELETE")[0] == 204
+        replies = [commit.result() for commit in commits] + [call(keeper, "/commitments", body)]
+        assert [reply.get("code") for _, reply in replies] == ["would_cross"] * 3, replies
+
+
+def remove_an_hours_plantings():
+    """Each flowered on other days, and they all count once they and their plot are gone."""
+    species_id = add(LIBRARIAN, "/species", {"name": "Spinacia oleracea"})["id"]
+    variety_id = add_variety(species_id, "Spinach")
+    keeper, neighbor = add_gardener(), add_gardener()
+    crop = {"plot_id": add_plot(neighbor, -50), "species_id": species_id, "area_m2": 1}
+    for i in range(1_000):
+        flowering = {"sow_on": day(-100 - i), "flowers_until": day(-59 + i % 40)}
+        planting = add(neighbor, "/plantings", {**crop, **flowering, "clear_on": day(9)})
+        assert call(neighbor, f"/plantings/{planting['id']}", method="DELETE")[0] == 204
+    assert call(neighbor, f"/plots/{crop['plot_id']}", method="DELETE")[0] == 204
+
+    body = {"plot_id": add_plot(keeper, -50), "variety_id": variety_id}
+    for sown in [-59, -20]:
+        assert call(keeper, "/commitments", {**body, "sow_on": day(sown)})[1]["code"] == "would_cross"
+    add(keeper, "/commitments", {**body, "sow_on": day(-19)})
 
 
 with two_servers():
@@ -142,3 +179,5 @@ with two_servers():
     race_withdrawals()
     race_warnings_against_tidying_up()
     fill_a_plot_with_sown_seed()
+    race_sown_seed_against_removals()
+    remove_an_hours_plantings()
