@@ -67,7 +67,7 @@ The librarian accepts it. The cress's stock is then dated today, so it's listed 
 | `POST /commitments` | its gardener | `sow_on` may be from 60 days before today to 365 days after, so long as the seed's ripe day isn't before today. Any other gets 400. `plants` defaults to the minimum. A refusal is 409, with the `code` `too_many_crops`, `too_few_plants`, `out_of_season`, `no_room` or `would_cross`, even for a day that has passed. It saves nothing, so for seed that was sown before today its `error` says to register the plants as a planting. If the same plants are registered as one already, remove that first, and register it again if you're refused. If it has no `variety_id`, have a librarian remove it (see Limits) |
 | `GET /commitments`, `DELETE /commitments/:id` | its gardener, librarian | From its ripe day on, only a librarian may remove one that has a warning. Its gardener gets 409 `has_warning`, and its plot can't be removed either. The same goes for one that has a harvest (`has_harvest`), which even a librarian can't remove while that's pending |
 | `GET /warnings` | both gardeners, librarian | Newest first. `?commitment_id=` narrows them |
-| `POST /commitments/:id/harvest` | its gardener | `plants` is how many bore seed. The first report gets 201, and a correction 200. A refusal is 409, with `not_ripe` or `decided` |
+| `POST /commitments/:id/harvest` | its gardener | `plants` is how many bore seed. The first report gets 201, and a correction 200 while it's pending. A refusal is 409, with `not_ripe` or `decided` |
 | `GET /harvests` | its gardener, librarian | Newest first. `?status=` (`pending`, `accepted` or `rejected`) and `?variety_id=` narrow them |
 | `POST /harvests/:id/decision` | librarian | `accept` is true or false. A refusal is 409, with `too_few_plants`, or `at_risk` unless `despite_warnings` is true. A new warning sends an accepted harvest back to `pending` |
 
@@ -78,8 +78,10 @@ write that's repeated with the same `idempotency-key` header is done once, apart
 - Distance is between the points that plots are registered at, and not between their edges. A plot
   that's long and narrow, or a large one from before the limit of 2,500 m², can have plants much
   nearer to a neighbor than its point is.
-- Neighbors are judged by squares of about 110 m. With about 30 trial plots, a gardener can find the
-  square that another's plot is in, unseen by them. In open country it may hold just one house.
+- Neighbors are judged by the square of about 110 m that each plot lies in. So plots up to about 340 m
+  beyond the required distance can be treated as too close, even if one gardener has both.
+- With about 30 trial plots, a gardener can find the square that another's plot is in, unseen by them. In
+  open country it may hold just one house.
 - No route shows a librarian another's address or coordinates. But a librarian is trusted to hand out
   tokens, and could sign in with a gardener's new one. The gardener's own token then stops working.
 - It's the librarian's job to list each species once, in one spelling, and to list species that cross
@@ -87,7 +89,13 @@ write that's repeated with the same `idempotency-key` header is done once, apart
   missed, as they would if two names differ by letters that look alike, such as a Latin and a Cyrillic "a".
   No route merges them, or two that an earlier release let differ by an invisible character.
 - Every day from sowing to ripe seed has to be in season, so a biennial only fits a plot whose season
-  is the whole year.
+  is the whole year. A season from `03-01` to `02-28` falls a day short in a leap year.
+- Days are in UTC, so far to the east an offer's day may have passed.
+- Offers can get 500 with 2,500 varieties and 20,000 or more nearby plantings of one species, for 20 plots.
+- A crop that was cleared yesterday can't be registered with its true `clear_on`, which can't be before
+  today. So it warns nobody, unless it's registered as cleared today.
+- A wrong distance can't be corrected while its variety is being grown, nor can a rejected harvest's count.
+- Withdrawing a commitment on its sowing day leaves a planting, even if nothing was sown.
 - A commitment that's been removed gets no late warnings. Its harvest keeps `at_risk` as it was, and
   goes on dating the stock, whatever a neighbor registers afterward.
 - A removed crop still counts against new commitments and offers, on the days that it had flowered,
@@ -99,10 +107,11 @@ write that's repeated with the same `idempotency-key` header is done once, apart
   librarian.
 - A removed crop's square is kept, even once its plot is gone, with no address, coordinates or gardener.
   Crops that an earlier release removed weren't kept, and don't count.
-- A gardener may withdraw warned seed before it's ripe, and its warnings go too. The days on which it
-  had been at risk are kept, and committing to it again gets `would_cross` if it was sown before today,
-  even if a librarian removed the planting. No route clears those days. Nothing checks that a `sow_on` or
-  a plot's place is true.
+- A gardener may withdraw warned seed before it's ripe, and its warnings go too, but the days on which it
+  had been at risk are kept. Their seed of that variety gets `would_cross` if it was sown before today and
+  flowered on a day at risk, even if a librarian removed the planting. No route clears those days.
+- Days at risk hold in one square, or in all of a gardener's plots once that plot is gone.
+- Nothing checks that a `sow_on` or a plot's place is true.
 - `despite_warnings` covers every warning that a harvest has as it's decided, even one that came after
   the librarian last looked.
 
