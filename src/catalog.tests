@@ -5,7 +5,7 @@ import tasks
 import unicode
 import server/scenarios { Reply }
 import ./scenes {
-  add_gardener, add_species, add_variety, librarian, refusal_code, variety_body, with_server,
+  add_gardener, add_species, add_variety, count, librarian, refusal_code, variety_body, with_server,
 }
 
 with scenarios, Keys, keys.KeyChecks = scenes.server_keys()
@@ -152,7 +152,7 @@ test "names that an earlier release stored stay usable" {
 
     for reply in name_everything("  ") { expect refuses_the_name(reply) }
     expect refusal_code(list_species_named("Kale\u{1}")) == "name_taken"
-    expect librarian().get("/species").int_at("items.size") == 3
+    expect count(librarian(), "/species") == 3
     expect librarian().get("/plots").text_at("items.0.name") == " "
     expect librarian().get("/offers").text_at("items.0.variety.name") == " "
     expect scenes.commit(librarian(), 1, 1).status() == 201

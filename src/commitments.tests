@@ -2,8 +2,8 @@ import keys
 import tasks
 import server/scenarios
 import ./scenes {
-  Plan, add_gardener, add_plot, add_species, add_variety, added, commit, librarian, plant,
-  refusal_code, with_server,
+  Plan, add_gardener, add_plot, add_species, add_variety, added, commit, count, librarian, plant,
+  refusal_code, remove, with_server,
 }
 
 with scenarios, Keys, keys.KeyChecks = scenes.server_keys()
@@ -19,11 +19,11 @@ test "a commitment has the variety's dates, and is for its gardener and the libr
     expect reply.text_at("flowers_until") == "2027-07-20"
     expect reply.text_at("ripe_on") == "2027-08-29"
 
-    expect bo.get("/commitments").int_at("items.size") == 0
+    expect count(bo, "/commitments") == 0
     expect bo.delete("/commitments/{added(reply)}").status() == 404
-    expect librarian().get("/commitments").int_at("items.size") == 1
-    expect librarian().delete("/commitments/{added(reply)}").status() == 204
-    expect ann.get("/commitments").int_at("items.size") == 0
+    expect count(librarian(), "/commitments") == 1
+    remove(librarian(), "/commitments/{added(reply)}")
+    expect count(ann, "/commitments") == 0
   })
 }
 
@@ -60,7 +60,7 @@ test "relatives are kept apart by the larger of their distances, or by their dat
     _ = added(commit(bo, near, add_variety(add_species("Zea mays"), "Bloody Butcher")))
     _ = added(commit(bo, near, acorn, "2027-06-01"))
 
-    expect ann.delete("/commitments/{first}").status() == 204
+    remove(ann, "/commitments/{first}")
     _ = added(commit(bo, near, acorn))
     expect refusal_code(commit(ann, add_plot(ann), delicata)) == "would_cross"
   })
@@ -74,7 +74,7 @@ test "a neighbor's planting rules out every variety but its own" {
     (plot_id, unlisted) = (add_plot(ann), added(plant(bo, plan)))
     expect refusal_code(commit(ann, plot_id, delicata)) == "would_cross"
 
-    expect bo.delete("/plantings/{unlisted}").status() == 204
+    remove(bo, "/plantings/{unlisted}")
     _ = added(plant(bo, Plan { ..copy plan, variety_id: delicata }))
     expect refusal_code(commit(ann, plot_id, acorn)) == "would_cross"
     _ = added(commit(ann, plot_id, delicata))
@@ -89,11 +89,11 @@ test "a commitment that's withdrawn after sowing is in the way until its plants 
     scenes.skip_to("2027-05-01")
     expect bo.delete("/commitments/{id}").status() == 404
     withdrawer = if each(true, false) { ann } else { librarian() }
-    expect withdrawer.delete("/commitments/{id}").status() == 204
+    remove(withdrawer, "/commitments/{id}")
     expect refusal_code(commit(bo, plot_id, acorn)) == "would_cross"
 
     expect ann.get("/plantings").text_at("items.0.clear_on") == "2027-08-29"
-    expect ann.delete("/plantings/1").status() == 204
+    remove(ann, "/plantings/1")
     _ = added(commit(bo, plot_id, acorn))
   })
 }
@@ -132,7 +132,7 @@ test "seed that's already sown is refused if a relative flowered beside it, thou
 
     scenes.skip_to("2027-06-30")
     expect refusal_code(commit(ann, plot_id, delicata, "2027-05-01")) == "would_cross"
-    expect ann.get("/commitments").int_at("items.size") == 0
+    expect count(ann, "/commitments") == 0
     _ = added(commit(ann, plot_id, delicata, "2027-05-02"))
   })
 }
@@ -146,7 +146,7 @@ test "a planting of the same plants is in the way until it's removed, if need be
     scenes.skip_to("2027-06-30")
     expect refusal_code(commit(ann, plot_id, delicata)) == code
     remover = if variety_id is none { librarian() } else { ann }
-    expect remover.delete("/plantings/{id}").status() == 204
+    remove(remover, "/plantings/{id}")
     _ = added(commit(ann, plot_id, delicata))
   })
 }
@@ -179,7 +179,7 @@ test "each 409 for seed that's already sown says to register it, and no other re
 
     expect codes.keys().sorted()
       == ["no_room", "out_of_season", "too_few_plants", "too_many_crops", "would_cross"]
-    expect ann.get("/commitments").int_at("items.size") == 0
+    expect count(ann, "/commitments") == 0
   })
 }
 
@@ -250,7 +250,7 @@ test "sown plants are in the way even as their commitment is withdrawn" {
     }))
 
     expect statuses[..2].sorted() == [204, 404] and statuses[2] == 409
-    expect ann.get("/plantings").int_at("items.size") == 1
+    expect count(ann, "/plantings") == 1
   })
 }
 
@@ -260,7 +260,7 @@ test "a retry doesn't commit twice, even if a reply is lost" {
     (plot_id, retrying) = (add_plot(ann), ann.with_header("idempotency-key", "k"))
     _ = simulate(only: [:lost_reply], () => commit(retrying, plot_id, delicata))
     expect commit(retrying, plot_id, delicata).status() == 201
-    expect ann.get("/commitments").int_at("items.size") == 1
+    expect count(ann, "/commitments") == 1
   })
 }
 
@@ -282,7 +282,7 @@ test "a commitment can be withdrawn though the first release let its plot be ove
       (default, 2, 1, 2, null, 5, '2027-02-10', '2027-05-01', '2027-02-10', '2027-05-01')
     """
   scenes.with_upgraded_server([sown_commitment, crowding], () => {
-    expect librarian().delete("/commitments/1").status() == 204
+    remove(librarian(), "/commitments/1")
   })
 }
 
@@ -298,20 +298,18 @@ test "however overfilled a plot is, each crop can be removed, and sown plants st
     ann = scenes.with_token("ann", librarian().post("/accounts/2/token", "").text_at("token"))
     left = each(1..=3)
     for id in 1..=3 {
-      if id != left { expect ann.delete("/plantings/{id}").status() == 204 }
+      if id != left { remove(ann, "/plantings/{id}") }
     }
 
     withdrawer = if each(true, false) { ann } else { librarian() }
-    expect withdrawer.delete("/commitments/1").status() == 204
+    remove(withdrawer, "/commitments/1")
     plantings = ann.get("/plantings")
     expect plantings.int_at("items.size") == 2 and plantings.json_at("items.1.area_m2") == "10.00"
     expect plantings.text_at("items.1.sow_on") == "2027-02-01"
     expect plantings.text_at("items.1.clear_on") == "2027-06-01"
 
-    for id in [plantings.int_at("items.1.id"), left] {
-      expect ann.delete("/plantings/{id}").status() == 204
-    }
+    for id in [plantings.int_at("items.1.id"), left] { remove(ann, "/plantings/{id}") }
 
-    expect ann.delete("/plots/1").status() == 204
+    remove(ann, "/plots/1")
   })
 }

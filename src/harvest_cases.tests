@@ -4,32 +4,12 @@ import sql
 import server/scenarios { TestClient }
 import ./scenes {
   Plan, accept, add_gardener, add_plot_at, add_species, add_variety, added, commit, librarian,
-  plant, refusal_code, reject, report, with_server,
+  listed, plant, refusal_code, reject, remove, report, stock, with_server,
 }
 
 with scenarios, Keys, keys.KeyChecks = scenes.server_keys()
 
 const day_0: Str = "2027-03-01"
-
-// Joins one field of each of a list's items.
-fn column(user: TestClient, list: Str, field: Str) -> Text {
-  page = user.get(list)
-  List
-    .filled_by(page.int_at("items.size"), i => page.json_at("items.{i}.{field}"))
-    .join(" ")
-    .replace(`"`, "")
-}
-
-fn stock(name: Str) -> (Text, Int) {
-  page = librarian().get("/varieties")
-  for i in 0..page.int_at("items.size") {
-    if page.text_at("items.{i}.name") == name {
-      return (page.text_at("items.{i}.stock_harvested_on"), page.int_at("items.{i}.renewals"))
-    }
-  }
-
-  panic("that variety is listed")
-}
 
 test "seed comes home, is called into doubt, and outlasts its plot" {
   with_server(() => {
@@ -43,13 +23,13 @@ test "seed comes home, is called into doubt, and outlasts its plot" {
     // Two varieties are taken.
     anns = added(commit(ann, anns_plot, quick, day_0, plants: 24))
     cys = added(commit(cy, cys_plot, slow, day_0, plants: 20))
-    expect column(bo, "/offers", "variety.name") == "Quick Slow Pole"
-    expect column(bo, "/offers", "variety.renewals") == "1 1 0"
-    expect column(bo, "/offers?taken=false&limit=1", "variety.name") == "Pole"
+    expect listed(bo, "/offers", ["variety.name"]) == ["Quick", "Slow", "Pole"]
+    expect listed(bo, "/offers", ["variety.renewals"]) == ["1", "1", "0"]
+    expect listed(bo, "/offers?taken=false&limit=1", ["variety.name"]) == ["Pole"]
     expect not bo.get("/offers?taken=false&limit=1").body.contains("next")
-    expect column(bo, "/offers?taken=true", "variety.name") == "Quick Slow"
+    expect listed(bo, "/offers?taken=true", ["variety.name"]) == ["Quick", "Slow"]
     expect bo.get("/offers?taken=maybe").status() == 400
-    expect column(librarian(), "/varieties?taken=false", "name") == "Pole"
+    expect listed(librarian(), "/varieties?taken=false", ["name"]) == ["Pole"]
 
     // Ann reports her harvest, and corrects it.
     expect refusal_code(report(cy, cys, 20)) == "not_ripe"
@@ -64,17 +44,17 @@ test "seed comes home, is called into doubt, and outlasts its plot" {
     corrected = report(ann, anns, 22)
     expect corrected.status() == 200 and corrected.int_at("id") == id
     expect ann.post("/harvests/{id}/decision", `{"accept": true}`).status() == 403
-    expect column(bo, "/harvests", "id") == ""
-    expect column(librarian(), "/harvests?status=pending", "id") == "{id}"
+    expect listed(bo, "/harvests", ["id"]).is_empty()
+    expect listed(librarian(), "/harvests?status=pending", ["id"]) == ["{id}"]
 
     // It's accepted, and dates the stock.
     for user in [ann, librarian()] {
       expect refusal_code(user.delete("/commitments/{anns}")) == "has_harvest"
     }
 
-    expect accept(id).status() == 200 and stock("Quick") == (day_0, 0)
-    expect column(librarian(), "/varieties", "name") == "Slow Pole Quick"
-    expect column(bo, "/offers", "variety.name") == "Slow Pole Quick"
+    expect accept(id).status() == 200 and stock(quick).date == day_0 and stock(quick).renewals == 0
+    expect listed(librarian(), "/varieties", ["name"]) == ["Slow", "Pole", "Quick"]
+    expect listed(bo, "/offers", ["variety.name"]) == ["Slow", "Pole", "Quick"]
     expect refusal_code(report(ann, anns, 23)) == "decided"
     for body in [`{"name": "Swift"}`, `{"name": "Quick"}`] {
       expect librarian().patch("/varieties/{quick}", body).status() == 200
@@ -91,20 +71,20 @@ test "seed comes home, is called into doubt, and outlasts its plot" {
 
     for _ in 0..2 {
       _ = added(plant(bo, late))
-      expect column(ann, "/harvests", "status") == "pending"
-      expect column(ann, "/harvests", "at_risk") == "true"
-      expect stock("Quick") == ("2018-09-01", 1)
-      expect column(librarian(), "/varieties", "name") == "Quick Slow Pole"
+      expect listed(ann, "/harvests", ["status"]) == ["pending"]
+      expect listed(ann, "/harvests", ["at_risk"]) == ["true"]
+      expect stock(quick).date == "2018-09-01" and stock(quick).renewals == 1
+      expect listed(librarian(), "/varieties", ["name"]) == ["Quick", "Slow", "Pole"]
       expect refusal_code(accept(id)) == "at_risk"
-      expect accept(id, despite_warnings: true).status() == 200 and stock("Quick").0 == day_0
+      expect accept(id, despite_warnings: true).status() == 200 and stock(quick).date == day_0
     }
 
     // The librarian's own date shows once the harvest is rejected.
     redated = librarian().patch("/varieties/{quick}", `{"stock_harvested_on": "2019-09-01"}`)
     expect redated.status() == 200 and redated.text_at("stock_harvested_on") == day_0
-    expect reject(id).status() == 200 and stock("Quick").0 == "2019-09-01"
+    expect reject(id).status() == 200 and stock(quick).date == "2019-09-01"
     _ = added(plant(bo, late))
-    expect column(ann, "/harvests", "status") == "rejected"
+    expect listed(ann, "/harvests", ["status"]) == ["rejected"]
 
     // On day 1, the commitment and the plot go.
     scenes.skip_to("2027-03-02")
@@ -112,30 +92,30 @@ test "seed comes home, is called into doubt, and outlasts its plot" {
       expect refusal_code(ann.delete(path)) == "has_warning"
     }
 
-    expect librarian().delete("/commitments/{anns}").status() == 204
-    expect ann.delete("/plots/{anns_plot}").status() == 204
+    remove(librarian(), "/commitments/{anns}")
+    remove(ann, "/plots/{anns_plot}")
     for user in [ann, librarian()] {
-      expect column(user, "/harvests", "at_risk") == "true"
+      expect listed(user, "/harvests", ["at_risk"]) == ["true"]
       expect not user.get("/harvests").body.contains("commitment_id")
     }
 
     expect refusal_code(accept(id)) == "at_risk"
-    expect accept(id, despite_warnings: true).status() == 200 and stock("Quick").0 == day_0
+    expect accept(id, despite_warnings: true).status() == 200 and stock(quick).date == day_0
 
     // Cy's seed is ripe on day 120, and is only reported on day 181.
     scenes.skip_to("2027-08-28")
-    expect stock("Slow").1 == 1
+    expect stock(slow).renewals == 1
     scenes.skip_to("2027-08-29")
-    expect stock("Slow").1 == 0
+    expect stock(slow).renewals == 0
     cys_harvest = added(report(cy, cys, 20))
-    expect stock("Slow").1 == 1
-    expect accept(cys_harvest).status() == 200 and stock("Slow").0 == "2027-06-29"
-    expect column(librarian(), "/varieties", "name") == "Pole Quick Slow"
+    expect stock(slow).renewals == 1
+    expect accept(cys_harvest).status() == 200 and stock(slow).date == "2027-06-29"
+    expect listed(librarian(), "/varieties", ["name"]) == ["Pole", "Quick", "Slow"]
     for path in ["/commitments/{cys}", "/plots/{cys_plot}"] {
       expect refusal_code(cy.delete(path)) == "has_harvest"
     }
 
-    expect column(librarian(), "/harvests", "id") == "{cys_harvest} {id}"
+    expect listed(librarian(), "/harvests", ["id"]) == ["{cys_harvest}", "{id}"]
   })
 }
 
@@ -152,7 +132,7 @@ test "seed that was warned before there were harvests is reported as at risk" {
     insert into warning values (default, 1, null, 1, '2027-02-28', '2027-02-28')
     """
   scenes.with_upgraded_server([stored], steps_run: steps_before_harvests, () => {
-    expect stock("Quick") == ("2018-09-01", 1)
+    expect stock(1).date == "2018-09-01" and stock(1).renewals == 1
     ann = scenes.with_token("ann", librarian().post("/accounts/2/token", "").text_at("token"))
     reply = report(ann, 1, 20)
     expect reply.status() == 201 and reply.json_at("at_risk") == "true"

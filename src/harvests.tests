@@ -2,8 +2,8 @@ import keys
 import tasks
 import server/scenarios { TestClient }
 import ./scenes {
-  Plan, accept, reject, add_gardener, add_plot, add_species, add_variety, added, commit, librarian,
-  plant, refusal_code, with_server,
+  Plan, accept, add_gardener, add_plot, add_species, add_variety, added, commit, librarian, plant,
+  refusal_code, reject, remove, stock, with_server,
 }
 
 with scenarios, Keys, keys.KeyChecks = scenes.server_keys()
@@ -21,12 +21,12 @@ fn neighbors_on(day: Str) -> Neighbors {
   Neighbors { ann, bo, plan }
 }
 
-fn listed(user: TestClient, query: Str = "") -> List<Harvest> {
+fn harvests_of(user: TestClient, query: Str = "") -> List<Harvest> {
   json.decode_strict<List<Harvest>>(user.get("/harvests{query}").json_at("items"))
 }
 
-fn listed_ids(user: TestClient, query: Str = "") -> List<Int> {
-  listed(user, query).map(harvest => harvest.id)
+fn harvest_ids(user: TestClient, query: Str = "") -> List<Int> {
+  harvests_of(user, query).map(harvest => harvest.id)
 }
 
 test "a harvest is reported from its ripe day on, by its gardener alone" {
@@ -73,7 +73,7 @@ test "a harvest is at risk if its own commitment was warned, even by a planting 
     far = added(commit(ann, add_plot(ann, north_m: -5_000), 1))
     planting_id = added(plant(bo, plan))
     scenes.skip_to(ripe_day)
-    if each(true, false) { expect bo.delete("/plantings/{planting_id}").status() == 204 }
+    if each(true, false) { remove(bo, "/plantings/{planting_id}") }
     expect scenes.report(ann, 1, 20).json_at("at_risk") == "true"
     expect scenes.report(ann, far, 20).json_at("at_risk") == "false"
   })
@@ -89,14 +89,14 @@ test "harvests are listed newest first, to their gardener and the librarian" {
       _ = added(scenes.report(gardener, id, 20))
     }
 
-    expect listed_ids(ann) == [3, 1] and listed_ids(bo) == [2]
-    expect listed_ids(librarian()) == [3, 2, 1]
+    expect harvest_ids(ann) == [3, 1] and harvest_ids(bo) == [2]
+    expect harvest_ids(librarian()) == [3, 2, 1]
     next = librarian().get("/harvests?limit=2").text_at("next")
-    expect listed_ids(librarian(), "?after={next}") == [1]
+    expect harvest_ids(librarian(), "?after={next}") == [1]
 
-    expect listed_ids(ann, "?variety_id={corn}") == [1]
-    expect listed_ids(librarian(), "?variety_id={corn}&status=pending") == [2, 1]
-    expect listed_ids(librarian(), "?variety_id={corn}&status=accepted").is_empty()
+    expect harvest_ids(ann, "?variety_id={corn}") == [1]
+    expect harvest_ids(librarian(), "?variety_id={corn}&status=pending") == [2, 1]
+    expect harvest_ids(librarian(), "?variety_id={corn}&status=accepted").is_empty()
     for bad in ["status=", "status=ripe", "status=Pending", "variety_id=", "variety_id=corn"] {
       expect ann.get("/harvests?{bad}").status() == 400
     }
@@ -109,7 +109,7 @@ test "reports that are sent at once make one harvest" {
     statuses =
       simulate(only: [], () => tasks.map_index(3, i => scenes.report(ann, 1, 20 + i).status()))
     expect statuses.sorted() == [200, 200, 201]
-    expect listed_ids(ann).size == 1
+    expect harvest_ids(ann).size == 1
   })
 }
 
@@ -121,13 +121,13 @@ test "a report that's retried gets its first reply, and doesn't undo a correctio
     first = scenes.report(retrying, 1, 20)
     expect first.status() == 201 and scenes.report(ann, 1, 22).status() == 200
     expect scenes.report(retrying, 1, 20).body == first.body
-    expect listed(ann).map(harvest => harvest.plants) == [22]
+    expect harvests_of(ann).map(harvest => harvest.plants) == [22]
   })
 }
 
 // The newest harvest's status, and whether it's at risk.
 fn standing() -> (Status, Bool) {
-  newest = listed(librarian())[0]
+  newest = harvests_of(librarian())[0]
   (newest.status, newest.at_risk)
 }
 
@@ -188,7 +188,7 @@ test "a correction that races a decision can't get too few plants accepted" {
       if i == 0 { scenes.report(ann, 1, 19).status() } else { accept(id).status() }
     }))
 
-    harvest = listed(ann)[0]
+    harvest = harvests_of(ann)[0]
     expect (statuses[0], statuses[1], harvest.plants, harvest.status) is (200, 409, 19, :pending)
       | (409, 200, 20, :accepted)
   })
@@ -204,7 +204,7 @@ test "each late warning sends an accepted harvest back, and a rejected one stays
 
     planting_id = added(plant(bo, plan))
     expect standing() == (:pending, true)
-    expect bo.delete("/plantings/{planting_id}").status() == 204
+    remove(bo, "/plantings/{planting_id}")
     expect standing() == (:pending, true) and scenes.report(ann, 1, 21).status() == 200
 
     expect accept(id, despite_warnings: true).status() == 200
@@ -228,7 +228,7 @@ test "a late warning puts a harvest at risk whatever its status, and leaves othe
     expect reject(2).status() == 200 and accept(3, despite_warnings: true).status() == 200
 
     _ = added(plant(bo, plan))
-    expect listed(ann).map(harvest => (harvest.status, harvest.at_risk))
+    expect harvests_of(ann).map(harvest => (harvest.status, harvest.at_risk))
       == [(:accepted, true), (:rejected, true), (:pending, true)]
   })
 }
@@ -275,17 +275,17 @@ test "a harvest's commitment is a librarian's to remove once it's decided, and h
     }
 
     expect refusal_code(librarian().delete("/commitments/1")) == "has_harvest"
-    expect ann.delete("/plots/{add_plot(ann)}").status() == 204
+    remove(ann, "/plots/{add_plot(ann)}")
 
     decided = json.decode<Harvest>((if each(true, false) { accept(id) } else { reject(id) }).body)
     for path in ["/commitments/1", "/plots/1"] {
       expect refusal_code(ann.delete(path)) == "has_harvest"
     }
 
-    expect librarian().delete("/commitments/1").status() == 204
-    expect ann.delete("/plots/1").status() == 204
+    remove(librarian(), "/commitments/1")
+    remove(ann, "/plots/1")
     for user in [ann, librarian()] {
-      expect listed(user) == [Harvest { ..decided, commitment_id: none }]
+      expect harvests_of(user) == [Harvest { ..decided, commitment_id: none }]
     }
 
     expect scenes.report(ann, 1, 20).status() == 404
@@ -304,7 +304,7 @@ test "a harvest that outlasts its commitment keeps its risk, and gets no more wa
     }
 
     expect accept(id, despite_warnings: true).status() == 200
-    expect librarian().delete("/commitments/1").status() == 204
+    remove(librarian(), "/commitments/1")
     expect plant(bo, plan).int_at("warnings.size") == 0 and standing() == (:accepted, is_warned)
 
     expect reject(id).status() == 200
@@ -320,7 +320,7 @@ test "a librarian's own plot stays until they've removed its harvested commitmen
     scenes.skip_to("2027-08-30")
     expect accept(added(scenes.report(keeper, 1, 20))).status() == 200
     expect refusal_code(keeper.delete("/plots/1")) == "has_harvest"
-    for path in ["/commitments/1", "/plots/1"] { expect keeper.delete(path).status() == 204 }
+    for path in ["/commitments/1", "/plots/1"] { remove(keeper, path) }
   })
 }
 
@@ -333,7 +333,7 @@ test "a report that races a removal either finds nothing or stops it" {
       if i == 0 { scenes.report(ann, 1, 20).status() } else { remover.delete(path).status() }
     }))
 
-    expect (statuses[0], statuses[1], listed(ann).size) is (201, 409, 1) | (404, 204, 0)
+    expect (statuses[0], statuses[1], harvests_of(ann).size) is (201, 409, 1) | (404, 204, 0)
   })
 }
 
@@ -353,27 +353,24 @@ test "a late warning that races a librarian's removal either finds nothing or st
   })
 }
 
-fn stock_date() -> Text {
-  librarian().get("/varieties").text_at("items.0.stock_harvested_on")
-}
-
 test "the stock has the ripe day of its latest harvest that's accepted" {
   with_server(() => {
     Neighbors { ann, bo, plan } = neighbors_on("2027-05-01")
     later = added(commit(ann, add_plot(ann, north_m: -5_000), 1, "2027-05-02"))
     scenes.skip_to("2027-09-15")
     (second, first) = (added(scenes.report(ann, later, 20)), added(scenes.report(ann, 1, 20)))
-    expect stock_date() == "2020-09-01"
+    expect stock(1).date == "2020-09-01"
     for id in [second, first] {
-      expect accept(id).status() == 200 and stock_date() == "2027-08-30"
+      expect accept(id).status() == 200 and stock(1).date == "2027-08-30"
     }
 
-    expect reject(second).status() == 200 and stock_date() == ripe_day
+    expect reject(second).status() == 200 and stock(1).date == ripe_day
     _ = added(plant(bo, plan))
-    expect stock_date() == "2020-09-01"
+    expect stock(1).date == "2020-09-01"
 
-    expect reject(first).status() == 200 and librarian().delete("/commitments/1").status() == 204
-    expect accept(first, despite_warnings: true).status() == 200 and stock_date() == ripe_day
+    expect reject(first).status() == 200
+    remove(librarian(), "/commitments/1")
+    expect accept(first, despite_warnings: true).status() == 200 and stock(1).date == ripe_day
   })
 }
 
@@ -388,8 +385,8 @@ test "a librarian's date is kept behind a harvest's, and only changes when it's 
       (`{"stock_harvested_on": "2027-09-15"}`, "2027-09-15", "2027-09-15"),
     )
     expect librarian().patch("/varieties/1", change).text_at("stock_harvested_on") == shown
-    expect stock_date() == shown
-    expect reject(id).status() == 200 and stock_date() == kept
+    expect stock(1).date == shown
+    expect reject(id).status() == 200 and stock(1).date == kept
   })
 }
 
@@ -417,27 +414,26 @@ test "varieties and offers are paged by the date that's shown" {
   })
 }
 
-fn renewals() -> Int { librarian().get("/varieties").int_at("items.0.renewals") }
-
 test "a commitment is under way for 60 days after it's ripe, or while its harvest is pending" {
   with_server(() => {
     Neighbors { ann, bo, plan } = neighbors_on("2027-03-02")
     withdrawn = added(commit(bo, plan.plot_id, 1))
-    expect renewals() == 2 and bo.delete("/commitments/{withdrawn}").status() == 204
+    expect stock(1).renewals == 2
+    remove(bo, "/commitments/{withdrawn}")
     scenes.skip_to("2027-10-28")
-    expect renewals() == 1
+    expect stock(1).renewals == 1
     if each(true, false) {
       scenes.skip_to("2027-10-29")
-      expect renewals() == 0
+      expect stock(1).renewals == 0
     }
 
     id = added(scenes.report(ann, 1, 20))
     expect librarian().patch("/varieties/1", `{"name": "Sugar Loaf"}`).int_at("renewals") == 1
-    expect reject(id).status() == 200 and renewals() == 0
-    expect accept(id).status() == 200 and renewals() == 0
+    expect reject(id).status() == 200 and stock(1).renewals == 0
+    expect accept(id).status() == 200 and stock(1).renewals == 0
     _ = added(plant(bo, Plan { ..copy plan, clear_on: "2027-12-31" }))
-    expect renewals() == 1
+    expect stock(1).renewals == 1
     scenes.skip_to("2031-01-01")
-    expect renewals() == 1
+    expect stock(1).renewals == 1
   })
 }

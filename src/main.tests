@@ -7,8 +7,8 @@ import server/scenarios { TestClient, anonymous }
 import server/test_db
 import server/two_worlds
 import ./scenes {
-  Plan, add_gardener, add_plot, add_species, add_variety, added, commit, librarian, plant,
-  plot_body, plot_body_at, with_server,
+  Plan, add_gardener, add_plot, add_species, add_variety, added, commit, count, librarian, plant,
+  plot_body, plot_body_at, remove, with_server,
 }
 
 with scenarios, Keys, keys.KeyChecks = scenes.server_keys()
@@ -51,7 +51,7 @@ fn set_up_harvests(gardener: TestClient, variety_id: Int) -> Int {
   expect scenes.report(gardener, reported, 20).status() == 200
   expect scenes.reject(id).status() == 200 and scenes.accept(id).status() == 200
   unreported = added(commit(gardener, plot_id, variety_id, today))
-  expect gardener.delete("/plots/{add_plot(gardener)}").status() == 204
+  remove(gardener, "/plots/{add_plot(gardener)}")
   unreported
 }
 
@@ -168,7 +168,7 @@ test "a warning or a refusal says nothing of which square the other plot is in" 
     expect plant(bo, Plan { plot_id: near, species_id: squash }).int_at("warnings.size") == 2
     expect scenes.refusal_code(commit(bo, near, acorn, "2027-06-01")) == "would_cross"
     expect bo.delete("/plots/{plot_id}").status() == 404
-    expect bo.delete("/plots/{add_plot(bo)}").status() == 204
+    remove(bo, "/plots/{add_plot(bo)}")
     harvest_anns_seed(ann, bo)
   })
 }
@@ -188,8 +188,8 @@ test "a refusal or an offer says nothing of where a removed plot was" {
       )
     )
     id = added(plant(ann, Plan { plot_id, species_id: squash, sow_on: scenes.day(0) }))
-    expect ann.get("/plots").int_at("items.size") == 1
-    for path in ["/plantings/{id}", "/plots/{plot_id}"] { expect ann.delete(path).status() == 204 }
+    expect count(ann, "/plots") == 1
+    for path in ["/plantings/{id}", "/plots/{plot_id}"] { remove(ann, path) }
 
     near = added(bo.post("/plots", plot_body_at((45.0004, 7.0002), season: scenes.all_year)))
     expect scenes.refusal_code(commit(bo, near, quick, scenes.day(0))) == "would_cross"

@@ -1,8 +1,8 @@
 import keys
-import server/scenarios { Reply, TestClient }
+import server/scenarios { TestClient }
 import ./scenes {
-  Plan, add_gardener, add_plot, add_species, add_variety, added, commit, librarian, plant,
-  with_server,
+  Plan, add_gardener, add_plot, add_species, add_variety, added, commit, librarian, listed, plant,
+  remove, with_server,
 }
 
 with scenarios, Keys, keys.KeyChecks = scenes.server_keys()
@@ -82,7 +82,7 @@ test "a plot that has its 500 crops is left out of offers" {
 
     _ = scenes.add_plot_at(ann, 46.0)
     expect offered(ann) == ["V 2:2027-03-01"]
-    expect ann.delete("/plantings/1").status() == 204
+    remove(ann, "/plantings/1")
     expect offered(ann) == ["V 1:2027-03-01 2:2027-03-01"]
     _ = added(commit(ann, plot_id, 1, "2027-03-01"))
     expect offered(ann) == ["V 2:2027-03-01"]
@@ -110,23 +110,17 @@ test "offers and varieties can be narrowed to what's taken or what isn't, in ful
     plot_id = add_plot(ann)
 
     (list, at) = each(("/offers", "variety."), ("/varieties", ""))
-    expect renewals_on(ann.get(list), at) == [(1, 2), (2, 0), (3, 1), (4, 0), (5, 1)]
-    free = ann.get("{list}?taken=false&limit=2")
-    expect renewals_on(free, at) == [(2, 0), (4, 0)] and not free.body.contains("next")
-    taken = ann.get("{list}?taken=true&limit=2")
-    expect renewals_on(taken, at) == [(1, 2), (3, 1)]
-    expect renewals_on(ann.get("{list}?taken=true&after={taken.text_at("next")}"), at) == [(5, 1)]
+    fields: List<Text> = ["{at}id", "{at}renewals"]
+    expect listed(ann, list, fields) == ["1 2", "2 0", "3 1", "4 0", "5 1"]
+    (free, taken) = ("{list}?taken=false&limit=2", "{list}?taken=true&limit=2")
+    expect listed(ann, free, fields) == ["2 0", "4 0"] and not ann.get(free).body.contains("next")
+    expect listed(ann, taken, fields) == ["1 2", "3 1"]
+    next = ann.get(taken).text_at("next")
+    expect listed(ann, "{list}?taken=true&after={next}", fields) == ["5 1"]
     for bad in ["", "maybe", "1", "0", "on", "yes", "TRUE", "true&taken=false"] {
       expect ann.get("{list}?taken={bad}").status() == 400
     }
 
     _ = added(commit(ann, plot_id, 1))
-  })
-}
-
-// Lists each variety's id and renewals. `at` is where an item has its variety.
-fn renewals_on(page: Reply, at: Str) -> List<(Int, Int)> {
-  List.filled_by(page.int_at("items.size"), i => {
-    (page.int_at("items.{i}.{at}id"), page.int_at("items.{i}.{at}renewals"))
   })
 }

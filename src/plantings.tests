@@ -1,8 +1,8 @@
 import keys
 import server/scenarios
 import ./scenes {
-  Plan, add_gardener, add_plot, add_species, add_variety, added, commit, librarian, plant,
-  refusal_code, with_server,
+  Plan, add_gardener, add_plot, add_species, add_variety, added, commit, count, librarian, listed,
+  plant, refusal_code, remove, with_server,
 }
 
 with scenarios, Keys, keys.KeyChecks = scenes.server_keys()
@@ -13,13 +13,13 @@ test "no other gardener can add, see or remove a gardener's planting" {
     plan = Plan { plot_id: add_plot(ann), species_id: add_species() }
     expect plant(bo, plan).status() == 404
     id = added(plant(ann, plan))
-    expect bo.get("/plantings").int_at("items.size") == 0
+    expect count(bo, "/plantings") == 0
     expect bo.delete("/plantings/{id}").status() == 404
 
     expect ann.get("/plantings").text_at("items.0.flowers_from") == "2027-05-01"
     expect ann.get("/plantings").text_at("items.0.flowers_until") == "2027-09-30"
-    expect ann.delete("/plantings/{id}").status() == 204
-    expect ann.get("/plantings").int_at("items.size") == 0
+    remove(ann, "/plantings/{id}")
+    expect count(ann, "/plantings") == 0
   })
 }
 
@@ -86,8 +86,8 @@ test "a plot can't be removed until its crops are over" {
     scenes.skip_to("2027-09-30")
     expect refusal_code(ann.delete("/plots/{plot_id}")) == "in_use"
     scenes.skip_to("2027-10-01")
-    expect ann.delete("/plots/{plot_id}").status() == 204
-    expect ann.get("/plantings").int_at("items.size") == 0
+    remove(ann, "/plots/{plot_id}")
+    expect count(ann, "/plantings") == 0
   })
 }
 
@@ -99,8 +99,8 @@ test "a librarian can find and remove a planting whose mistyped year blocks its 
     id = added(plant(bo, plan))
     expect refusal_code(commit(ann, plot_id, variety_id)) == "would_cross"
 
-    expect librarian().get("/plantings").int_at("items.size") == 1
-    expect librarian().delete("/plantings/{id}").status() == 204
+    expect count(librarian(), "/plantings") == 1
+    remove(librarian(), "/plantings/{id}")
     _ = added(commit(ann, plot_id, variety_id))
   })
 }
@@ -112,7 +112,7 @@ test "whatever planting is in a gardener's way, a librarian can clear it, and no
     (plot_id, plan) = (add_plot(ann), Plan { plot_id: add_plot(bo, 110), species_id: squash })
     id = added(commit(bo, plan.plot_id, acorn))
     scenes.skip_to("2027-05-01")
-    expect bo.delete("/commitments/{id}").status() == 204  // Its plants are the first of them.
+    remove(bo, "/commitments/{id}")  // Its plants are the first of them.
     for other in [
       Plan { ..copy plan, variety_id: acorn },
       Plan { ..copy plan, sow_on: "1900-01-01", clear_on: "9999-12-31" },
@@ -124,11 +124,10 @@ test "whatever planting is in a gardener's way, a librarian can clear it, and no
     search = "/plantings?species_id={squash}&flowering_on=2027-07-01"
     for left in reverse 1..=4 {
       expect refusal_code(commit(ann, plot_id, delicata)) == "would_cross"
-      found = librarian().get(search)
-      expect found.int_at("items.size") == left and ann.get(search).int_at("items.size") == 0
-      path = "/plantings/{found.int_at("items.0.id")}"
+      expect count(librarian(), search) == left and count(ann, search) == 0
+      path = "/plantings/{librarian().get(search).int_at("items.0.id")}"
       expect ann.delete(path).status() == 404
-      expect librarian().delete(path).status() == 204
+      remove(librarian(), path)
     }
 
     _ = added(commit(ann, plot_id, delicata))
@@ -147,17 +146,14 @@ test "a librarian pages through everyone's plantings, and a malformed filter is 
     search = "/plantings?flowering_on=2027-09-30&limit=2"
     first = librarian().get(search)
     expect first.int_at("items.0.gardener_id") == 3 and first.int_at("items.1.gardener_id") == 2
-    rest = librarian().get("{search}&after={first.text_at("next")}")
-    expect rest.int_at("items.size") == 1 and rest.int_at("items.0.id") == 3
+    expect listed(librarian(), "{search}&after={first.text_at("next")}", ["id"]) == ["3"]
 
     for reader in [librarian(), gardeners[0]] {
       for day in ["0000-01-01", "1899-12-31", "2027-04-30", "2027-10-01", "9999-12-31"] {
-        expect reader.get("/plantings?flowering_on={day}").int_at("items.size") == 0
+        expect count(reader, "/plantings?flowering_on={day}") == 0
       }
 
-      for id in [-1, 0, Int.max_value()] {
-        expect reader.get("/plantings?species_id={id}").int_at("items.size") == 0
-      }
+      for id in [-1, 0, Int.max_value()] { expect count(reader, "/plantings?species_id={id}") == 0 }
 
       for bad in ["", "soon", "1.5", "2027-02-30", "2027-6-1", "99999999999999999999"] {
         for field in ["species_id", "flowering_on"] {

@@ -1,8 +1,8 @@
 import keys
 import server/scenarios
 import ./scenes {
-  Plan, add_gardener, add_plot, add_species, add_variety, added, commit, librarian, plant,
-  plot_body, refusal_code, with_server,
+  Plan, add_gardener, add_plot, add_species, add_variety, added, commit, count, librarian, plant,
+  plot_body, refusal_code, remove, with_server,
 }
 
 with scenarios, Keys, keys.KeyChecks = scenes.server_keys()
@@ -14,12 +14,12 @@ test "a plot is only for its gardener to see or remove" {
     expect ann.get("/plots").text_at("items.0.address") == "12 Quince Lane"
     expect ann.get("/plots").text_at("items.0.season.opens_on") == "05-01"
     for other in [bo, librarian()] {
-      expect other.get("/plots").int_at("items.size") == 0
+      expect count(other, "/plots") == 0
       expect other.delete("/plots/{id}").status() == 404
     }
 
-    expect ann.delete("/plots/{id}").status() == 204
-    expect ann.get("/plots").int_at("items.size") == 0
+    remove(ann, "/plots/{id}")
+    expect count(ann, "/plots") == 0
   })
 }
 
@@ -79,7 +79,7 @@ test "a new plot may have up to 2,500 square meters, and any larger one is told 
       expect reply.text_at("error").contains("register it as several")
     }
 
-    expect ann.get("/plots").int_at("items.size") == 3
+    expect count(ann, "/plots") == 3
   })
 }
 
@@ -101,7 +101,7 @@ test "a plot can be registered at any coordinates, and keeps them" {
     for latitude in odd_degrees(90.0) {
       for longitude in odd_degrees(180.0) {
         reply = ann.post("/plots", scenes.plot_body_at((latitude, longitude)))
-        expect ann.delete("/plots/{added(reply)}").status() == 204
+        remove(ann, "/plots/{added(reply)}")
         expect reply.json_at("latitude").to_float() == latitude
         expect reply.json_at("longitude").to_float() == longitude
       }

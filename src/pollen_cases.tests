@@ -4,8 +4,8 @@ import sql
 import tasks
 import server/scenarios { TestClient }
 import ./scenes {
-  Plan, add_gardener, add_plot_at, add_species, add_timed_variety, added, commit, day, librarian,
-  plant, refusal_code, with_server,
+  Plan, add_gardener, add_plot_at, add_species, add_timed_variety, added, commit, count, day,
+  librarian, plant, refusal_code, remove, with_server,
 }
 
 with scenarios, Keys, keys.KeyChecks = scenes.server_keys()
@@ -37,8 +37,6 @@ fn other_corn(plot_id: Int, sown: Int, flowering: (Int, Int), cleared: Int) -> P
   }
 }
 
-fn remove(user: TestClient, path: Str) { expect user.delete(path).status() == 204 }
-
 test "a planting that has flowered still counts once it and its plot are removed" {
   with_server(() => {
     ((ann, bo), v) = (ann_and_bo(), add_corn("V"))
@@ -49,7 +47,7 @@ test "a planting that has flowered still counts once it and its plot are removed
     }
 
     _ = added(commit(ann, anns_plot, v, day(-24)))
-    expect ann.get("/warnings").int_at("items.size") == 0
+    expect count(ann, "/warnings") == 0
   })
 }
 
@@ -66,7 +64,7 @@ test "a planting that's removed in flower counts through that day, and is in no 
   with_server(() => {
     ((ann, bo), v) = (ann_and_bo(), add_corn("V"))
     remove(bo, "/plantings/{added(plant(bo, other_corn(bos_plot, -10, (-5, 20), 30)))}")
-    for reader in [bo, librarian()] { expect reader.get("/plantings").int_at("items.size") == 0 }
+    for reader in [bo, librarian()] { expect count(reader, "/plantings") == 0 }
     expect refusal_code(commit(ann, anns_plot, v, day(-5))) == "would_cross"
     _ = added(commit(ann, anns_plot, v, day(-4)))
   })
@@ -117,8 +115,8 @@ test "a gardener whose sown seed is refused is told to register it, and that war
     sown = commit(ann, anns_plot, v, day(-10))
     expect refusal_code(sown) == "would_cross"
     expect sown.text_at("error") == "{too_close} {scenes.advice_on_sown_seed}"
-    expect bo.get("/warnings").int_at("items.size") == 0
-    for list in ["/plantings", "/commitments"] { expect ann.get(list).int_at("items.size") == 0 }
+    expect count(bo, "/warnings") == 0
+    for list in ["/plantings", "/commitments"] { expect count(ann, list) == 0 }
 
     few = commit(ann, anns_plot, v, day(-10), plants: 19)
     expect refusal_code(few) == "too_few_plants"
@@ -135,9 +133,7 @@ test "a gardener whose sown seed is refused is told to register it, and that war
 
 // Removes all that this user lists, and what that leaves behind.
 fn remove_all(user: TestClient, list: Str) {
-  while user.get(list).int_at("items.size") > 0 {
-    remove(user, "{list}/{user.get(list).int_at("items.0.id")}")
-  }
+  while count(user, list) > 0 { remove(user, "{list}/{user.get(list).int_at("items.0.id")}") }
 }
 
 // Ann tries seed that flowers on just one day, for each of days 0 to 7, in a new plot.

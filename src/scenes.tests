@@ -62,6 +62,33 @@ pub fn refusal_code(reply: Reply) -> Text {
   reply.text_at("code")
 }
 
+pub fn remove(user: TestClient, path: Str) { expect user.delete(path).status() == 204 }
+
+pub fn count(user: TestClient, list: Str) -> Int { user.get(list).int_at("items.size") }
+
+// Returns a line for each of a list's items, which has these of its fields.
+pub fn listed(user: TestClient, list: Str, fields: [Str]) -> List<Text> {
+  page = user.get(list)
+  List.filled_by(page.int_at("items.size"), i => {
+    fields.map(field => page.json_at("items.{i}.{field}")).join(" ").replace(`"`, "")
+  })
+}
+
+pub data ShownStock { date: Text, renewals: Int }
+
+pub fn stock(variety_id: Int) -> ShownStock {
+  varieties = json.parse(librarian().get("/varieties").body)
+  for item in varieties.at("items").items() {
+    if item.at("id").int() != variety_id { continue }
+    return ShownStock {
+      date: item.at("stock_harvested_on").text(),
+      renewals: item.at("renewals").int(),
+    }
+  }
+
+  panic("that variety is listed")
+}
+
 pub const advice_on_sown_seed: Str =
   "If these plants are in the ground, register them as a planting, so that neighbors are warned."
 
@@ -198,7 +225,7 @@ pub fn commit(
 ) -> Reply {
   var body =
     json.object().put("plot_id", plot_id).put("variety_id", variety_id).put("sow_on", sow_on)
-  if plants is some(count) { body = body.put("plants", count) }
+  if plants is some(number) { body = body.put("plants", number) }
   gardener.post("/commitments", body.finish())
 }
 

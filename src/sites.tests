@@ -4,7 +4,7 @@ import server/scenarios
 import server/test_db
 import ./scenes {
   Plan, add_gardener, add_plot, add_species, add_variety, added, commit, librarian, plant,
-  plot_body_at, refusal_code, with_server,
+  plot_body_at, refusal_code, remove, with_server,
 }
 
 with scenarios, Keys, keys.KeyChecks = scenes.server_keys()
@@ -72,8 +72,8 @@ fn around(center: Point, meters: Int) -> List<Point> {
 fn remove_crops() {
   scenes.skip_to("2027-10-01")
   ann = scenes.with_token("ann", librarian().post("/accounts/2/token", "").text_at("token"))
-  expect librarian().delete("/commitments/1").status() == 204
-  expect ann.delete("/plots/1").status() == 204
+  remove(librarian(), "/commitments/1")
+  remove(ann, "/plots/1")
 }
 
 test "the query for neighbors picks what the proof says it does, in flowering order" {
@@ -174,7 +174,7 @@ test "anywhere on earth, offers, approvals and warnings change at the same meter
       expect refusal_code(commit(ann, plot_id, unsafe)) == "would_cross"
       _ = added(commit(ann, plot_id, safe))
 
-      expect bo.delete("/plantings/{planting}").status() == 204
+      remove(bo, "/plantings/{planting}")
       _ = added(commit(ann, plot_id, unsafe, "2027-06-01"))
       warned = plant(bo, plan)
       expect warned.int_at("warnings.size") == 1

@@ -4,19 +4,11 @@ import keys
 import sql
 import server/scenarios { Reply, TestClient }
 import ./scenes {
-  Plan, accept, add_gardener, add_plot_at, add_species, added, commit, day, librarian, plant,
-  refusal_code, report, with_server,
+  Plan, accept, add_gardener, add_plot_at, add_species, added, commit, day, librarian, listed,
+  plant, refusal_code, remove, report, with_server,
 }
 
 with scenarios, Keys, keys.KeyChecks = scenes.server_keys()
-
-// Lists these fields of each of a list's items.
-fn listed(user: TestClient, list: Str, fields: [Str]) -> List<Text> {
-  page = user.get(list)
-  List.filled_by(page.int_at("items.size"), i => {
-    fields.map(field => page.json_at("items.{i}.{field}")).join(" ").replace(`"`, "")
-  })
-}
 
 const seed_days: [Str] = ["sow_on", "flowers_from", "flowers_until", "ripe_on"]
 
@@ -83,7 +75,7 @@ test "seed that's already sown is committed to, warned, withdrawn and harvested"
     expect listed(cy, "/warnings", ["id"]).is_empty()
 
     // She withdraws, and her plants stay on record.
-    expect ann.delete("/commitments/{added(anns)}").status() == 204
+    remove(ann, "/commitments/{added(anns)}")
     expect listed(ann, "/plantings", ["variety_id", "area_m2", "sow_on", "clear_on"])
       == ["{late} 10.00 {days([-7, 113])}"]
     expect listed(ann, "/varieties", ["name", "renewals"]) == ["Quick 1", "Late 1"]

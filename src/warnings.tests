@@ -2,8 +2,8 @@ import keys
 import tasks
 import server/scenarios { TestClient }
 import ./scenes {
-  Plan, add_gardener, add_plot, add_species, add_variety, added, commit, librarian, plant,
-  refusal_code, with_server,
+  Plan, add_gardener, add_plot, add_species, add_variety, added, commit, count, librarian, plant,
+  refusal_code, remove, with_server,
 }
 
 with scenarios, Keys, keys.KeyChecks = scenes.server_keys()
@@ -32,9 +32,9 @@ test "each side is warned, and is told only of its own crop" {
     expect warnings_of(librarian()) == warnings_of(ann)
     expect warnings_of(add_gardener("cy")) == "[]"
 
-    expect librarian().get("/warnings?commitment_id=1").int_at("items.size") == 1
-    expect librarian().get("/warnings?commitment_id=2").int_at("items.size") == 0
-    expect bo.get("/warnings?commitment_id=1").int_at("items.size") == 0
+    expect count(librarian(), "/warnings?commitment_id=1") == 1
+    expect count(librarian(), "/warnings?commitment_id=2") == 0
+    expect count(bo, "/warnings?commitment_id=1") == 0
   })
 }
 
@@ -70,7 +70,7 @@ test "a warning goes if its planting is removed in time" {
     expect ann.delete("/plantings/{id}").status() == 404
     scenes.skip_to("2027-07-09")
     expect warnings_of(ann) != "[]"
-    expect bo.delete("/plantings/{id}").status() == 204
+    remove(bo, "/plantings/{id}")
     expect warnings_of(ann) == "[]"
   })
 }
@@ -80,8 +80,8 @@ test "a warning outlasts a planting that has shed pollen, and its plot" {
     Neighbors { ann, bo, plan } = neighbors()
     id = added(plant(bo, plan))
     scenes.skip_to("2027-07-10")
-    expect bo.delete("/plantings/{id}").status() == 204
-    expect bo.delete("/plots/{plan.plot_id}").status() == 204
+    remove(bo, "/plantings/{id}")
+    remove(bo, "/plots/{plan.plot_id}")
     expect ann.get("/warnings").text_at("items.0.at_risk_until") == "2027-07-10"
   })
 }
@@ -118,7 +118,7 @@ test "a commitment that races a planting is either refused or warned" {
       if i == 0 { added(plant(bo, plan)) } else { commit(ann, plot_id, delicata).status() }
     }))
 
-    expect ann.get("/warnings").int_at("items.size") == ann.get("/commitments").int_at("items.size")
+    expect count(ann, "/warnings") == count(ann, "/commitments")
   })
 }
 
@@ -138,19 +138,19 @@ test "a warned commitment is its gardener's to withdraw until its ripe day, and 
     id = added(plant(bo, plan))
     day = each("2027-08-28", "2027-08-29", "2031-01-01")
     scenes.skip_to(day)
-    if each(true, false) { expect bo.delete("/plantings/{id}").status() == 204 }
+    if each(true, false) { remove(bo, "/plantings/{id}") }
     expect bo.delete("/commitments/1").status() == 404
     for other in [bo, librarian()] { expect other.delete("/plots/1").status() == 404 }
 
     if day == "2027-08-28" {
-      expect ann.delete("/commitments/1").status() == 204
+      remove(ann, "/commitments/1")
     } else {
       expect refusal_code(ann.delete("/commitments/1")) == "has_warning"
       expect refusal_code(ann.delete("/plots/1"))
         == if day == "2027-08-29" { "in_use" } else { "has_warning" }
-      expect ann.get("/plantings").int_at("items.size") == 0
+      expect count(ann, "/plantings") == 0
       expect warnings_of(librarian()) == "[\{{shared_part},\"commitment_id\":1}]"
-      expect librarian().delete("/commitments/1").status() == 204
+      remove(librarian(), "/commitments/1")
     }
 
     expect warnings_of(librarian()) == "[]"
@@ -167,7 +167,7 @@ fn ann_with_crossed_seed(was_a_mistake: Bool) -> TestClient {
   id = added(plant(bo, plan))
   scenes.skip_to("2027-07-12")
   remover = if was_a_mistake { librarian() } else { bo }
-  expect remover.delete("/plantings/{id}").status() == 204
+  remove(remover, "/plantings/{id}")
   ann
 }
 
@@ -175,8 +175,8 @@ test "a gardener can't shed a warning by committing to the same seed again" {
   with_server(() => {
     ann = ann_with_crossed_seed(was_a_mistake: each(false, true))
     if each(none, some(ann), some(librarian())) is some(withdrawer) {
-      expect withdrawer.delete("/commitments/1").status() == 204
-      expect ann.delete("/plantings/2").status() == 204
+      remove(withdrawer, "/commitments/1")
+      remove(ann, "/plantings/2")
     }
 
     // Seed that's sown on May 23 first flowers on July 12.
@@ -192,9 +192,7 @@ test "a gardener can't shed a warning by committing to the same seed again" {
 test "a gardener can't shed a warning by registering their plot again" {
   with_server(() => {
     ann = ann_with_crossed_seed(was_a_mistake: each(false, true))
-    for path in ["/commitments/1", "/plantings/2", "/plots/1"] {
-      expect ann.delete(path).status() == 204
-    }
+    for path in ["/commitments/1", "/plantings/2", "/plots/1"] { remove(ann, path) }
 
     expect refusal_code(commit(ann, add_plot(ann), 1, "2027-05-23")) == "would_cross"
   })
@@ -203,8 +201,8 @@ test "a gardener can't shed a warning by registering their plot again" {
 test "a warning of a mistaken planting only counts against the same gardener's seed of that variety" {
   with_server(() => {
     (ann, cy) = (ann_with_crossed_seed(was_a_mistake: true), add_gardener("cy"))
-    expect ann.delete("/commitments/1").status() == 204
-    expect librarian().delete("/plantings/2").status() == 204
+    remove(ann, "/commitments/1")
+    remove(librarian(), "/plantings/2")
     (gardener, variety_id) = each((cy, 1), (ann, add_variety(1, "Acorn")))
     _ = added(commit(gardener, add_plot(gardener), variety_id, "2027-05-23"))
   })
@@ -216,8 +214,8 @@ test "a warning that's withdrawn before its planting goes only counts for the da
     id = added(plant(bo, plan))
     has_begun = each(true, false)
     scenes.skip_to(if has_begun { "2027-07-10" } else { "2027-07-09" })
-    expect ann.delete("/commitments/1").status() == 204
-    expect each(bo, librarian()).delete("/plantings/{id}").status() == 204
+    remove(ann, "/commitments/1")
+    remove(each(bo, librarian()), "/plantings/{id}")
 
     // Seed that's sown on May 21 first flowers on July 10.
     expect commit(ann, 1, 1, "2027-05-21").status() == if has_begun { 409 } else { 201 }
@@ -244,9 +242,9 @@ test "a librarian's own plot stays until they've removed its warned commitment" 
     _ = added(plant(keeper, Plan { plot_id, species_id }))
     scenes.skip_to("2027-10-01")
     expect refusal_code(keeper.delete("/plots/{plot_id}")) == "has_warning"
-    expect keeper.delete("/plots/{add_plot(keeper)}").status() == 204
-    expect keeper.delete("/commitments/{id}").status() == 204
-    expect keeper.delete("/plots/{plot_id}").status() == 204
+    remove(keeper, "/plots/{add_plot(keeper)}")
+    remove(keeper, "/commitments/{id}")
+    remove(keeper, "/plots/{plot_id}")
   })
 }
 
@@ -261,7 +259,7 @@ test "when ripe seed is warned as its gardener tidies up, a warning that was rai
 
     raised = replies[0].int_at("warnings.size")
     expect (raised, replies[1].status()) is (0, 204) | (1, 409)
-    expect librarian().get("/warnings").int_at("items.size") == raised
+    expect count(librarian(), "/warnings") == raised
   })
 }
 
@@ -300,7 +298,7 @@ test "from a mistyped year to a tidied plot, the librarian has the last word on 
     expect count(ann, search) == 0 and ann.delete("/plantings/{added(mistyped)}").status() == 404
 
     // The librarian removes it, and the warning stays.
-    expect librarian().delete("/plantings/{added(mistyped)}").status() == 204
+    remove(librarian(), "/plantings/{added(mistyped)}")
     expect count(bo, "/plantings") == 0
     kept = warnings_of(librarian())
     expect kept.contains(`"at_risk_from":"2027-03-01","at_risk_until":"2027-03-01"`)
@@ -310,19 +308,18 @@ test "from a mistyped year to a tidied plot, the librarian has the last word on 
     // Seed that isn't ripe is withdrawn with its warning.
     _ = added(plant(bo, Plan { ..copy plan, sow_on: "2027-03-21", clear_on: "2027-09-17" }))
     expect count(librarian(), "/warnings") == 2
-    expect ann.delete(unripe).status() == 204 and warnings_of(librarian()) == kept
+    remove(ann, unripe)
+    expect warnings_of(librarian()) == kept
 
     // The plot can go once the librarian has removed the ripe commitment.
     scenes.skip_to("2027-03-02")
     expect refusal_code(ann.delete(ripe)) == "has_warning"
     expect refusal_code(ann.delete("/plots/{garden}")) == "has_warning"
-    expect librarian().delete(ripe).status() == 204 and warnings_of(librarian()) == "[]"
-    expect ann.delete("/plots/{garden}").status() == 204
+    remove(librarian(), ripe)
+    expect warnings_of(librarian()) == "[]"
+    remove(ann, "/plots/{garden}")
 
     // Ripe seed with no warning is withdrawn as before.
-    expect ann.delete("/commitments/{added(commit(ann, field, quick, "2027-03-02"))}").status()
-      == 204
+    remove(ann, "/commitments/{added(commit(ann, field, quick, "2027-03-02"))}")
   })
 }
-
-fn count(user: TestClient, list: Str) -> Int { user.get(list).int_at("items.size") }
