@@ -79,7 +79,7 @@ fn name_everything(name: Str) -> List<Reply> {
   [
     list_species_named(name),
     librarian().post("/varieties", variety_body(1, name)),
-    librarian().post("/plots", scenes.plot_body().replace(`"Back garden"`, json.quote(name))),
+    librarian().post("/plots", scenes.plot_body(name: name)),
     librarian().patch("/varieties/1", json.object().put("name", name).finish()),
   ]
 }

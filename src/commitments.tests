@@ -141,7 +141,8 @@ test "a planting of the same plants is in the way until it's removed, if need be
   with_server(() => {
     (ann, squash) = (add_gardener("ann"), add_species())
     (plot_id, delicata) = (add_plot(ann, area_m2: 15), add_variety(squash, "Delicata"))
-    (area_m2, variety_id, code) = each((10, some(delicata), "no_room"), (5, none, "would_cross"))
+    (area_m2, variety_id, code) =
+      each((10.0, some(delicata), "no_room"), (5.0, none, "would_cross"))
     id = added(plant(ann, Plan { plot_id, species_id: squash, variety_id, area_m2 }))
     scenes.skip_to("2027-06-30")
     expect refusal_code(commit(ann, plot_id, delicata)) == code
@@ -164,7 +165,7 @@ test "each 409 for seed that's already sown says to register it, and no other re
   scenes.with_upgraded_server([full_plot], () => {
     ann = scenes.with_token("ann", librarian().post("/accounts/2/token", "").text_at("token"))
     (delicata, in_summer) = (add_variety(1, "Delicata"), add_plot(ann))
-    beside = added(ann.post("/plots", scenes.plot_body_at((0.0, 0.0), 40, scenes.all_year)))
+    beside = added(ann.post("/plots", scenes.plot_body((0.0, 0.0), 40, scenes.all_year)))
     var codes = Set<Text>()
     for plot_id in [1, in_summer, beside, 99] {
       for sown in [-61, -60, -1, 0, 1, 366] {

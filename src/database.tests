@@ -145,7 +145,7 @@ test "the database refuses a commitment with any day out of season" {
     for sown in [0, 32] { expect Commitment { sown }.send() == "saved" }
 
     // This season runs over the new year, and only leaves out September 30, which is day 152.
-    southern = plot_body().replace("05-01", "10-01").replace("09-30", "09-29")
+    southern = plot_body(season: ("10-01", "09-29"))
     plot_id = added(ann.post("/plots", southern))
     for sown in [32, 100, 152] {
       expect Commitment { plot_id, sown }.send() == "commitment_is_in_season"

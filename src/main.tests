@@ -8,7 +8,7 @@ import server/test_db
 import server/two_worlds
 import ./scenes {
   Plan, add_gardener, add_plot, add_species, add_variety, added, commit, count, librarian, plant,
-  plot_body, plot_body_at, remove, with_server,
+  plot_body, remove, spot, with_server,
 }
 
 with scenarios, Keys, keys.KeyChecks = scenes.server_keys()
@@ -17,9 +17,9 @@ with scenarios, Keys, keys.KeyChecks = scenes.server_keys()
 fn set_up_crops(gardener: TestClient, name: Str) -> Customer {
   species_id = add_species(name)
   (variety_id, _) = (add_variety(species_id, "Delicata"), add_variety(species_id, "Acorn"))
-  body = plot_body(area_m2: 40).replace("Quince", name)
-  plot_id = added(gardener.post("/plots", body))
-  _ = added(gardener.post("/plots", body.replace("7.0002", "8.0002")))
+  address = "12 {name} Lane"
+  plot_id = added(gardener.post("/plots", plot_body(spot(), 40, address: address)))
+  _ = added(gardener.post("/plots", plot_body(spot(east_m: 79_000), 40, address: address)))
   for _ in 0..2 { _ = added(commit(gardener, plot_id, variety_id)) }
   for _ in 0..2 { _ = added(plant(gardener, Plan { plot_id, species_id })) }
   for list in ["plots", "plantings", "commitments", "warnings", "offers"] {
@@ -44,7 +44,7 @@ fn first_sowing_day(gardener: TestClient, variety_id: Int) -> Text {
 // returns a commitment that's ready to report. It also shows each write working, since the search
 // for a 500 runs for much longer if one seldom does.
 fn set_up_harvests(gardener: TestClient, variety_id: Int) -> Int {
-  plot_id = added(gardener.post("/plots", plot_body_at((47.0, 7.0), season: scenes.all_year)))
+  plot_id = added(gardener.post("/plots", plot_body((47.0, 7.0), season: scenes.all_year)))
   today = first_sowing_day(gardener, variety_id)
   reported = added(commit(gardener, plot_id, variety_id, today))
   id = added(scenes.report(gardener, reported, 19))
@@ -60,7 +60,7 @@ fn set_up_harvests(gardener: TestClient, variety_id: Int) -> Int {
 fn set_up_with_crossed_seed(name: Str) -> Customer {
   (gardener, species_id) = (add_gardener(name), add_species("Corn of {name}"))
   variety_id = scenes.add_quick_variety(species_id)
-  plot_id = added(gardener.post("/plots", plot_body_at((46.0, 7.0), season: scenes.all_year)))
+  plot_id = added(gardener.post("/plots", plot_body((46.0, 7.0), season: scenes.all_year)))
   today = first_sowing_day(gardener, variety_id)
   _ = added(commit(gardener, plot_id, variety_id, today))
   _ = added(scenes.report(gardener, set_up_harvests(gardener, variety_id), 19))
@@ -116,11 +116,8 @@ test "nothing that others are sent depends on a plot's address, or its place in 
       worlds.secretly_either(
         owner: ann,
         outsiders: [bo, librarian(), anonymous()],
-        () => ann.post("/plots", plot_body(north_m: -40)),
-        () => ann.post(
-          "/plots",
-          plot_body(north_m: 60).replace("12 Quince", "7 Medlar").replace("7.0002", "7.0003"),
-        ),
+        () => ann.post("/plots", plot_body(spot(north_m: -40))),
+        () => ann.post("/plots", plot_body(spot(north_m: 60, east_m: 8), address: "7 Medlar Lane")),
       )
     )
     _ = added(commit(ann, plot_id, delicata))
@@ -149,13 +146,13 @@ test "a warning or a refusal says nothing of which square the other plot is in" 
   two_worlds.run(with_server, worlds => {
     (ann, bo, squash) = (add_gardener("ann"), add_gardener("bo"), add_species())
     (delicata, acorn) = (add_variety(squash, "Delicata"), add_variety(squash, "Acorn"))
-    west = plot_body_at((45.0004, 6.9964), area_m2: 70, season: ("04-01", "10-31"))
+    west = plot_body(spot(east_m: -300), 70, ("04-01", "10-31"), "Front garden", "7 Medlar Lane")
     plot_id = added(
       worlds.secretly_either(
         owner: ann,
         outsiders: [bo, librarian(), anonymous()],
-        () => ann.post("/plots", plot_body(north_m: 600)),
-        () => ann.post("/plots", west.replace("12 Quince", "7 Medlar").replace("Back", "Front")),
+        () => ann.post("/plots", plot_body(spot(north_m: 600))),
+        () => ann.post("/plots", west),
       )
     )
     _ = added(commit(ann, plot_id, delicata))
@@ -183,15 +180,15 @@ test "a refusal or an offer says nothing of where a removed plot was" {
       worlds.secretly_either(
         owner: ann,
         outsiders: [bo, librarian(), anonymous()],
-        () => ann.post("/plots", plot_body(north_m: 600)),
-        () => ann.post("/plots", plot_body_at((45.0004, 6.9964))),
+        () => ann.post("/plots", plot_body(spot(north_m: 600))),
+        () => ann.post("/plots", plot_body(spot(east_m: -300))),
       )
     )
     id = added(plant(ann, Plan { plot_id, species_id: squash, sow_on: scenes.day(0) }))
     expect count(ann, "/plots") == 1
     for path in ["/plantings/{id}", "/plots/{plot_id}"] { remove(ann, path) }
 
-    near = added(bo.post("/plots", plot_body_at((45.0004, 7.0002), season: scenes.all_year)))
+    near = added(bo.post("/plots", plot_body(season: scenes.all_year)))
     expect scenes.refusal_code(commit(bo, near, quick, scenes.day(0))) == "would_cross"
     expect first_sowing_day(bo, quick) == scenes.day(1)
     _ = added(commit(bo, near, quick, scenes.day(1)))

@@ -8,7 +8,7 @@ import random { Rng }
 import time { Date }
 import server/scenarios { Reply, TestClient }
 import ./scenes {
-  Plan, add_gardener, add_species, added, commit, librarian, plant, plot_body_at, with_server,
+  Plan, add_gardener, add_species, added, commit, librarian, plant, plot_body, with_server,
 }
 
 with scenarios, Keys, keys.KeyChecks = scenes.server_keys()
@@ -377,7 +377,7 @@ fn Run.new(take model: Model, take rng: Rng) -> Run {
     ends = [plot.season[0], plot.season[plot.season.size - 1]].map(
       ((month, day)) => "{month.zero_pad(2)}-{day.zero_pad(2)}"
     )
-    body = plot_body_at(plot.at, plot.area, (ends[0], ends[1]))
+    body = plot_body(plot.at, plot.area, (ends[0], ends[1]))
     _ = added(gardeners[plot.gardener].post("/plots", body))
   }
 
@@ -429,7 +429,7 @@ fn Run.try_planting(edit self, new: Crop) {
     plot_id: new.plot + 1,
     species_id: new.species + 1,
     variety_id: new.variety.map(variety => variety + 1),
-    area_m2: new.area,
+    area_m2: F64(new.area),
     sow_on: "{date(new.in_ground.0)}",
     clear_on: "{date(new.in_ground.1)}",
     flowers_from: "{date(new.flowering.0)}",

@@ -73,11 +73,10 @@ test "each plot is offered its first safe day, and that day is approved" {
 test "a plot that has its 500 crops is left out of offers" {
   with_server(() => {
     (ann, beans) = (add_gardener("ann"), add_species("Phaseolus vulgaris"))
-    _ = scenes.add_timed_variety(add_species("Zea mays"), "V", (5, 15, 60))
+    _ = add_variety(add_species("Zea mays"), "V", days_to: (5, 15, 60))
     plot_id = scenes.add_plot_at(ann, 46.0)
     plan = Plan { plot_id, species_id: beans, sow_on: scenes.day(0), clear_on: scenes.day(5) }
-    body = json.encode(plan).replace(`"area_m2":5`, `"area_m2":0.01`)
-    for _ in 0..500 { _ = added(ann.post("/plantings", body)) }
+    for _ in 0..500 { _ = added(plant(ann, Plan { ..copy plan, area_m2: 0.01 })) }
     expect offered(ann).is_empty()
 
     _ = scenes.add_plot_at(ann, 46.0)

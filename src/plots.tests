@@ -2,7 +2,7 @@ import keys
 import server/scenarios
 import ./scenes {
   Plan, add_gardener, add_plot, add_species, add_variety, added, commit, count, librarian, plant,
-  plot_body, refusal_code, remove, with_server,
+  plot_body, refusal_code, remove, spot, with_server,
 }
 
 with scenarios, Keys, keys.KeyChecks = scenes.server_keys()
@@ -54,7 +54,8 @@ test "fields that touch are never both approved for relatives that need 100 m" {
     for place, side_m in [4, 20, 50, 51, 100, 200, 300, 500, 1_000] {
       var approved = 0
       for i, (gardener, variety_id) in growers {
-        reply = gardener.post("/plots", plot_body(place * 10_000 + i * side_m, side_m * side_m))
+        at = spot(north_m: place * 10_000 + i * side_m)
+        reply = gardener.post("/plots", plot_body(at, side_m * side_m))
         if reply.status() == 400 { continue }
         if commit(gardener, added(reply), variety_id).status() == 201 { approved += 1 }
       }
@@ -85,7 +86,7 @@ test "a new plot may have up to 2,500 square meters, and any larger one is told 
 
 test "a plot may be a hair from the equator" {
   with_server(() => {
-    _ = added(add_gardener("ann").post("/plots", scenes.plot_body_at((1e-200, 7.0))))
+    _ = added(add_gardener("ann").post("/plots", scenes.plot_body((1e-200, 7.0))))
   })
 }
 
@@ -100,7 +101,7 @@ test "a plot can be registered at any coordinates, and keeps them" {
     ann = add_gardener("ann")
     for latitude in odd_degrees(90.0) {
       for longitude in odd_degrees(180.0) {
-        reply = ann.post("/plots", scenes.plot_body_at((latitude, longitude)))
+        reply = ann.post("/plots", scenes.plot_body((latitude, longitude)))
         remove(ann, "/plots/{added(reply)}")
         expect reply.json_at("latitude").to_float() == latitude
         expect reply.json_at("longitude").to_float() == longitude

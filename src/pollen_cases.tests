@@ -4,8 +4,8 @@ import sql
 import tasks
 import server/scenarios { TestClient }
 import ./scenes {
-  Plan, add_gardener, add_plot_at, add_species, add_timed_variety, added, commit, count, day,
-  librarian, plant, refusal_code, remove, with_server,
+  Plan, add_gardener, add_plot_at, add_species, add_variety, added, commit, count, day, librarian,
+  plant, refusal_code, remove, with_server,
 }
 
 with scenarios, Keys, keys.KeyChecks = scenes.server_keys()
@@ -22,7 +22,7 @@ fn ann_and_bo() -> (TestClient, TestClient) {
 }
 
 fn add_corn(name: Str, days_to: (Int, Int, Int) = (5, 15, 60)) -> Int {
-  add_timed_variety(corn, name, days_to)
+  add_variety(corn, name, days_to: days_to)
 }
 
 fn other_corn(plot_id: Int, sown: Int, flowering: (Int, Int), cleared: Int) -> Plan {
@@ -179,7 +179,7 @@ test "whatever is removed, seed is refused on just the days that a registered re
 test "a removed commitment keeps its distance, unless it became a planting" {
   with_server(() => {
     (ann, bo) = ann_and_bo()
-    wide = add_timed_variety(corn, "Wide", (2, 4, 6), isolation_m: 5_000)
+    wide = add_variety(corn, "Wide", isolation_m: 5_000, days_to: (2, 4, 6))
     id = added(commit(bo, add_plot_at(bo, 46.03), wide, day(0)))
     is_growing = each(true, false)
     scenarios.move_clock(24h * if is_growing { 6 } else { 7 })
@@ -251,7 +251,7 @@ test "a crop in a database from before still counts once it's removed" {
       "/plots/1",
     )
     (ann, v) = (add_gardener("ann"), add_corn("V"))
-    plot_id = added(ann.post("/plots", scenes.plot_body_at((0.001, 0.0), 40, scenes.all_year)))
+    plot_id = added(ann.post("/plots", scenes.plot_body((0.001, 0.0), 40, scenes.all_year)))
     expect refusal_code(commit(ann, plot_id, v, day(-25))) == "would_cross"
     _ = added(commit(ann, plot_id, v, day(-24)))
   })

@@ -96,20 +96,24 @@ pub fn add_species(name: Str = "Cucurbita pepo") -> Int {
   added(librarian().post("/species", json.object().put("name", name).finish()))
 }
 
-// The variety takes 10 square meters. If it's sown on May 1, it flowers from June 20 to July 20 and
-// is ripe on August 29.
+// The days from a variety's sowing to its first flower, last flower and ripe seed. If it's sown on
+// May 1, it flowers from June 20 to July 20 and is ripe on August 29.
+const usual_days: (Int, Int, Int) = (50, 80, 120)
+
+// The variety takes 10 square meters.
 pub fn variety_body(
   species_id: Int,
   name: Str,
   isolation_m: Int = 800,
   stock_harvested_on: Str = "2020-09-01",
+  days_to: (Int, Int, Int) = usual_days,
 ) -> Text {
   needs = json.object()
     .put("min_plants", 20)
     .put("area_per_plant_m2", 0.5)
-    .put("days_to_first_flower", 50)
-    .put("days_to_last_flower", 80)
-    .put("days_to_maturity", 120)
+    .put("days_to_first_flower", days_to.0)
+    .put("days_to_last_flower", days_to.1)
+    .put("days_to_maturity", days_to.2)
     .put("isolation_m", isolation_m)
   json.object()
     .put("species_id", species_id)
@@ -124,41 +128,32 @@ pub fn add_variety(
   name: Str,
   isolation_m: Int = 800,
   stock_harvested_on: Str = "2020-09-01",
+  days_to: (Int, Int, Int) = usual_days,
 ) -> Int {
-  body = variety_body(species_id, name, isolation_m, stock_harvested_on)
+  body = variety_body(species_id, name, isolation_m, stock_harvested_on, days_to)
   added(librarian().post("/varieties", body))
 }
 
-// `days_to` has the days from its sowing to its first flower, last flower and ripe seed.
-pub fn add_timed_variety(
-  species_id: Int,
-  name: Str,
-  days_to: (Int, Int, Int),
-  isolation_m: Int = 800,
-) -> Int {
-  body = variety_body(species_id, name, isolation_m)
-    .replace(`first_flower":50`, "first_flower\":{days_to.0}")
-    .replace(`last_flower":80`, "last_flower\":{days_to.1}")
-    .replace(`maturity":120`, "maturity\":{days_to.2}")
-  added(librarian().post("/varieties", body))
-}
-
-// The variety takes 10 square meters too, but flowers and is ripe on the day that it's sown.
+// The variety flowers and is ripe on the day that it's sown.
 pub fn add_quick_variety(species_id: Int, stock_harvested_on: Str = "2020-09-01") -> Int {
-  var body = variety_body(species_id, "Quick", stock_harvested_on: stock_harvested_on)
-  for days in [50, 80, 120] { body = body.replace(":{days},", ":0,") }
-  added(librarian().post("/varieties", body))
+  add_variety(species_id, "Quick", stock_harvested_on: stock_harvested_on, days_to: (0, 0, 0))
 }
 
-// `at` is a latitude and a longitude.
-pub fn plot_body_at(
-  at: (F64, F64),
+// Returns the latitude and longitude that are this far from where most scenes have their plots.
+pub fn spot(north_m: Int = 0, east_m: Int = 0) -> (F64, F64) {
+  (45.0004 + F64(north_m) / 111_132.0, 7.0002 + F64(east_m) / 78_847.0)
+}
+
+pub fn plot_body(
+  at: (F64, F64) = spot(),
   area_m2: Int = 100,
   season: (Str, Str) = ("05-01", "09-30"),
+  name: Str = "Back garden",
+  address: Str = "12 Quince Lane",
 ) -> Text {
   json.object()
-    .put("name", "Back garden")
-    .put("address", "12 Quince Lane")
+    .put("name", name)
+    .put("address", address)
     .put("latitude", at.0)
     .put("longitude", at.1)
     .put("area_m2", area_m2)
@@ -166,20 +161,16 @@ pub fn plot_body_at(
     .finish()
 }
 
-// These plots lie on a line that runs north, and their season is from May 1 to September 30.
-pub fn plot_body(north_m: Int = 0, area_m2: Int = 100) -> Text {
-  plot_body_at((45.0004 + F64(north_m) / 111_132.0, 7.0002), area_m2)
-}
-
 pub const all_year: (Str, Str) = ("01-01", "12-31")
 
+// These plots lie on a line that runs north, and their season is from May 1 to September 30.
 pub fn add_plot(gardener: TestClient, north_m: Int = 0, area_m2: Int = 100) -> Int {
-  added(gardener.post("/plots", plot_body(north_m, area_m2)))
+  added(gardener.post("/plots", plot_body(spot(north_m), area_m2)))
 }
 
 // It has 40 square meters, and a season of the whole year.
 pub fn add_plot_at(gardener: TestClient, latitude: F64) -> Int {
-  added(gardener.post("/plots", plot_body_at((latitude, 7.0), 40, all_year)))
+  added(gardener.post("/plots", plot_body((latitude, 7.0), 40, all_year)))
 }
 
 // The distance over a spherical earth, which is within 0.6% of the true one.
@@ -205,7 +196,7 @@ pub data Plan is Json {
   plot_id: Int,
   species_id: Int,
   variety_id: Int? = none,
-  area_m2: Int = 5,
+  area_m2: F64 = 5,
   sow_on: Text = "2027-05-01",
   clear_on: Text = "2027-09-30",
   flowers_from: Text? = none,

@@ -4,7 +4,7 @@ import server/scenarios
 import server/test_db
 import ./scenes {
   Plan, add_gardener, add_plot, add_species, add_variety, added, commit, librarian, plant,
-  plot_body_at, refusal_code, remove, with_server,
+  plot_body, refusal_code, remove, with_server,
 }
 
 with scenarios, Keys, keys.KeyChecks = scenes.server_keys()
@@ -29,7 +29,7 @@ fn set_up_crops() -> List<Bloom> {
   delicata = add_variety(squash, "Delicata", isolation_m: 800)
   acorn = add_variety(squash, "Acorn", isolation_m: 100)
   _ = add_variety(corn, "Bloody Butcher", isolation_m: 2_000)
-  plot_id = added(ann.post("/plots", plot_body_at((-33.9, 151.2))))
+  plot_id = added(ann.post("/plots", plot_body((-33.9, 151.2))))
   _ = added(commit(ann, plot_id, delicata))
   plan = Plan { plot_id, species_id: squash, flowers_until: "2027-07-20" }
   _ = added(plant(ann, Plan { ..copy plan, species_id: corn, flowers_from: "2027-06-22" }))
@@ -163,8 +163,8 @@ test "anywhere on earth, offers, approvals and warnings change at the same meter
   with_server(() => {
     (ann, bo, squash) = (add_gardener("ann"), add_gardener("bo"), add_species())
     for at, (here, there) in neighborhoods {
-      plot_id = added(ann.post("/plots", plot_body_at(here)))
-      plan = Plan { plot_id: added(bo.post("/plots", plot_body_at(there))), species_id: squash }
+      plot_id = added(ann.post("/plots", plot_body(here)))
+      plan = Plan { plot_id: added(bo.post("/plots", plot_body(there))), species_id: squash }
       reach = scenes.least_isolation_between(plot_id, plan.plot_id)
       (safe, unsafe) =
         (add_variety(squash, "S{at}", reach - 1), add_variety(squash, "U{at}", reach))

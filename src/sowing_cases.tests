@@ -4,8 +4,8 @@ import keys
 import sql
 import server/scenarios { Reply, TestClient }
 import ./scenes {
-  Plan, accept, add_gardener, add_plot_at, add_species, added, commit, day, librarian, listed,
-  plant, refusal_code, remove, report, with_server,
+  Plan, accept, add_gardener, add_plot_at, add_species, add_variety, added, commit, day, librarian,
+  listed, plant, refusal_code, remove, report, with_server,
 }
 
 with scenarios, Keys, keys.KeyChecks = scenes.server_keys()
@@ -28,8 +28,7 @@ test "seed that's already sown is committed to, warned, withdrawn and harvested"
     (ann, bo, cy) = (add_gardener("ann"), add_gardener("bo"), add_gardener("cy"))
     (anns_plot, bos_plot) = (add_plot_at(ann, 46.0), add_plot_at(bo, 46.001))
     (cys_plot, corn) = (add_plot_at(cy, 47.0), add_species("Zea mays"))
-    body = scenes.variety_body(corn, "Late").replace(":50,", ":70,").replace(":80,", ":90,")
-    late = added(librarian().post("/varieties", body))
+    late = add_variety(corn, "Late", days_to: (70, 90, 120))
     quick = scenes.add_quick_variety(add_species("Lepidium sativum"), "2018-09-01")
 
     // Ann's days are counted from a week ago.

@@ -2,8 +2,8 @@ import keys
 import tasks
 import server/scenarios { TestClient }
 import ./scenes {
-  Plan, add_gardener, add_plot, add_species, add_variety, added, commit, count, librarian, plant,
-  refusal_code, remove, with_server,
+  Plan, add_gardener, add_plot, add_plot_at, add_species, add_variety, added, commit, count,
+  librarian, plant, refusal_code, remove, with_server,
 }
 
 with scenarios, Keys, keys.KeyChecks = scenes.server_keys()
@@ -162,7 +162,7 @@ const far_plot = 3
 // Ann's seed was at risk from July 10 to 12, and the planting is gone. This is July 12.
 fn ann_with_crossed_seed(was_a_mistake: Bool) -> TestClient {
   Neighbors { ann, bo, plan } = neighbors()
-  plot_id = added(ann.post("/plots", scenes.plot_body_at((10.0, 7.0), season: scenes.all_year)))
+  plot_id = added(ann.post("/plots", scenes.plot_body((10.0, 7.0), season: scenes.all_year)))
   expect plot_id == far_plot
   id = added(plant(bo, plan))
   scenes.skip_to("2027-07-12")
@@ -268,9 +268,9 @@ test "from a mistyped year to a tidied plot, the librarian has the last word on 
   with_server(() => {
     (ann, bo, corn) = (add_gardener("ann"), add_gardener("bo"), add_species("Zea mays"))
     (quick, slow) = (scenes.add_quick_variety(corn), add_variety(corn, "Slow"))
-    field = added(ann.post("/plots", scenes.plot_body_at((10.0, 7.0), 2_500, scenes.all_year)))
-    garden = added(ann.post("/plots", scenes.plot_body_at((46.0, 7.0), 40, scenes.all_year)))
-    plot_id = added(bo.post("/plots", scenes.plot_body_at((46.001, 7.0), 40, scenes.all_year)))
+    field = added(ann.post("/plots", scenes.plot_body((10.0, 7.0), 2_500, scenes.all_year)))
+    garden = add_plot_at(ann, 46.0)
+    plot_id = add_plot_at(bo, 46.001)
     plan = Plan { plot_id, species_id: corn, area_m2: 2 }
 
     // Bo's planting warns Ann's seed, which is ripe at once.
