@@ -141,10 +141,10 @@ test "names that an earlier release stored stay usable" {
   stored: Sql = """
     insert into species (name, name_key)
       values ('   ', ''), ('Kale', 'kale'), ('Kale' || chr(127), 'kale' || chr(127));
-    insert into variety values (default, 1, ' ', '2020-09-01', 20, 0.5, 50, 80, 120, 800);
-    insert into plot values (default, 1, ' ', null, 0, 0, 6378137, 0, 0, 40, '01-01', '12-31')
+    insert into variety values (default, 1, ' ', '2020-09-01', 20, 0.5, 50, 80, 120, 800)
     """
-  scenes.with_upgraded_server([stored], () => {
+  plot = scenes.raft(gardener_id: 1, name: " ").as_sql()
+  scenes.with_upgraded_server([stored, plot], () => {
     for species_id in 1..=3 { _ = add_variety(species_id, "Red") }
     for changes in [`{"needs": {"min_plants": 25}}`, `{"name": " "}`] {
       expect librarian().patch("/varieties/1", changes).text_at("name") == " "

@@ -154,16 +154,13 @@ test "a planting of the same plants is in the way until it's removed, if need be
 
 test "each 409 for seed that's already sown says to register it, and no other reply does" {
   full_plot: Sql = """
-    insert into account (name, role) values ('ann', 'gardener');
     insert into species (name, name_key) values ('squash', 'squash');
-    insert into plot values (default, 2, 'Raft', null, 0, 0, 6378137, 0, 0, 40, '01-01', '12-31');
     insert into planting (
       gardener_id, plot_id, species_id, area_m2, sow_on, clear_on, flowers_from, flowers_until)
     select 2, 1, 1, 0.01, '2027-01-01', '2027-12-31', '2027-01-01', '2027-12-31'
     from generate_series(1, 500)
     """
-  scenes.with_upgraded_server([full_plot], () => {
-    ann = scenes.with_token("ann", librarian().post("/accounts/2/token", "").text_at("token"))
+  scenes.with_anns_raft([full_plot], ann => {
     (delicata, in_summer) = (add_variety(1, "Delicata"), add_plot(ann))
     beside = added(ann.post("/plots", scenes.plot_body((0.0, 0.0), 40, scenes.all_year)))
     var codes = Set<Text>()
@@ -265,12 +262,10 @@ test "a retry doesn't commit twice, even if a reply is lost" {
   })
 }
 
-// Ann's plot has 15 square meters, and her commitment has 10 of them from February 1 to June 1.
+// Ann's commitment has 10 square meters of her raft from February 1 to June 1.
 const sown_commitment: Sql = """
-  insert into account (name, role) values ('ann', 'gardener');
   insert into species (name, name_key) values ('squash', 'squash'), ('corn', 'corn');
   insert into variety values (default, 1, 'Delicata', '2020-09-01', 20, 0.5, 50, 80, 120, 800);
-  insert into plot values (default, 2, 'Raft', null, 0, 0, 6378137, 0, 0, 15, '01-01', '12-31');
   insert into commitment values (
     default, 2, 1, 1, 1, 20, 10, 800, '2027-02-01', '2027-03-23', '2027-04-22', '2027-06-01')
   """
@@ -282,7 +277,7 @@ test "a commitment can be withdrawn though the first release let its plot be ove
       (default, 2, 1, 2, null, 5, '2027-02-01', '2027-02-10', '2027-02-01', '2027-02-10'),
       (default, 2, 1, 2, null, 5, '2027-02-10', '2027-05-01', '2027-02-10', '2027-05-01')
     """
-  scenes.with_upgraded_server([sown_commitment, crowding], () => {
+  scenes.with_anns_raft([sown_commitment, crowding], area_m2: 15, _ => {
     remove(librarian(), "/commitments/1")
   })
 }
@@ -295,8 +290,7 @@ test "however overfilled a plot is, each crop can be removed, and sown plants st
     select 2, 1, 2, 15, day, day, day, day
     from unnest(array['2027-02-01', '2027-03-01', '2027-06-01']::date[]) day order by day
     """
-  scenes.with_upgraded_server([sown_commitment, crowding], () => {
-    ann = scenes.with_token("ann", librarian().post("/accounts/2/token", "").text_at("token"))
+  scenes.with_anns_raft([sown_commitment, crowding], area_m2: 15, ann => {
     left = each(1..=3)
     for id in 1..=3 {
       if id != left { remove(ann, "/plantings/{id}") }

@@ -319,25 +319,14 @@ test "the database keeps a warning until one of its crops is removed" {
   })
 }
 
-// The place at 0° N, 0° E is this far along the x axis.
-const equator_radius = 6_378_137
-
-// Its square's center is this many meters off along each axis.
-fn plot_at_origin(off: (Int, Int, Int)) -> sql.Statement {
-  """
-    insert into plot (gardener_id, name, latitude, longitude, x, y, z, area_m2, opens_on, closes_on)
-    values (2, 'Raft', 0, 0, {equator_radius + off.0}, {off.1}, {off.2}, 100, '05-01', '09-30')
-    """
-}
-
 test "the database refuses a plot that's outside its square, or is changed" {
   with_server(() => {
     _ = set_up()
     for off in [(place.blur + 1, 0, 0), (0, place.blur, 1), (1, 0, -place.blur)] {
-      expect outcome([plot_at_origin(off)]) == "plot_lies_in_its_square"
+      expect outcome([scenes.raft(off: off)]) == "plot_lies_in_its_square"
     }
 
-    expect outcome([plot_at_origin((0, place.blur, 0))]) == "saved"
+    expect outcome([scenes.raft(off: (0, place.blur, 0))]) == "saved"
     expect outcome(["update plot set area_m2 = 1"]) == "plot_never_changes"
   })
 }

@@ -123,17 +123,14 @@ const steps_before_harvests = 30
 
 test "seed that was warned before there were harvests is reported as at risk" {
   stored: Sql = """
-    insert into account (name, role) values ('ann', 'gardener');
     insert into species (name, name_key) values ('corn', 'corn');
     insert into variety values (default, 1, 'Quick', '2018-09-01', 20, 0.5, 0, 0, 0, 800);
-    insert into plot values (default, 2, 'Raft', null, 0, 0, 6378137, 0, 0, 40, '01-01', '12-31');
     insert into commitment values (
       default, 2, 1, 1, 1, 20, 10, 800, '2027-02-28', '2027-02-28', '2027-02-28', '2027-02-28');
     insert into warning values (default, 1, null, 1, '2027-02-28', '2027-02-28')
     """
-  scenes.with_upgraded_server([stored], steps_run: steps_before_harvests, () => {
+  scenes.with_anns_raft([stored], steps_run: steps_before_harvests, ann => {
     expect stock(1).date == "2018-09-01" and stock(1).renewals == 1
-    ann = scenes.with_token("ann", librarian().post("/accounts/2/token", "").text_at("token"))
     reply = report(ann, 1, 20)
     expect reply.status() == 201 and reply.json_at("at_risk") == "true"
   })

@@ -2,24 +2,11 @@ import keys
 import tasks
 import server/scenarios { TestClient }
 import ./scenes {
-  Plan, accept, add_gardener, add_plot, add_species, add_variety, added, commit, librarian, plant,
-  refusal_code, reject, remove, stock, with_server,
+  Neighbors, Plan, accept, add_plot, add_species, add_variety, added, commit, librarian,
+  neighbors_on, plant, refusal_code, reject, remove, ripe_day, stock, with_server,
 }
 
 with scenarios, Keys, keys.KeyChecks = scenes.server_keys()
-
-// Commitment 1 is Ann's 24 plants of variety 1, which needs 20. Bo's plan would threaten them.
-data Neighbors { ann: TestClient, bo: TestClient, plan: Plan }
-
-const ripe_day: Str = "2027-08-29"
-
-fn neighbors_on(day: Str) -> Neighbors {
-  (ann, bo, squash) = (add_gardener("ann"), add_gardener("bo"), add_species())
-  _ = added(commit(ann, add_plot(ann), add_variety(squash, "Delicata"), plants: 24))
-  plan = Plan { plot_id: add_plot(bo, north_m: 800), species_id: squash }
-  scenes.skip_to(day)
-  Neighbors { ann, bo, plan }
-}
 
 fn harvests_of(user: TestClient, query: Str = "") -> List<Harvest> {
   json.decode_strict<List<Harvest>>(user.get("/harvests{query}").json_at("items"))

@@ -120,12 +120,7 @@ test "a gardener has a quota of plots" {
 }
 
 test "a large plot that's already registered works as before" {
-  field: Sql = """
-    insert into account (name, role) values ('ann', 'gardener');
-    insert into plot values (default, 2, 'Field', null, 0, 0, 6378137, 0, 0, 1e6, '01-01', '12-31')
-    """
-  scenes.with_upgraded_server([field], () => {
-    ann = scenes.with_token("ann", librarian().post("/accounts/2/token", "").text_at("token"))
+  scenes.with_anns_raft([], area_m2: 1_000_000, ann => {
     squash = add_species()
     delicata = add_variety(squash, "Delicata")
     expect ann.get("/plots").json_at("items.0.area_m2") == "1000000.00"

@@ -239,20 +239,15 @@ const steps_before_removed_crops = 39
 
 test "a crop in a database from before still counts once it's removed" {
   stored: Sql = """
-    insert into account (name, role) values ('bo', 'gardener');
     insert into species (name, name_key) values ('corn', 'corn');
-    insert into plot values (default, 2, 'Raft', null, 0, 0, 6378137, 0, 0, 40, '01-01', '12-31');
     insert into planting values
       (default, 2, 1, 1, null, 2, '2027-01-10', '2027-02-10', '2027-01-30', '2027-02-09')
     """
-  scenes.with_upgraded_server([stored], steps_run: steps_before_removed_crops, () => {
-    remove(
-      scenes.with_token("bo", librarian().post("/accounts/2/token", "").text_at("token")),
-      "/plots/1",
-    )
-    (ann, v) = (add_gardener("ann"), add_corn("V"))
-    plot_id = added(ann.post("/plots", scenes.plot_body((0.001, 0.0), 40, scenes.all_year)))
-    expect refusal_code(commit(ann, plot_id, v, day(-25))) == "would_cross"
-    _ = added(commit(ann, plot_id, v, day(-24)))
+  scenes.with_anns_raft([stored], steps_run: steps_before_removed_crops, ann => {
+    remove(ann, "/plots/1")
+    (bo, v) = (add_gardener("bo"), add_corn("V"))
+    plot_id = added(bo.post("/plots", scenes.plot_body((0.001, 0.0), 40, scenes.all_year)))
+    expect refusal_code(commit(bo, plot_id, v, day(-25))) == "would_cross"
+    _ = added(commit(bo, plot_id, v, day(-24)))
   })
 }

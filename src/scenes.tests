@@ -11,6 +11,8 @@ import ./database
 import ./main
 import ./place
 
+// ## The server and its days
+
 const librarian_token: Str = "the librarian's token for tests"
 
 // The test database accepts any client, so its password is empty.
@@ -26,6 +28,37 @@ pub fn with_upgraded_server(stored: [Sql], steps_run: Int = 11, scene: fn()) {
   test_db.run(main.main, database.Migrations.steps[..steps_run], inserts: stored, scene)
 }
 
+// The place at 0° N, 0° E is this far along the x axis.
+const equator_radius = 6_378_137
+
+// Adds a plot there, whose season is the whole year. Its square's center is `off` by this many
+// meters along each axis.
+pub fn raft(
+  area_m2: Int = 40,
+  gardener_id: Int = 2,
+  name: Str = "Raft",
+  off: (Int, Int, Int) = (0, 0, 0),
+) -> sql.Statement {
+  """
+    insert into plot (gardener_id, name, latitude, longitude, x, y, z, area_m2, opens_on, closes_on)
+    values (
+      {gardener_id}, {name}, 0, 0, {equator_radius + off.0}, {off.1}, {off.2}, {area_m2}::int,
+      '01-01', '12-31')
+    """
+}
+
+// Like `with_upgraded_server`, but Ann already has account 2 and a raft, which is plot 1.
+pub fn with_anns_raft(
+  stored: [Sql],
+  area_m2: Int = 40,
+  steps_run: Int = 11,
+  scene: fn(TestClient),
+) {
+  account: Sql = "insert into account (name, role) values ('ann', 'gardener')"
+  anns: List<Sql> = [account, raft(area_m2).as_sql()]
+  with_upgraded_server(anns + stored, steps_run, () => scene(sign_in("ann", 2)))
+}
+
 // A scene begins on day 0.
 pub fn day(number: Int) -> Text {
   "{time.Date { year: 2027, month: 3, day: 1 }.plus_days(number) else panic("that's a date")}"
@@ -39,17 +72,25 @@ pub fn skip_to(date: Str) {
   start([])
 }
 
+// ## Callers
+
 pub fn with_token(name: Str, token: Str) -> TestClient {
   as_user(name).with_header("authorization", "Bearer {token}")
 }
 
 pub fn librarian() -> TestClient { with_token("librarian", librarian_token) }
 
+// This hands out a new token, which ends the account's last.
+pub fn sign_in(name: Str, account_id: Int) -> TestClient {
+  with_token(name, librarian().post("/accounts/{account_id}/token", "").text_at("token"))
+}
+
 pub fn add_gardener(name: Str) -> TestClient {
   body = json.object().put("name", name).put("role", "gardener").finish()
-  id = librarian().post("/accounts", body).int_at("id")
-  with_token(name, librarian().post("/accounts/{id}/token", "").text_at("token"))
+  sign_in(name, librarian().post("/accounts", body).int_at("id"))
 }
+
+// ## Requests and replies
 
 // Returns the id of what a request has added.
 pub fn added(reply: Reply) -> Int {
@@ -91,6 +132,8 @@ pub fn stock(variety_id: Int) -> ShownStock {
 
 pub const advice_on_sown_seed: Str =
   "If these plants are in the ground, register them as a planting, so that neighbors are warned."
+
+// ## The catalog
 
 pub fn add_species(name: Str = "Cucurbita pepo") -> Int {
   added(librarian().post("/species", json.object().put("name", name).finish()))
@@ -138,6 +181,8 @@ pub fn add_variety(
 pub fn add_quick_variety(species_id: Int, stock_harvested_on: Str = "2020-09-01") -> Int {
   add_variety(species_id, "Quick", stock_harvested_on: stock_harvested_on, days_to: (0, 0, 0))
 }
+
+// ## Plots
 
 // Returns the latitude and longitude that are this far from where most scenes have their plots.
 pub fn spot(north_m: Int = 0, east_m: Int = 0) -> (F64, F64) {
@@ -192,6 +237,8 @@ pub fn least_isolation_between(plot_id: Int, other_id: Int) -> Int {
   (squared - 1).isqrt() + 1 - place.margin
 }
 
+// ## Crops and harvests
+
 pub data Plan is Json {
   plot_id: Int,
   species_id: Int,
@@ -235,4 +282,26 @@ pub fn accept(harvest_id: Int, despite_warnings: Bool = false) -> Reply {
 
 pub fn reject(harvest_id: Int) -> Reply {
   librarian().post("/harvests/{harvest_id}/decision", `{"accept": false}`)
+}
+
+// ## Squash 800 m apart
+
+// Commitment 1 is Ann's squash of variety 1 in plot 1, which flowers from June 20 to July 20. Bo's
+// plan would threaten it.
+pub data Neighbors { ann: TestClient, bo: TestClient, plan: Plan }
+
+pub const ripe_day: Str = "2027-08-29"
+
+pub fn neighbors(plants: Int? = none, plan_flowers_from: Text? = "2027-07-10") -> Neighbors {
+  (ann, bo, squash) = (add_gardener("ann"), add_gardener("bo"), add_species())
+  _ = added(commit(ann, add_plot(ann), add_variety(squash, "Delicata"), plants: plants))
+  plot_id = add_plot(bo, north_m: 800)
+  Neighbors { ann, bo, plan: Plan { plot_id, species_id: squash, flowers_from: plan_flowers_from } }
+}
+
+// For harvests. Ann has 24 plants where 20 are needed, and Bo's plan flowers all season.
+pub fn neighbors_on(date: Str) -> Neighbors {
+  scene = neighbors(plants: 24, plan_flowers_from: none)
+  skip_to(date)
+  scene
 }

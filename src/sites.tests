@@ -4,7 +4,7 @@ import server/scenarios
 import server/test_db
 import ./scenes {
   Plan, add_gardener, add_plot, add_species, add_variety, added, commit, librarian, plant,
-  plot_body, refusal_code, remove, with_server,
+  plot_body, refusal_code, remove, sign_in, with_server,
 }
 
 with scenarios, Keys, keys.KeyChecks = scenes.server_keys()
@@ -71,7 +71,7 @@ fn around(center: Point, meters: Int) -> List<Point> {
 // Removes the crops once they're over, with their plot.
 fn remove_crops() {
   scenes.skip_to("2027-10-01")
-  ann = scenes.with_token("ann", librarian().post("/accounts/2/token", "").text_at("token"))
+  ann = sign_in("ann", 2)
   remove(librarian(), "/commitments/1")
   remove(ann, "/plots/1")
 }

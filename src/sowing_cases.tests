@@ -4,8 +4,8 @@ import keys
 import sql
 import server/scenarios { Reply, TestClient }
 import ./scenes {
-  Plan, accept, add_gardener, add_plot_at, add_species, add_variety, added, commit, day, librarian,
-  listed, plant, refusal_code, remove, report, with_server,
+  Plan, accept, add_gardener, add_plot_at, add_species, add_variety, added, commit, day, listed,
+  plant, refusal_code, remove, report, with_server,
 }
 
 with scenarios, Keys, keys.KeyChecks = scenes.server_keys()
@@ -93,13 +93,10 @@ const steps_before_past_sowing = 36
 
 test "a database from before takes seed that's already sown" {
   stored: Sql = """
-    insert into account (name, role) values ('ann', 'gardener');
     insert into species (name, name_key) values ('corn', 'corn');
-    insert into variety values (default, 1, 'Late', '2020-09-01', 20, 0.5, 70, 90, 120, 800);
-    insert into plot values (default, 2, 'Raft', null, 0, 0, 6378137, 0, 0, 40, '01-01', '12-31')
+    insert into variety values (default, 1, 'Late', '2020-09-01', 20, 0.5, 70, 90, 120, 800)
     """
-  scenes.with_upgraded_server([stored], steps_run: steps_before_past_sowing, () => {
-    ann = scenes.with_token("ann", librarian().post("/accounts/2/token", "").text_at("token"))
+  scenes.with_anns_raft([stored], steps_run: steps_before_past_sowing, ann => {
     expect days_of(commit(ann, 1, 1, day(-7))) == days([-7, 63, 83, 113])
   })
 }

@@ -2,21 +2,11 @@ import keys
 import tasks
 import server/scenarios { TestClient }
 import ./scenes {
-  Plan, add_gardener, add_plot, add_plot_at, add_species, add_variety, added, commit, count,
-  librarian, plant, refusal_code, remove, with_server,
+  Neighbors, Plan, add_gardener, add_plot, add_plot_at, add_species, add_variety, added, commit,
+  count, librarian, neighbors, plant, refusal_code, remove, with_server,
 }
 
 with scenarios, Keys, keys.KeyChecks = scenes.server_keys()
-
-// Ann's squash flowers from June 20 to July 20. Bo's plan, 800 m away, flowers from July 10.
-data Neighbors { ann: TestClient, bo: TestClient, plan: Plan }
-
-fn neighbors() -> Neighbors {
-  (ann, bo, squash) = (add_gardener("ann"), add_gardener("bo"), add_species())
-  _ = added(commit(ann, add_plot(ann), add_variety(squash, "Delicata")))
-  plot_id = add_plot(bo, north_m: 800)
-  Neighbors { ann, bo, plan: Plan { plot_id, species_id: squash, flowers_from: "2027-07-10" } }
-}
 
 fn warnings_of(user: TestClient) -> Text { user.get("/warnings").json_at("items") }
 

@@ -6,15 +6,23 @@ import time
 import urllib.error
 import urllib.request
 from contextlib import contextmanager
-from datetime import datetime, timedelta, timezone
+from datetime import date, datetime, timedelta, timezone
 
 LIBRARIAN = "the-librarians-token-for-scripts"
 PORTS = [int(os.environ["PORT"]), int(os.environ["PORT"]) + 1]
-TODAY = datetime.now(timezone.utc).date()
 
 
-def day(days_from_now):
-    return str(TODAY + timedelta(days_from_now))
+def today():
+    """For a date that has to be today's, even if midnight has passed since the script began."""
+    return str(datetime.now(timezone.utc).date())
+
+
+FIRST_DAY = date.fromisoformat(today())
+
+
+def day(number):
+    """Counts from the day that the script began, so a number always gives the same date."""
+    return str(FIRST_DAY + timedelta(number))
 
 
 def call(token, path, body=None, copy=0, method=None):

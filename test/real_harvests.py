@@ -1,9 +1,8 @@
 #!/usr/bin/env python3
 """Races harvests against late plantings on two copies of the built server, and reopens many at once."""
 from concurrent.futures import ThreadPoolExecutor
-from datetime import datetime, timezone
 
-from harness import LIBRARIAN, add, add_gardener, add_plot, add_variety, call, day, two_servers
+from harness import LIBRARIAN, add, add_gardener, add_plot, add_variety, call, day, today, two_servers
 
 
 def add_cress(species):
@@ -15,8 +14,7 @@ def add_cress(species):
 
 def sow(gardener, plot_id, variety_id):
     """Returns the path for reporting its harvest."""
-    today = str(datetime.now(timezone.utc).date())  # Midnight may have passed since the start.
-    body = {"plot_id": plot_id, "variety_id": variety_id, "sow_on": today}
+    body = {"plot_id": plot_id, "variety_id": variety_id, "sow_on": today()}
     return f"/commitments/{add(gardener, '/commitments', body)['id']}/harvest"
 
 

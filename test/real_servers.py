@@ -1,9 +1,8 @@
 #!/usr/bin/env python3
 """Runs two copies of the built server on one database. Races them, and fills quotas and the catalog."""
 from concurrent.futures import ThreadPoolExecutor
-from datetime import datetime, timezone
 
-from harness import LIBRARIAN, add, add_gardener, add_plot, add_variety, call, day, two_servers
+from harness import LIBRARIAN, add, add_gardener, add_plot, add_variety, call, day, today, two_servers
 
 
 def race_for_one_neighborhood():
@@ -55,8 +54,7 @@ def race_withdrawals():
     variety_id = add_variety(add(LIBRARIAN, "/species", {"name": "Allium cepa"})["id"], "Onion")
     gardener = add_gardener()
     for _ in range(10):
-        today = str(datetime.now(timezone.utc).date())  # Midnight may have passed since the start.
-        body = {"plot_id": add_plot(gardener, 0), "variety_id": variety_id, "sow_on": today}
+        body = {"plot_id": add_plot(gardener, 0), "variety_id": variety_id, "sow_on": today()}
         path = f"/commitments/{add(gardener, '/commitments', body)['id']}"
 
         def withdraw(i):
@@ -75,10 +73,10 @@ def race_warnings_against_tidying_up():
     keeper, neighbor = add_gardener(), add_gardener()
     for latitude in range(20):
         plots = [add_plot(gardener, latitude) for gardener in [keeper, neighbor]]
-        today = str(datetime.now(timezone.utc).date())
-        body = {"plot_id": plots[0], "variety_id": variety_id, "sow_on": today}
+        sow_on = today()
+        body = {"plot_id": plots[0], "variety_id": variety_id, "sow_on": sow_on}
         commitment_id = add(keeper, "/commitments", body)["id"]
-        crop = {"plot_id": plots[1], "species_id": species_id, "area_m2": 1, "sow_on": today}
+        crop = {"plot_id": plots[1], "species_id": species_id, "area_m2": 1, "sow_on": sow_on}
 
         with ThreadPoolExecutor(2) as pool:
             planted = pool.submit(add, neighbor, "/plantings", {**crop, "clear_on": day(9)})
