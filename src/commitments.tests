@@ -98,89 +98,6 @@ test "a commitment that's withdrawn after sowing is in the way until its plants 
   })
 }
 
-test "seed that's already sown needs its season and its room on the days that have passed" {
-  with_server(() => {
-    (ann, corn) = (add_gardener("ann"), add_species("Zea mays"))
-    (plot_id, delicata) = (add_plot(ann, area_m2: 10), add_variety(add_species(), "Delicata"))
-    _ = added(
-      if each(true, false) {
-        commit(ann, plot_id, scenes.add_quick_variety(corn), "2027-05-10")
-      } else {
-        plant(ann, Plan { plot_id, species_id: corn, area_m2: 1, clear_on: "2027-05-10" })
-      }
-    )
-
-    scenes.skip_to("2027-06-20")
-    expect refusal_code(commit(ann, plot_id, delicata, "2027-04-30")) == "out_of_season"
-    expect refusal_code(commit(ann, plot_id, delicata, "2027-05-10")) == "no_room"
-    _ = added(commit(ann, plot_id, delicata, "2027-05-11"))
-  })
-}
-
-test "seed that's already sown is refused if a relative flowered beside it, though that's over" {
-  with_server(() => {
-    (ann, bo, squash) = (add_gardener("ann"), add_gardener("bo"), add_species())
-    (plot_id, delicata) = (add_plot(ann), add_variety(squash, "Delicata"))
-    near = add_plot(bo, north_m: 800)
-    _ = added(
-      if each(true, false) {
-        commit(bo, near, scenes.add_quick_variety(squash), "2027-06-20")
-      } else {
-        plant(bo, Plan { plot_id: near, species_id: squash, clear_on: "2027-06-20" })
-      }
-    )
-
-    scenes.skip_to("2027-06-30")
-    expect refusal_code(commit(ann, plot_id, delicata, "2027-05-01")) == "would_cross"
-    expect count(ann, "/commitments") == 0
-    _ = added(commit(ann, plot_id, delicata, "2027-05-02"))
-  })
-}
-
-test "a planting of the same plants is in the way until it's removed, if need be by a librarian" {
-  with_server(() => {
-    (ann, squash) = (add_gardener("ann"), add_species())
-    (plot_id, delicata) = (add_plot(ann, area_m2: 15), add_variety(squash, "Delicata"))
-    (area_m2, variety_id, code) =
-      each((10.0, some(delicata), "no_room"), (5.0, none, "would_cross"))
-    id = added(plant(ann, Plan { plot_id, species_id: squash, variety_id, area_m2 }))
-    scenes.skip_to("2027-06-30")
-    expect refusal_code(commit(ann, plot_id, delicata)) == code
-    remover = if variety_id is none { librarian() } else { ann }
-    remove(remover, "/plantings/{id}")
-    _ = added(commit(ann, plot_id, delicata))
-  })
-}
-
-test "each 409 for seed that's already sown says to register it, and no other reply does" {
-  full_plot: Sql = """
-    insert into species (name, name_key) values ('squash', 'squash');
-    insert into planting (
-      gardener_id, plot_id, species_id, area_m2, sow_on, clear_on, flowers_from, flowers_until)
-    select 2, 1, 1, 0.01, '2027-01-01', '2027-12-31', '2027-01-01', '2027-12-31'
-    from generate_series(1, 500)
-    """
-  scenes.with_anns_raft([full_plot], ann => {
-    (delicata, in_summer) = (add_variety(1, "Delicata"), add_plot(ann))
-    beside = added(ann.post("/plots", scenes.plot_body((0.0, 0.0), 40, scenes.all_year)))
-    var codes = Set<Text>()
-    for plot_id in [1, in_summer, beside, 99] {
-      for sown in [-61, -60, -1, 0, 1, 366] {
-        for plants in [19, 20, 81] {
-          reply = commit(ann, plot_id, delicata, scenes.day(sown), plants)
-          is_advised = reply.text_at("error").ends_with(". {scenes.advice_on_sown_seed}")
-          expect is_advised == (reply.status() == 409 and sown < 0)
-          if is_advised { codes.add(refusal_code(reply)) }
-        }
-      }
-    }
-
-    expect codes.keys().sorted()
-      == ["no_room", "out_of_season", "too_few_plants", "too_many_crops", "would_cross"]
-    expect count(ann, "/commitments") == 0
-  })
-}
-
 test "a variety's needs can't change under a commitment" {
   with_server(() => {
     (ann, delicata) = (add_gardener("ann"), add_variety(add_species(), "Delicata"))

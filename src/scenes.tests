@@ -305,3 +305,33 @@ pub fn neighbors_on(date: Str) -> Neighbors {
   skip_to(date)
   scene
 }
+
+// ## Corn 111 m apart
+
+pub const corn = 1
+pub const anns_plot = 1
+pub const bos_plot = 2
+
+// Adds the species and the two plots, whose ids are above.
+pub fn ann_and_bo() -> (TestClient, TestClient) {
+  (ann, bo) = (add_gardener("ann"), add_gardener("bo"))
+  _ = (add_species("Zea mays"), add_plot_at(ann, 46.0), add_plot_at(bo, 46.001))
+  (ann, bo)
+}
+
+pub fn add_corn(name: Str, days_to: (Int, Int, Int) = (5, 15, 60)) -> Int {
+  add_variety(corn, name, days_to: days_to)
+}
+
+// It has no variety, and its days are numbered as `day` has them.
+pub fn other_corn(plot_id: Int, sown: Int, flowering: (Int, Int), cleared: Int) -> Plan {
+  Plan {
+    plot_id,
+    species_id: corn,
+    area_m2: 2,
+    sow_on: day(sown),
+    flowers_from: day(flowering.0),
+    flowers_until: day(flowering.1),
+    clear_on: day(cleared),
+  }
+}

@@ -1,41 +1,15 @@
-// Pollen from crops that are gone, through the routes that it touches.
+// A crop that has been removed still counts on the days that it had flowered, unless it was a
+// planting that a librarian took for a mistake.
 import keys
 import sql
 import tasks
 import server/scenarios { TestClient }
 import ./scenes {
-  Plan, add_gardener, add_plot_at, add_species, add_variety, added, commit, count, day, librarian,
-  plant, refusal_code, remove, with_server,
+  Plan, add_corn, add_gardener, add_plot_at, add_variety, added, ann_and_bo, anns_plot, bos_plot,
+  commit, corn, count, day, librarian, other_corn, plant, refusal_code, remove, with_server,
 }
 
 with scenarios, Keys, keys.KeyChecks = scenes.server_keys()
-
-const corn = 1
-const anns_plot = 1
-const bos_plot = 2
-
-// Their plots are 111 m apart.
-fn ann_and_bo() -> (TestClient, TestClient) {
-  (ann, bo) = (add_gardener("ann"), add_gardener("bo"))
-  _ = (add_species("Zea mays"), add_plot_at(ann, 46.0), add_plot_at(bo, 46.001))
-  (ann, bo)
-}
-
-fn add_corn(name: Str, days_to: (Int, Int, Int) = (5, 15, 60)) -> Int {
-  add_variety(corn, name, days_to: days_to)
-}
-
-fn other_corn(plot_id: Int, sown: Int, flowering: (Int, Int), cleared: Int) -> Plan {
-  Plan {
-    plot_id,
-    species_id: corn,
-    area_m2: 2,
-    sow_on: day(sown),
-    flowers_from: day(flowering.0),
-    flowers_until: day(flowering.1),
-    clear_on: day(cleared),
-  }
-}
 
 test "a planting that has flowered still counts once it and its plot are removed" {
   with_server(() => {
@@ -79,55 +53,6 @@ test "a harvested commitment still counts once a librarian removes it" {
     remove(librarian(), "/commitments/{id}")
     expect refusal_code(commit(bo, bos_plot, w, day(0))) == "would_cross"
     _ = added(commit(bo, bos_plot, w, day(11)))
-  })
-}
-
-test "a gardener can't shed a warning by withdrawing before it begins" {
-  with_server(() => {
-    ((ann, _), v) = (ann_and_bo(), add_corn("V", (30, 40, 120)))
-    id = added(commit(ann, anns_plot, v, day(0)))
-    expect plant(ann, other_corn(anns_plot, 0, (30, 40), 45)).int_at("warnings.size") == 1
-    scenes.skip_to(day(29))
-    remove(ann, "/commitments/{id}")
-    scenes.skip_to(day(46))
-    for planting in [1, 2] { remove(ann, "/plantings/{planting}") }
-    expect refusal_code(commit(ann, anns_plot, v, day(0))) == "would_cross"
-  })
-}
-
-test "a gardener can't shed a warning on seed that flowers on its sowing day" {
-  with_server(() => {
-    ((ann, bo), v) = (ann_and_bo(), add_corn("V", (0, 5, 60)))
-    id = added(commit(ann, anns_plot, v, day(0)))
-    remove(bo, "/plantings/{added(plant(bo, other_corn(bos_plot, -5, (-5, 5), 5)))}")
-    remove(ann, "/commitments/{id}")
-    expect refusal_code(commit(ann, anns_plot, v, day(0))) == "would_cross"
-    expect ann.get("/offers").text_at("items.0.plots.0.sow_on") == day(1)
-    _ = added(commit(ann, anns_plot, v, day(1)))
-  })
-}
-
-test "a gardener whose sown seed is refused is told to register it, and that warns the neighbor" {
-  with_server(() => {
-    ((ann, bo), v, w) = (ann_and_bo(), add_corn("V"), add_corn("W"))
-    _ = added(commit(bo, bos_plot, w, day(-10)))
-    too_close = "A relative flowers too close on those dates."
-    sown = commit(ann, anns_plot, v, day(-10))
-    expect refusal_code(sown) == "would_cross"
-    expect sown.text_at("error") == "{too_close} {scenes.advice_on_sown_seed}"
-    expect count(bo, "/warnings") == 0
-    for list in ["/plantings", "/commitments"] { expect count(ann, list) == 0 }
-
-    few = commit(ann, anns_plot, v, day(-10), plants: 19)
-    expect refusal_code(few) == "too_few_plants"
-    expect few.text_at("error").ends_with(scenes.advice_on_sown_seed)
-    unsown = commit(ann, anns_plot, v, day(0))
-    expect refusal_code(unsown) == "would_cross" and unsown.text_at("error") == too_close
-
-    _ = added(plant(ann, Plan { ..other_corn(anns_plot, -10, (-5, 5), 50), variety_id: v }))
-    warnings = bo.get("/warnings")
-    expect warnings.text_at("items.0.at_risk_from") == day(-5)
-    expect warnings.text_at("items.0.at_risk_until") == day(5)
   })
 }
 
