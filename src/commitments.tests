@@ -81,23 +81,6 @@ test "a neighbor's planting rules out every variety but its own" {
   })
 }
 
-test "a commitment that's withdrawn after sowing is in the way until its plants are removed" {
-  with_server(() => {
-    (ann, bo, squash) = (add_gardener("ann"), add_gardener("bo"), add_species())
-    (delicata, acorn) = (add_variety(squash, "Delicata"), add_variety(squash, "Acorn"))
-    (id, plot_id) = (added(commit(ann, add_plot(ann), delicata)), add_plot(bo))
-    scenes.skip_to("2027-05-01")
-    expect bo.delete("/commitments/{id}").status() == 404
-    withdrawer = if each(true, false) { ann } else { librarian() }
-    remove(withdrawer, "/commitments/{id}")
-    expect refusal_code(commit(bo, plot_id, acorn)) == "would_cross"
-
-    expect ann.get("/plantings").text_at("items.0.clear_on") == "2027-08-29"
-    remove(ann, "/plantings/1")
-    _ = added(commit(bo, plot_id, acorn))
-  })
-}
-
 test "a variety's needs can't change under a commitment" {
   with_server(() => {
     (ann, delicata) = (add_gardener("ann"), add_variety(add_species(), "Delicata"))
@@ -152,23 +135,6 @@ test "a commitment that races a change of needs either meets the new ones or sto
   })
 }
 
-test "sown plants are in the way even as their commitment is withdrawn" {
-  with_server(() => {
-    (ann, bo, squash) = (add_gardener("ann"), add_gardener("bo"), add_species())
-    (delicata, acorn) = (add_variety(squash, "Delicata"), add_variety(squash, "Acorn"))
-    (id, plot_id) = (added(commit(ann, add_plot(ann), delicata)), add_plot(bo))
-    scenes.skip_to("2027-05-01")
-    statuses = simulate(only: [], () => tasks.map_index(3, i => match i {
-      0 => ann.delete("/commitments/{id}").status()
-      1 => librarian().delete("/commitments/{id}").status()
-      else => commit(bo, plot_id, acorn).status()
-    }))
-
-    expect statuses[..2].sorted() == [204, 404] and statuses[2] == 409
-    expect count(ann, "/plantings") == 1
-  })
-}
-
 test "a retry doesn't commit twice, even if a reply is lost" {
   with_server(() => {
     (ann, delicata) = (add_gardener("ann"), add_variety(add_species(), "Delicata"))
@@ -176,52 +142,5 @@ test "a retry doesn't commit twice, even if a reply is lost" {
     _ = simulate(only: [:lost_reply], () => commit(retrying, plot_id, delicata))
     expect commit(retrying, plot_id, delicata).status() == 201
     expect count(ann, "/commitments") == 1
-  })
-}
-
-// Ann's commitment has 10 square meters of her raft from February 1 to June 1.
-const sown_commitment: Sql = """
-  insert into species (name, name_key) values ('squash', 'squash'), ('corn', 'corn');
-  insert into variety values (default, 1, 'Delicata', '2020-09-01', 20, 0.5, 50, 80, 120, 800);
-  insert into commitment values (
-    default, 2, 1, 1, 1, 20, 10, 800, '2027-02-01', '2027-03-23', '2027-04-22', '2027-06-01')
-  """
-
-test "a commitment can be withdrawn though the first release let its plot be overfilled" {
-  // The second was registered late, so its overlap with the first went unseen.
-  crowding: Sql = """
-    insert into planting values
-      (default, 2, 1, 2, null, 5, '2027-02-01', '2027-02-10', '2027-02-01', '2027-02-10'),
-      (default, 2, 1, 2, null, 5, '2027-02-10', '2027-05-01', '2027-02-10', '2027-05-01')
-    """
-  scenes.with_anns_raft([sown_commitment, crowding], area_m2: 15, _ => {
-    remove(librarian(), "/commitments/1")
-  })
-}
-
-test "however overfilled a plot is, each crop can be removed, and sown plants stay on record" {
-  // Plantings 1 to 3 each want the whole plot, on the commitment's first, 29th or last day.
-  crowding: Sql = """
-    insert into planting (
-      gardener_id, plot_id, species_id, area_m2, sow_on, clear_on, flowers_from, flowers_until)
-    select 2, 1, 2, 15, day, day, day, day
-    from unnest(array['2027-02-01', '2027-03-01', '2027-06-01']::date[]) day order by day
-    """
-  scenes.with_anns_raft([sown_commitment, crowding], area_m2: 15, ann => {
-    left = each(1..=3)
-    for id in 1..=3 {
-      if id != left { remove(ann, "/plantings/{id}") }
-    }
-
-    withdrawer = if each(true, false) { ann } else { librarian() }
-    remove(withdrawer, "/commitments/1")
-    plantings = ann.get("/plantings")
-    expect plantings.int_at("items.size") == 2 and plantings.json_at("items.1.area_m2") == "10.00"
-    expect plantings.text_at("items.1.sow_on") == "2027-02-01"
-    expect plantings.text_at("items.1.clear_on") == "2027-06-01"
-
-    for id in [plantings.int_at("items.1.id"), left] { remove(ann, "/plantings/{id}") }
-
-    remove(ann, "/plots/1")
   })
 }

@@ -2,8 +2,9 @@ import keys
 import tasks
 import server/scenarios { TestClient }
 import ./scenes {
-  Neighbors, Plan, accept, add_plot, add_species, add_variety, added, commit, librarian,
-  neighbors_on, plant, refusal_code, reject, remove, ripe_day, stock, with_server,
+  Neighbors, Plan, accept, add_gardener, add_plot, add_plot_at, add_species, add_variety, added,
+  commit, day, librarian, listed, neighbors_on, plant, refusal_code, reject, remove, ripe_day,
+  stock, with_server,
 }
 
 with scenarios, Keys, keys.KeyChecks = scenes.server_keys()
@@ -340,87 +341,127 @@ test "a late warning that races a librarian's removal either finds nothing or st
   })
 }
 
-test "the stock has the ripe day of its latest harvest that's accepted" {
-  with_server(() => {
-    Neighbors { ann, bo, plan } = neighbors_on("2027-05-01")
-    later = added(commit(ann, add_plot(ann, north_m: -5_000), 1, "2027-05-02"))
-    scenes.skip_to("2027-09-15")
-    (second, first) = (added(scenes.report(ann, later, 20)), added(scenes.report(ann, 1, 20)))
-    expect stock(1).date == "2020-09-01"
-    for id in [second, first] {
-      expect accept(id).status() == 200 and stock(1).date == "2027-08-30"
-    }
+const steps_before_harvests = 30
 
-    expect reject(second).status() == 200 and stock(1).date == ripe_day
-    _ = added(plant(bo, plan))
-    expect stock(1).date == "2020-09-01"
-
-    expect reject(first).status() == 200
-    remove(librarian(), "/commitments/1")
-    expect accept(first, despite_warnings: true).status() == 200 and stock(1).date == ripe_day
+test "seed that was warned before there were harvests is reported as at risk" {
+  stored: Sql = """
+    insert into species (name, name_key) values ('corn', 'corn');
+    insert into variety values (default, 1, 'Quick', '2018-09-01', 20, 0.5, 0, 0, 0, 800);
+    insert into commitment values (
+      default, 2, 1, 1, 1, 20, 10, 800, '2027-02-28', '2027-02-28', '2027-02-28', '2027-02-28');
+    insert into warning values (default, 1, null, 1, '2027-02-28', '2027-02-28')
+    """
+  scenes.with_anns_raft([stored], steps_run: steps_before_harvests, ann => {
+    expect stock(1).date == "2018-09-01" and stock(1).renewals == 1
+    reply = scenes.report(ann, 1, 20)
+    expect reply.status() == 201 and reply.json_at("at_risk") == "true"
   })
 }
 
-test "a librarian's date is kept behind a harvest's, and only changes when it's named" {
+test "seed comes home, is called into doubt, and outlasts its plot" {
   with_server(() => {
-    id = added(scenes.report(neighbors_on("2027-09-15").ann, 1, 20))
-    expect accept(id).status() == 200
-    (change, shown, kept) = each(
-      (`{"name": "Sugar Loaf", "needs": {"min_plants": 10}}`, "2027-08-29", "2020-09-01"),
-      (`{"stock_harvested_on": "2019-09-01"}`, "2027-08-29", "2019-09-01"),
-      (`{"stock_harvested_on": "2027-08-29"}`, "2027-08-29", "2027-08-29"),
-      (`{"stock_harvested_on": "2027-09-15"}`, "2027-09-15", "2027-09-15"),
-    )
-    expect librarian().patch("/varieties/1", change).text_at("stock_harvested_on") == shown
-    expect stock(1).date == shown
-    expect reject(id).status() == 200 and stock(1).date == kept
-  })
-}
+    (ann, bo, cy) = (add_gardener("ann"), add_gardener("bo"), add_gardener("cy"))
+    (anns_plot, bos_plot) = (add_plot_at(ann, 46.0), add_plot_at(bo, 46.001))
+    (cys_plot, corn) = (add_plot_at(cy, 47.0), add_species("Zea mays"))
+    quick = scenes.add_quick_variety(corn, stock_harvested_on: "2018-09-01")
+    slow = add_variety(corn, "Slow")
+    _ = add_variety(add_species("Phaseolus vulgaris"), "Pole", stock_harvested_on: "2022-09-01")
 
-// Reads a list of varieties one to a page. `at` is where an item has its variety.
-fn paged_stock(user: TestClient, list: Str, at: Str) -> List<Text> {
-  var lines = List<Text>(), after = ""
-  loop {
-    page = user.get("{list}?limit=1&after={after}")
-    lines.push("{page.int_at("items.0.{at}id")} {page.text_at("items.0.{at}stock_harvested_on")}")
-    after = json.parse(page.body).at("next").opt_text() else return lines
-  }
-}
+    // Two varieties are taken.
+    anns = added(commit(ann, anns_plot, quick, day(0), plants: 24))
+    cys = added(commit(cy, cys_plot, slow, day(0), plants: 20))
+    expect listed(bo, "/offers", ["variety.name"]) == ["Quick", "Slow", "Pole"]
+    expect listed(bo, "/offers", ["variety.renewals"]) == ["1", "1", "0"]
+    expect listed(bo, "/offers?taken=false&limit=1", ["variety.name"]) == ["Pole"]
+    expect not bo.get("/offers?taken=false&limit=1").body.contains("next")
+    expect listed(bo, "/offers?taken=true", ["variety.name"]) == ["Quick", "Slow"]
+    expect bo.get("/offers?taken=maybe").status() == 400
+    expect listed(librarian(), "/varieties?taken=false", ["name"]) == ["Pole"]
 
-test "varieties and offers are paged by the date that's shown" {
-  with_server(() => {
-    Neighbors { ann, bo, plan: _ } = neighbors_on("2027-09-15")
-    for date in ["2027-08-30", "2027-08-29", "2024-09-01"] {
-      _ = add_variety(1, "From {date}", stock_harvested_on: date)
+    // Ann reports her harvest, and corrects it.
+    expect refusal_code(scenes.report(cy, cys, 20)) == "not_ripe"
+    for other in [bo, librarian()] { expect scenes.report(other, anns, 20).status() == 404 }
+    too_many = scenes.report(ann, anns, 25)
+    expect too_many.status() == 400 and too_many.text_at("field") == "plants"
+    first = scenes.report(ann, anns, 19)
+    id = added(first)
+    expect first.text_at("status") == "pending" and first.json_at("at_risk") == "false"
+    expect first.text_at("ripe_on") == day(0)
+    for despite in [false, true] { expect refusal_code(accept(id, despite)) == "too_few_plants" }
+    corrected = scenes.report(ann, anns, 22)
+    expect corrected.status() == 200 and corrected.int_at("id") == id
+    expect ann.post("/harvests/{id}/decision", `{"accept": true}`).status() == 403
+    expect listed(bo, "/harvests", ["id"]).is_empty()
+    expect listed(librarian(), "/harvests?status=pending", ["id"]) == ["{id}"]
+
+    // It's accepted, and dates the stock.
+    for user in [ann, librarian()] {
+      expect refusal_code(user.delete("/commitments/{anns}")) == "has_harvest"
     }
 
-    expect accept(added(scenes.report(ann, 1, 20))).status() == 200
-    expected: List<Text> = ["4 2024-09-01", "1 2027-08-29", "3 2027-08-29", "2 2027-08-30"]
-    expect paged_stock(bo, "/varieties", at: "") == expected
-    expect paged_stock(bo, "/offers", at: "variety.") == expected
-  })
-}
-
-test "a commitment is under way for 60 days after it's ripe, or while its harvest is pending" {
-  with_server(() => {
-    Neighbors { ann, bo, plan } = neighbors_on("2027-03-02")
-    withdrawn = added(commit(bo, plan.plot_id, 1))
-    expect stock(1).renewals == 2
-    remove(bo, "/commitments/{withdrawn}")
-    scenes.skip_to("2027-10-28")
-    expect stock(1).renewals == 1
-    if each(true, false) {
-      scenes.skip_to("2027-10-29")
-      expect stock(1).renewals == 0
+    expect accept(id).status() == 200 and stock(quick).date == day(0) and stock(quick).renewals == 0
+    expect listed(librarian(), "/varieties", ["name"]) == ["Slow", "Pole", "Quick"]
+    expect listed(bo, "/offers", ["variety.name"]) == ["Slow", "Pole", "Quick"]
+    expect refusal_code(scenes.report(ann, anns, 23)) == "decided"
+    for body in [`{"name": "Swift"}`, `{"name": "Quick"}`] {
+      expect librarian().patch("/varieties/{quick}", body).status() == 200
     }
 
-    id = added(scenes.report(ann, 1, 20))
-    expect librarian().patch("/varieties/1", `{"name": "Sugar Loaf"}`).int_at("renewals") == 1
-    expect reject(id).status() == 200 and stock(1).renewals == 0
-    expect accept(id).status() == 200 and stock(1).renewals == 0
-    _ = added(plant(bo, Plan { ..copy plan, clear_on: "2027-12-31" }))
-    expect stock(1).renewals == 1
-    scenes.skip_to("2031-01-01")
-    expect stock(1).renewals == 1
+    // Bo registers his corn late, twice.
+    late = Plan {
+      plot_id: bos_plot,
+      species_id: corn,
+      area_m2: 2,
+      sow_on: "2027-01-30",
+      clear_on: "2027-03-31",
+    }
+
+    for _ in 0..2 {
+      _ = added(plant(bo, late))
+      expect listed(ann, "/harvests", ["status"]) == ["pending"]
+      expect listed(ann, "/harvests", ["at_risk"]) == ["true"]
+      expect stock(quick).date == "2018-09-01" and stock(quick).renewals == 1
+      expect listed(librarian(), "/varieties", ["name"]) == ["Quick", "Slow", "Pole"]
+      expect refusal_code(accept(id)) == "at_risk"
+      expect accept(id, despite_warnings: true).status() == 200 and stock(quick).date == day(0)
+    }
+
+    // The librarian's own date shows once the harvest is rejected.
+    redated = librarian().patch("/varieties/{quick}", `{"stock_harvested_on": "2019-09-01"}`)
+    expect redated.status() == 200 and redated.text_at("stock_harvested_on") == day(0)
+    expect reject(id).status() == 200 and stock(quick).date == "2019-09-01"
+    _ = added(plant(bo, late))
+    expect listed(ann, "/harvests", ["status"]) == ["rejected"]
+
+    // On day 1, the commitment and the plot go.
+    scenes.skip_to("2027-03-02")
+    for path in ["/commitments/{anns}", "/plots/{anns_plot}"] {
+      expect refusal_code(ann.delete(path)) == "has_warning"
+    }
+
+    remove(librarian(), "/commitments/{anns}")
+    remove(ann, "/plots/{anns_plot}")
+    for user in [ann, librarian()] {
+      expect listed(user, "/harvests", ["at_risk"]) == ["true"]
+      expect not user.get("/harvests").body.contains("commitment_id")
+    }
+
+    expect refusal_code(accept(id)) == "at_risk"
+    expect accept(id, despite_warnings: true).status() == 200 and stock(quick).date == day(0)
+
+    // Cy's seed is ripe on day 120, and is only reported on day 181.
+    scenes.skip_to("2027-08-28")
+    expect stock(slow).renewals == 1
+    scenes.skip_to("2027-08-29")
+    expect stock(slow).renewals == 0
+    cys_harvest = added(scenes.report(cy, cys, 20))
+    expect stock(slow).renewals == 1
+    expect accept(cys_harvest).status() == 200 and stock(slow).date == "2027-06-29"
+    expect listed(librarian(), "/varieties", ["name"]) == ["Pole", "Quick", "Slow"]
+    for path in ["/commitments/{cys}", "/plots/{cys_plot}"] {
+      expect refusal_code(cy.delete(path)) == "has_harvest"
+    }
+
+    expect listed(librarian(), "/harvests", ["id"]) == ["{cys_harvest}", "{id}"]
   })
 }

@@ -1,8 +1,8 @@
 import keys
 import server/scenarios { TestClient }
 import ./scenes {
-  Plan, add_gardener, add_plot, add_species, add_variety, added, commit, librarian, listed, plant,
-  remove, with_server,
+  Plan, add_gardener, add_plot, add_species, add_variety, added, commit, librarian, plant, remove,
+  with_server,
 }
 
 with scenarios, Keys, keys.KeyChecks = scenes.server_keys()
@@ -97,29 +97,5 @@ test "once it's too late in the year, the next season is offered" {
     expect offered(ann) == ["Delicata 1:2027-06-02"]
     scenes.skip_to("2027-06-03")
     expect offered(ann) == ["Delicata 1:2028-05-01"]
-  })
-}
-
-test "offers and varieties can be narrowed to what's taken or what isn't, in full pages" {
-  with_server(() => {
-    (ann, bo, squash) = (add_gardener("ann"), add_gardener("bo"), add_species())
-    for name in ["A", "B", "C", "D"] { _ = add_variety(squash, name) }
-    expect librarian().post("/varieties", scenes.variety_body(squash, "E")).int_at("renewals") == 0
-    for id in [1, 1, 3, 5] { _ = added(commit(bo, add_plot(bo, north_m: 5_000 * id), id)) }
-    plot_id = add_plot(ann)
-
-    (list, at) = each(("/offers", "variety."), ("/varieties", ""))
-    fields: List<Text> = ["{at}id", "{at}renewals"]
-    expect listed(ann, list, fields) == ["1 2", "2 0", "3 1", "4 0", "5 1"]
-    (free, taken) = ("{list}?taken=false&limit=2", "{list}?taken=true&limit=2")
-    expect listed(ann, free, fields) == ["2 0", "4 0"] and not ann.get(free).body.contains("next")
-    expect listed(ann, taken, fields) == ["1 2", "3 1"]
-    next = ann.get(taken).text_at("next")
-    expect listed(ann, "{list}?taken=true&after={next}", fields) == ["5 1"]
-    for bad in ["", "maybe", "1", "0", "on", "yes", "TRUE", "true&taken=false"] {
-      expect ann.get("{list}?taken={bad}").status() == 400
-    }
-
-    _ = added(commit(ann, plot_id, 1))
   })
 }

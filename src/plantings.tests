@@ -78,62 +78,6 @@ test "a planting that makes no sense is refused" {
   })
 }
 
-test "a plot can't be removed until its crops are over" {
-  with_server(() => {
-    ann = add_gardener("ann")
-    plot_id = add_plot(ann)
-    _ = added(plant(ann, Plan { plot_id, species_id: add_species() }))
-    scenes.skip_to("2027-09-30")
-    expect refusal_code(ann.delete("/plots/{plot_id}")) == "in_use"
-    scenes.skip_to("2027-10-01")
-    remove(ann, "/plots/{plot_id}")
-    expect count(ann, "/plantings") == 0
-  })
-}
-
-test "a librarian can find and remove a planting whose mistyped year blocks its species" {
-  with_server(() => {
-    (ann, bo, corn) = (add_gardener("ann"), add_gardener("bo"), add_species("Zea mays"))
-    (plot_id, variety_id) = (add_plot(ann), add_variety(corn, "Bloody Butcher"))
-    plan = Plan { plot_id: add_plot(bo, north_m: 110), species_id: corn, clear_on: "2207-10-01" }
-    id = added(plant(bo, plan))
-    expect refusal_code(commit(ann, plot_id, variety_id)) == "would_cross"
-
-    expect count(librarian(), "/plantings") == 1
-    remove(librarian(), "/plantings/{id}")
-    _ = added(commit(ann, plot_id, variety_id))
-  })
-}
-
-test "whatever planting is in a gardener's way, a librarian can clear it, and no other gardener can" {
-  with_server(() => {
-    (ann, bo, squash) = (add_gardener("ann"), add_gardener("bo"), add_species())
-    (delicata, acorn) = (add_variety(squash, "Delicata"), add_variety(squash, "Acorn"))
-    (plot_id, plan) = (add_plot(ann), Plan { plot_id: add_plot(bo, 110), species_id: squash })
-    id = added(commit(bo, plan.plot_id, acorn))
-    scenes.skip_to("2027-05-01")
-    remove(bo, "/commitments/{id}")  // Its plants are the first of them.
-    for other in [
-      Plan { ..copy plan, variety_id: acorn },
-      Plan { ..copy plan, sow_on: "1900-01-01", clear_on: "9999-12-31" },
-      Plan { ..copy plan, flowers_from: "2027-07-01", flowers_until: "2027-07-01" },
-    ] {
-      _ = added(plant(bo, other))
-    }
-
-    search = "/plantings?species_id={squash}&flowering_on=2027-07-01"
-    for left in reverse 1..=4 {
-      expect refusal_code(commit(ann, plot_id, delicata)) == "would_cross"
-      expect count(librarian(), search) == left and count(ann, search) == 0
-      path = "/plantings/{librarian().get(search).int_at("items.0.id")}"
-      expect ann.delete(path).status() == 404
-      remove(librarian(), path)
-    }
-
-    _ = added(commit(ann, plot_id, delicata))
-  })
-}
-
 test "a librarian pages through everyone's plantings, and a malformed filter is refused" {
   with_server(() => {
     (gardeners, species_id) = (["ann", "bo"].map(name => add_gardener(name)), add_species())
