@@ -16,6 +16,12 @@ test "only a librarian adds accounts and hands out tokens" {
   })
 }
 
+test "an account's name may be blank" {
+  with_server(() => {
+    _ = added(librarian().post("/accounts", `{"name": "   ", "role": "gardener"}`))
+  })
+}
+
 test "a new token ends the last one" {
   with_server(() => {
     ann = add_gardener("ann")

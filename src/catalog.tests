@@ -35,6 +35,21 @@ test "a species or a variety is listed once" {
   })
 }
 
+test "a variety's name is unique in its species, just as it's typed" {
+  with_server(() => {
+    corn = add_species("Zea mays")
+    (_, lower, _) = (add_variety(corn, "V"), add_variety(corn, "v"), add_variety(corn, "V "))
+    for taken in [
+      librarian().post("/varieties", variety_body(corn, "V")),
+      librarian().patch("/varieties/{lower}", `{"name": "V"}`),
+    ] {
+      expect taken.status() == 409 and json.parse(taken.body).at("code").opt_text() is none
+    }
+
+    _ = add_variety(add_species(), "V")
+  })
+}
+
 test "a species can't be listed again with a space left out" {
   with_server(() => {
     _ = add_species("Sweet corn")

@@ -3,7 +3,7 @@ import tasks
 import server/scenarios
 import ./scenes {
   Plan, add_gardener, add_plot, add_species, add_variety, added, commit, count, librarian, plant,
-  refusal_code, remove, with_server,
+  plot_body, refusal_code, remove, with_server,
 }
 
 with scenarios, Keys, keys.KeyChecks = scenes.server_keys()
@@ -44,6 +44,19 @@ test "a commitment needs enough plants, season and room, and then keeps its room
     on_ripe_day = Plan { plot_id, species_id: squash, area_m2: 1, sow_on: "2027-09-30" }
     expect refusal_code(plant(ann, on_ripe_day)) == "no_room"
     expect refusal_code(ann.delete("/plots/{plot_id}")) == "in_use"
+  })
+}
+
+test "a biennial needs every day of the year, even February 29" {
+  with_server(() => {
+    (ann, v) = (add_gardener("ann"), add_variety(add_species(), "V", days_to: (5, 15, 480)))
+    plots = ["02-28", "02-29"].map(closes_on => {
+      added(ann.post("/plots", plot_body((46.0, 7.0), 40, ("03-01", closes_on))))
+    })
+
+    expect refusal_code(commit(ann, plots[0], v, "2027-03-01")) == "out_of_season"
+    reply = commit(ann, plots[1], v, "2027-03-01")
+    expect reply.status() == 201 and reply.text_at("ripe_on") == "2028-06-23"
   })
 }
 

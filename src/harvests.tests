@@ -2,9 +2,9 @@ import keys
 import tasks
 import server/scenarios { TestClient }
 import ./scenes {
-  Neighbors, Plan, accept, add_gardener, add_plot, add_plot_at, add_species, add_variety, added,
-  commit, day, librarian, listed, neighbors_on, plant, refusal_code, reject, remove, ripe_day,
-  stock, with_server,
+  Neighbors, Plan, accept, add_corn, add_gardener, add_plot, add_plot_at, add_species, add_variety,
+  added, ann_and_bo, commit, day, librarian, listed, neighbors_on, plant, refusal_code, reject,
+  remove, ripe_day, stock, with_server,
 }
 
 with scenarios, Keys, keys.KeyChecks = scenes.server_keys()
@@ -155,6 +155,17 @@ test "accepting needs enough plants, and then a word about any warnings" {
     expect refusal_code(accept(id)) == "at_risk" and standing() == (:rejected, true)
     expect accept(id, despite_warnings: true).status() == 200
     expect refusal_code(accept(id)) == "at_risk" and standing() == (:accepted, true)
+  })
+}
+
+test "a rejected harvest with too few plants can be neither corrected nor accepted" {
+  with_server(() => {
+    ((ann, _), v) = (ann_and_bo(), add_corn("V"))
+    commitment_id = added(commit(ann, scenes.anns_plot, v, day(-60)))
+    id = added(scenes.report(ann, commitment_id, 2))
+    expect reject(id).status() == 200
+    expect refusal_code(scenes.report(ann, commitment_id, 20)) == "decided"
+    for despite in [false, true] { expect refusal_code(accept(id, despite)) == "too_few_plants" }
   })
 }
 

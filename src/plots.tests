@@ -1,8 +1,8 @@
 import keys
 import server/scenarios
 import ./scenes {
-  Plan, add_gardener, add_plot, add_species, add_variety, added, commit, count, librarian, plant,
-  plot_body, refusal_code, remove, spot, with_server,
+  Plan, add_corn, add_gardener, add_plot, add_species, add_variety, added, ann_and_bo, anns_plot,
+  commit, count, day, librarian, plant, plot_body, refusal_code, remove, spot, with_server,
 }
 
 with scenarios, Keys, keys.KeyChecks = scenes.server_keys()
@@ -116,6 +116,34 @@ test "a gardener has a quota of plots" {
     for _ in 0..20 { _ = add_plot(ann) }
     expect refusal_code(ann.post("/plots", plot_body())) == "too_many_plots"
     _ = add_plot(add_gardener("bo"))
+  })
+}
+
+test "a plot that has its quota of crops refuses plantings and commitments in the same words" {
+  with_server(() => {
+    ((ann, _), v) = (ann_and_bo(), add_corn("V"))
+    plan = Plan {
+      plot_id: anns_plot,
+      species_id: add_species("Phaseolus vulgaris"),
+      area_m2: 0.01,
+      sow_on: day(0),
+      clear_on: day(5),
+    }
+
+    for _ in 0..500 { _ = added(plant(ann, plan)) }
+    why = "That plot has as many crops as are allowed."
+    for (reply, words) in [
+      (plant(ann, plan), "{why}"),
+      (commit(ann, anns_plot, v, day(366)), "{why}"),
+      (commit(ann, anns_plot, v, day(-61)), "{why} {scenes.advice_on_sown_seed}"),
+    ] {
+      expect refusal_code(reply) == "too_many_crops" and reply.text_at("error") == words
+    }
+
+    remove(ann, "/plantings/1")
+    too_old = commit(ann, anns_plot, v, day(-61))
+    expect too_old.status() == 400 and too_old.text_at("field") == "sow_on"
+    expect not too_old.contains(scenes.advice_on_sown_seed)
   })
 }
 

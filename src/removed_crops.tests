@@ -5,8 +5,9 @@ import sql
 import tasks
 import server/scenarios { TestClient }
 import ./scenes {
-  Plan, add_corn, add_gardener, add_plot_at, add_variety, added, ann_and_bo, anns_plot, bos_plot,
-  commit, corn, count, day, librarian, other_corn, plant, refusal_code, remove, with_server,
+  Plan, add_account, add_corn, add_gardener, add_plot_at, add_variety, added, ann_and_bo, anns_plot,
+  bos_plot, commit, corn, count, day, librarian, listed, other_corn, plant, refusal_code, remove,
+  with_server,
 }
 
 with scenarios, Keys, keys.KeyChecks = scenes.server_keys()
@@ -31,6 +32,31 @@ test "a planting that a librarian removes from someone else's plot was a mistake
     remove(librarian(), "/plantings/{added(plant(bo, other_corn(bos_plot, -50, (-30, -20), 0)))}")
     remove(bo, "/plots/{bos_plot}")
     _ = added(commit(ann, anns_plot, v, day(-30)))
+  })
+}
+
+test "a librarian's own planting counts if they remove it, but not if another librarian does" {
+  with_server(() => {
+    ((ann, _), v, lee) = (ann_and_bo(), add_corn("V"), add_account("lee", "librarian"))
+    path =
+      "/plantings/{added(plant(lee, other_corn(add_plot_at(lee, 46.001), -50, (-30, -20), 0)))}"
+    if each(true, false) {
+      remove(librarian(), path)
+      _ = added(commit(ann, anns_plot, v, day(-30)))
+    } else {
+      remove(lee, path)
+      expect refusal_code(commit(ann, anns_plot, v, day(-30))) == "would_cross"
+    }
+  })
+}
+
+test "a removed planting puts off the offers of every variety but its own" {
+  with_server(() => {
+    ((ann, bo), _, w) = (ann_and_bo(), add_corn("V", (0, 5, 60)), add_corn("W", (0, 5, 60)))
+    id = added(plant(bo, Plan { ..other_corn(bos_plot, -10, (0, 20), 30), variety_id: w }))
+    remove(bo, "/plantings/{id}")
+    expect listed(ann, "/offers", ["variety.name", "plots.0.sow_on"])
+      == ["V {day(1)}", "W {day(0)}"]
   })
 }
 

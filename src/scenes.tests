@@ -85,10 +85,12 @@ pub fn sign_in(name: Str, account_id: Int) -> TestClient {
   with_token(name, librarian().post("/accounts/{account_id}/token", "").text_at("token"))
 }
 
-pub fn add_gardener(name: Str) -> TestClient {
-  body = json.object().put("name", name).put("role", "gardener").finish()
-  sign_in(name, librarian().post("/accounts", body).int_at("id"))
+pub fn add_account(name: Str, role: Str) -> TestClient {
+  body = json.object().put("name", name).put("role", role).finish()
+  sign_in(name, added(librarian().post("/accounts", body)))
 }
+
+pub fn add_gardener(name: Str) -> TestClient { add_account(name, "gardener") }
 
 // ## Requests and replies
 

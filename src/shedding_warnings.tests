@@ -3,8 +3,9 @@ import keys
 import tasks
 import server/scenarios { TestClient }
 import ./scenes {
-  Neighbors, add_corn, add_gardener, add_plot, add_variety, added, ann_and_bo, anns_plot, bos_plot,
-  commit, day, librarian, neighbors, other_corn, plant, refusal_code, remove, with_server,
+  Neighbors, add_corn, add_gardener, add_plot, add_plot_at, add_variety, added, ann_and_bo,
+  anns_plot, bos_plot, commit, day, librarian, neighbors, other_corn, plant, refusal_code, remove,
+  with_server,
 }
 
 with scenarios, Keys, keys.KeyChecks = scenes.server_keys()
@@ -47,6 +48,20 @@ test "a gardener can't shed a warning by registering their plot again" {
     for path in ["/commitments/1", "/plantings/2", "/plots/1"] { remove(ann, path) }
 
     expect refusal_code(commit(ann, add_plot(ann), 1, "2027-05-23")) == "would_cross"
+  })
+}
+
+test "once a plot is gone, its days at risk hold in all of its gardener's plots" {
+  with_server(() => {
+    ((ann, bo), v) = (ann_and_bo(), add_corn("V"))
+    second_plot = add_plot_at(ann, 47.0)
+    id = added(commit(ann, anns_plot, v, day(-10)))
+    remove(librarian(), "/plantings/{added(plant(bo, other_corn(bos_plot, -10, (-5, 5), 30)))}")
+    remove(ann, "/commitments/{id}")
+    remove(librarian(), "/plantings/{ann.get("/plantings").int_at("items.0.id")}")
+    remove(ann, "/plots/{anns_plot}")
+    expect refusal_code(commit(ann, second_plot, v, day(-5))) == "would_cross"
+    _ = added(commit(ann, second_plot, v, day(-4)))
   })
 }
 

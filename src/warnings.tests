@@ -2,8 +2,9 @@ import keys
 import tasks
 import server/scenarios { TestClient }
 import ./scenes {
-  Neighbors, Plan, add_gardener, add_plot, add_plot_at, add_species, add_variety, added, commit,
-  count, librarian, neighbors, plant, refusal_code, remove, with_server,
+  Neighbors, Plan, add_corn, add_gardener, add_plot, add_plot_at, add_species, add_variety, added,
+  ann_and_bo, anns_plot, bos_plot, commit, count, librarian, listed, neighbors, other_corn, plant,
+  refusal_code, remove, with_server,
 }
 
 with scenarios, Keys, keys.KeyChecks = scenes.server_keys()
@@ -96,6 +97,20 @@ test "a planting that's registered late still warns of the days that are past" {
     scenes.skip_to("2027-08-15")
     _ = added(plant(bo, plan))
     expect warnings_of(ann) == "[\{{shared_part},\"commitment_id\":1}]"
+  })
+}
+
+test "a planting that was cleared yesterday only warns if it's registered as cleared today" {
+  with_server(() => {
+    ((ann, bo), v) = (ann_and_bo(), add_corn("V"))
+    _ = added(commit(ann, anns_plot, v, scenes.day(-60)))
+    over = plant(bo, other_corn(bos_plot, -70, (-55, -45), -1))
+    expect over.status() == 400 and over.text_at("field") == "clear_on"
+    expect count(ann, "/warnings") == 0
+
+    _ = added(plant(bo, other_corn(bos_plot, -70, (-55, -45), 0)))
+    expect listed(ann, "/warnings", ["at_risk_from", "at_risk_until"])
+      == ["{scenes.day(-55)} {scenes.day(-45)}"]
   })
 }
 
