@@ -242,60 +242,21 @@ pub fn visible_warnings(user: MaybeStaff<Text>) -> sql.Rows<Warning> {
   warnings_about(visible_commitments(user), Plantings.readable(user.caller.owner()))
 }
 
-pub fn own_warned_commitments(gardener: SignedIn<Text>) -> sql.Rows<Commitments> {
-  Commitments.readable(gardener.owner())
-    .where("exists (select 1 from {Warnings.rows()} where warning.commitment_id = commitment.id)")
+// Returns those of the commitments that have a warning.
+pub fn warned(commitments: sql.Rows<Commitments>) -> sql.Rows<Commitments> {
+  commitments.where(
+    "exists (select 1 from {Warnings.rows()} where warning.commitment_id = commitment.id)"
+  )
 }
 
 pub fn warnings_from_own_plantings(
   gardener: SignedIn<Text>,
 ) -> sql.Writable<Warnings, sql.Everyone> {
-  Warnings.rows().where("planting_id in (select id from {Plantings.readable(gardener.owner())})")
+  warnings_from(Plantings.readable(gardener.owner()))
 }
 
-pub fn warnings_from_visible_plantings(
-  user: MaybeStaff<Text>,
-) -> sql.Writable<Warnings, sql.Everyone> {
-  Warnings.rows().where("planting_id in (select id from {visible_plantings(user)})")
-}
-
-// Days on which a gardener's seed had been at risk when its commitment was removed. No reply shows
-// them.
-pub type PastRisks {}
-
-PastRisks is tables.OfMember {
-  name = "past_risk"
-  member_column = "gardener_id"
-  refers_to = [tables.by<Plots>("plot_id")]
-  outlives = ["plot_id"]
-}
-
-pub data PastRisk is Row {
-  gardener_id: Int,
-  plot_id: Int,
-  variety_id: Int,
-  at_risk_from: Date,
-  at_risk_until: Date,
-}
-
-pub fn own_past_risks(gardener: SignedIn<Text>) -> sql.Rows<PastRisks> {
-  PastRisks.readable(gardener.owner())
-}
-
-pub fn add_past_risks(user: MaybeStaff<Text>, risks: sql.Rows<PastRisk>) -> sql.Statement {
-  if user.staff is some(librarian) {
-    return """
-      insert into {PastRisks.whole().for_staff(librarian)} (
-        gardener_id, plot_id, variety_id, at_risk_from, at_risk_until)
-      select gardener_id, plot_id, variety_id, at_risk_from, at_risk_until from {risks}
-      """
-  }
-
-  """
-    insert into {PastRisks.writable(user.caller.owner())} (
-      plot_id, variety_id, at_risk_from, at_risk_until)
-    select plot_id, variety_id, at_risk_from, at_risk_until from {risks}
-    """
+pub fn warnings_from(plantings: sql.Rows<Plantings>) -> sql.Writable<Warnings, sql.Everyone> {
+  Warnings.rows().where("planting_id in (select id from {plantings})")
 }
 
 // ## Harvests
@@ -335,14 +296,13 @@ pub fn reopen_warned_harvests(gardener: SignedIn<Text>, planting_id: Int) -> sql
     """
 }
 
-// ## Removed crops
-// Removing a crop can't call back its pollen, so the days on which it had flowered are kept. They
-// have its plot's square, and nothing of whose it was. No reply shows them.
+// ## Past pollen
+// No reply shows these two tables. past_pollen.stet says what goes in them.
 
 pub type RemovedCrops {}
 RemovedCrops is tables.Shared { name = "removed_crop" }
 
-data LeavingCrop is Row {
+pub data LeavingCrop is Row {
   plot_id: Int,
   species_id: Int,
   variety_id: Int?,
@@ -351,35 +311,51 @@ data LeavingCrop is Row {
   isolation_m: Int?,
 }
 
-fn keep_pollen(crops: sql.Rows<LeavingCrop>, today: Date) -> sql.Statement {
+// Each is saved with its plot's square, and nothing of whose it was.
+pub fn add_removed_crops(crops: sql.Rows<LeavingCrop>) -> sql.Statement {
   """
     insert into {RemovedCrops.rows()} (
       species_id, variety_id, flowers_from, flowers_until, x, y, z, isolation_m)
-    select species_id, variety_id, flowers_from, least(flowers_until, {today}), x, y, z, isolation_m
+    select species_id, variety_id, flowers_from, flowers_until, x, y, z, isolation_m
     from {crops} join {any_plots()} on plot.id = plot_id
-    where flowers_from <= {today}
     """
 }
 
-// It takes only the caller's own, since a planting that a librarian removes from someone else's
-// plot is taken as a mistake.
-pub fn keep_pollen_of_plantings(
-  gardener: SignedIn<Text>,
-  leaving: sql.Where<Plantings>,
-  today: Date,
-) -> sql.Statement {
-  crops: sql.Rows<LeavingCrop> = """
-    select plot_id, species_id, variety_id, flowers_from, flowers_until, null::int as isolation_m
-    from {Plantings.readable(gardener.owner()).where(leaving)}
-    """
-  keep_pollen(crops, today)
+pub type PastRisks {}
+
+PastRisks is tables.OfMember {
+  name = "past_risk"
+  member_column = "gardener_id"
+  refers_to = [tables.by<Plots>("plot_id")]
+  outlives = ["plot_id"]
 }
 
-pub fn keep_pollen_of_commitments(leaving: sql.Rows<Commitments>, today: Date) -> sql.Statement {
-  crops: sql.Rows<LeavingCrop> = """
-    select plot_id, species_id, variety_id, flowers_from, flowers_until, isolation_m from {leaving}
+pub data PastRisk is Row {
+  gardener_id: Int,
+  plot_id: Int,
+  variety_id: Int,
+  at_risk_from: Date,
+  at_risk_until: Date,
+}
+
+pub fn own_past_risks(gardener: SignedIn<Text>) -> sql.Rows<PastRisks> {
+  PastRisks.readable(gardener.owner())
+}
+
+pub fn add_past_risks(user: MaybeStaff<Text>, risks: sql.Rows<PastRisk>) -> sql.Statement {
+  if user.staff is some(librarian) {
+    return """
+      insert into {PastRisks.whole().for_staff(librarian)} (
+        gardener_id, plot_id, variety_id, at_risk_from, at_risk_until)
+      select gardener_id, plot_id, variety_id, at_risk_from, at_risk_until from {risks}
+      """
+  }
+
+  """
+    insert into {PastRisks.writable(user.caller.owner())} (
+      plot_id, variety_id, at_risk_from, at_risk_until)
+    select plot_id, variety_id, at_risk_from, at_risk_until from {risks}
     """
-  keep_pollen(crops, today)
 }
 
 // ## The library's stock

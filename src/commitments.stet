@@ -7,18 +7,16 @@ import server/db { Page, Tx }
 import server/http { Created, MaybeStaff, SignedIn }
 import server/row
 import server/verbs { Verbs }
-import ./access { Leftover, Variety }
+import ./access { Variety }
 import ./api { Paging }
 import ./growing { Area, PlantCount }
-import ./harvests
+import ./past_pollen
 import ./renewal { Approval, Refusal, Site }
 import ./sites
-import ./warnings
 
 pub fn add_routes(edit router: http.Router<Text>) {
   router.read("GET /commitments", list_commitments)
   router.change("POST /commitments", create_commitment)
-  router.change("DELETE /commitments/:id", withdraw)
 }
 
 data Commitment is Json, Row {
@@ -59,7 +57,7 @@ fn create_commitment(
   var neighbors = sites.neighbors_of(edit tx, ground, [variety], since)
   is_sown = new.sow_on < today
   if is_sown {
-    neighbors += warnings.pollen_warned_of(edit tx, gardener, ground, variety, since)
+    neighbors += past_pollen.warned_of(edit tx, gardener, ground, variety, since)
   }
 
   site = Site { plot, square: ground.square, neighbors }
@@ -104,27 +102,4 @@ fn save(edit tx: Tx, gardener: SignedIn<Text>, plot_id: Int, approval: Approval)
       {bloom.isolation_m}, {sow_on}, {flowers_from}, {flowers_until}, {ripe_on})
     returning *
     """))
-}
-
-// Plants that are in the ground go on shedding pollen, so they stay on record as a planting, until
-// someone removes that. It needs no warnings, as it threatens no more than it did.
-fn withdraw(user: MaybeStaff<Text>, edit tx: Tx, id: Int) {
-  today = api.today()
-  if user.staff is none {
-    warnings.keep_those_on_ripe_seed(edit tx, user.caller, "id = {id}", today)
-  }
-
-  harvests.check_commitment_may_go(edit tx, user, id)
-  leaving = access.visible_commitments(user).where("id = {id}")
-  still_growing = tx.one<Leftover>("""
-    select *, id as withdrawn_commitment_id, ripe_on as clear_on
-    from {leaving} where {today} between sow_on and ripe_on
-    """)
-  match still_growing {
-    some(plants) => access.add_leftover(edit tx, user, plants)
-    none => tx.execute(access.keep_pollen_of_commitments(leaving, today))
-  }
-
-  warnings.keep_days_at_risk(edit tx, user, id, today)
-  tx.must_change(access.delete_commitment(user, id))
 }

@@ -7,7 +7,7 @@ import server/db { Page, Tx }
 import server/http { Created, MaybeStaff, Reply, SignedIn, Staff }
 import server/row
 import server/verbs { Verbs }
-import ./access { Variety }
+import ./access { Commitments, Harvests, Variety }
 import ./api { Paging }
 
 pub fn add_routes(edit router: http.Router<Text>) {
@@ -77,7 +77,8 @@ fn report(gardener: SignedIn<Text>, edit tx: Tx, id: Int, body: http.Later<Repor
 }
 
 fn add(edit tx: Tx, gardener: SignedIn<Text>, crop: SeedCrop, plants: Int) -> Harvest {
-  at_risk = tx.find<SeedCrop>(access.own_warned_commitments(gardener), crop.id) is not none
+  warned = access.warned(access.own_commitments(gardener).read_only())
+  at_risk = tx.find<SeedCrop>(warned, crop.id) is not none
   row.required(tx.execute_one<Harvest>("""
     insert into {access.own_harvests(gardener)} (
       commitment_id, variety_id, plants, ripe_on, at_risk, status)
@@ -130,28 +131,26 @@ fn explain(reason: Refusal) -> error.Error {
   }
 }
 
-// Seed can only be warned while its commitment is there. So that's a librarian's to remove, once
-// they've decided its harvest.
-pub fn check_commitment_may_go(edit tx: Tx, user: MaybeStaff<Text>, commitment_id: Int) {
-  status = tx.one<Status>(
-    "select status from {access.visible_harvests(user)} where commitment_id = {commitment_id}"
-  ) else return
-  if user.staff is none or status == :pending { fail has_harvest() }
+// Seed can only be warned while its commitment is there. So once it has a harvest, that commitment
+// isn't its gardener's to remove.
+pub fn refuse_if_harvested(edit tx: Tx, gardener: SignedIn<Text>, leaving: sql.Rows<Commitments>) {
+  refuse_if_any(edit tx, access.own_harvests(gardener).read_only(), leaving)
 }
 
-// A plot takes its commitments with it.
-pub fn check_plot_may_go(edit tx: Tx, gardener: SignedIn<Text>, plot_id: Int) {
-  harvested = tx.one<Int>("""
-    select harvest.id from {access.own_harvests(gardener)}
-    join {access.own_commitments(gardener)} on commitment.id = harvest.commitment_id
-    where plot_id = {plot_id} limit 1
+// Even a librarian has to decide the harvest first.
+pub fn refuse_if_pending(edit tx: Tx, librarian: Staff<Text>, leaving: sql.Rows<Commitments>) {
+  pending = access.all_harvests(librarian).read_only().where("status = {Status.pending}")
+  refuse_if_any(edit tx, pending, leaving)
+}
+
+fn refuse_if_any(edit tx: Tx, harvests: sql.Rows<Harvests>, leaving: sql.Rows<Commitments>) {
+  found = tx.one<Int>("""
+    select harvest.id from {harvests} join {leaving} on commitment.id = harvest.commitment_id limit 1
     """)
-  if harvested is not none { fail has_harvest() }
-}
-
-fn has_harvest() -> error.Error {
-  error.conflict(
-    "Only a librarian may remove a commitment that has a harvest, once that's decided.",
-    code: "has_harvest",
-  )
+  if found is not none {
+    fail error.conflict(
+      "Only a librarian may remove a commitment that has a harvest, once that's decided.",
+      code: "has_harvest",
+    )
+  }
 }

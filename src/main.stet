@@ -17,6 +17,7 @@ import ./harvests
 import ./offers
 import ./plantings
 import ./plots
+import ./removal
 import ./warnings
 
 fn add_routes(edit router: http.Router<Text>) {
@@ -25,6 +26,7 @@ fn add_routes(edit router: http.Router<Text>) {
   plots.add_routes(edit router)
   plantings.add_routes(edit router)
   commitments.add_routes(edit router)
+  removal.add_routes(edit router)
   warnings.add_routes(edit router)
   harvests.add_routes(edit router)
   offers.add_routes(edit router)

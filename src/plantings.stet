@@ -20,7 +20,6 @@ import ./warnings
 pub fn add_routes(edit router: http.Router<Text>) {
   router.read("GET /plantings", list_plantings)
   router.change("POST /plantings", create_planting)
-  router.change("DELETE /plantings/:id", remove_planting)
 }
 
 data Planting is Json, Row {
@@ -141,11 +140,4 @@ fn check_species(edit tx: Tx, new: NewPlanting) {
   if error.found(tx.find<Variety>(access.varieties(), variety_id)).species_id != new.species_id {
     fail api.invalid("variety_id", "is of another species")
   }
-}
-
-fn remove_planting(user: MaybeStaff<Text>, edit tx: Tx, id: Int) {
-  today = api.today()
-  warnings.end(edit tx, user, id, today)
-  tx.execute(access.keep_pollen_of_plantings(user.caller, "id = {id}", today))
-  tx.must_change(access.delete_planting(user, id))
 }

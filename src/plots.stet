@@ -10,16 +10,12 @@ import server/verbs { Verbs }
 import ./access { Plots }
 import ./api { NewName, Paging }
 import ./growing { Area }
-import ./harvests
 import ./place { Latitude, Longitude }
 import ./season { Season }
-import ./sites
-import ./warnings
 
 pub fn add_routes(edit router: http.Router<Text>) {
   router.read("GET /plots", list_plots)
   router.change("POST /plots", create_plot)
-  router.change("DELETE /plots/:id", remove_plot)
 }
 
 const max_plots = 20  // for each gardener
@@ -70,20 +66,4 @@ fn create_plot(gardener: SignedIn<Text>, edit tx: Tx, new: NewPlot) -> Created<P
       {square.z}, {new.area_m2}, {new.season.opens_on}, {new.season.closes_on})
     returning *
     """)))
-}
-
-// Its past crops go with it, but their pollen still counts.
-fn remove_plot(gardener: SignedIn<Text>, edit tx: Tx, id: Int) {
-  today = api.today()
-  ground = sites.own_ground(edit tx, gardener, id)
-  if not sites.crops_of(edit tx, gardener, ground, since: today).is_empty() {
-    fail error.conflict("That plot has crops that aren't over.", code: "in_use")
-  }
-
-  warnings.keep_those_on_ripe_seed(edit tx, gardener, "plot_id = {id}", today)
-  harvests.check_plot_may_go(edit tx, gardener, id)
-  commitments = access.own_commitments(gardener).read_only().where("plot_id = {id}")
-  tx.execute(access.keep_pollen_of_commitments(commitments, today))
-  tx.execute(access.keep_pollen_of_plantings(gardener, "plot_id = {id}", today))
-  tx.must_change("delete from {access.own_plots(gardener)} where id = {id}")
 }

@@ -7,11 +7,10 @@ import time { Date }
 import server/db { Page, Tx }
 import server/http { MaybeStaff, SignedIn }
 import server/verbs { Verbs }
-import ./access { Commitments, PastRisk, Variety, Warning }
+import ./access { Commitments, Plantings, Warning }
 import ./api { Paging }
-import ./calendar { Span }
 import ./crossing { Bloom }
-import ./sites { Ground }
+import ./sites
 
 pub fn add_routes(edit router: http.Router<Text>) { router.read("GET /warnings", list_warnings) }
 
@@ -88,72 +87,16 @@ pub fn raise(
 
 // Taking a planting away ends its threat, but can't call back pollen that it has shed already. So a
 // warning that has begun stays, and ends today.
-pub fn end(edit tx: Tx, user: MaybeStaff<Text>, planting_id: Int, today: Date) {
-  warnings = access.warnings_from_visible_plantings(user)
-  tx.execute("delete from {warnings} where planting_id = {planting_id} and at_risk_from > {today}")
-  tx.execute("""
-    update {warnings} set at_risk_until = {today}
-    where planting_id = {planting_id} and at_risk_until > {today}
-    """)
-}
-
-// A commitment's warnings go with it, but its gardener could commit to the same plants again. So
-// the days on which they've been at risk so far are kept, for `pollen_warned_of`.
-pub fn keep_days_at_risk(edit tx: Tx, user: MaybeStaff<Text>, commitment_id: Int, today: Date) {
-  risks: sql.Rows<PastRisk> = """
-    select distinct gardener_id, plot_id, commitment.variety_id,
-      at_risk_from, least(at_risk_until, {today}) as at_risk_until
-    from {access.visible_warnings(user)}
-    join {access.visible_commitments(user)} on commitment.id = commitment_id
-    where commitment_id = {commitment_id} and at_risk_from <= {today}
-    """
-  tx.execute(access.add_past_risks(user, risks))
-}
-
-data DaysAtRisk is Row { at_risk_from: Date, at_risk_until: Date }
-
-// Returns the days since a sowing on which the gardener's seed of this variety was at risk in this
-// square, each as a relative that flowered there. These count even if a librarian has removed the
-// plantings behind them. They don't say where a removed plot was, so its days count everywhere.
-pub fn pollen_warned_of(
-  edit tx: Tx,
-  gardener: SignedIn<Text>,
-  ground: Ground,
-  variety: Variety,
-  since: Date,
-) -> List<Bloom> {
-  square = ground.square
-  rows = tx.all<DaysAtRisk>("""
-    select distinct at_risk_from, at_risk_until
-    from (
-      select plot_id, commitment.variety_id, at_risk_from, at_risk_until
-      from {access.own_warnings(gardener)}
-      join {access.own_commitments(gardener)} on commitment.id = commitment_id
-      union all
-      select plot_id, variety_id, at_risk_from, at_risk_until from {access.own_past_risks(gardener)}
-    ) risk
-    left join {access.own_plots(gardener)} on plot.id = risk.plot_id
-    where variety_id = {variety.id} and at_risk_until >= {since}
-      and (plot_id is null or (x = {square.x} and y = {square.y} and z = {square.z}))
-    """)
-  rows.map(row => Bloom {
-    species_id: variety.species_id,
-    variety_id: none,
-    flowering: Span.of_dates(row.at_risk_from, row.at_risk_until),
-    square,
-    isolation_m: none,
-  })
+pub fn end(edit tx: Tx, leaving: sql.Rows<Plantings>, today: Date) {
+  warnings = access.warnings_from(leaving)
+  tx.execute("delete from {warnings} where at_risk_from > {today}")
+  tx.execute("update {warnings} set at_risk_until = {today} where at_risk_until > {today}")
 }
 
 // A commitment's warnings go with it, and they're all that tells the librarian that its seed may be
-// crossed. So this fails if one of the gardener's commitments that's `leaving` is warned and ripe.
-pub fn keep_those_on_ripe_seed(
-  edit tx: Tx,
-  gardener: SignedIn<Text>,
-  leaving: sql.Where<Commitments>,
-  today: Date,
-) {
-  warned = access.own_warned_commitments(gardener).where(leaving)
+// crossed.
+pub fn refuse_if_ripe_and_warned(edit tx: Tx, leaving: sql.Rows<Commitments>, today: Date) {
+  warned = access.warned(leaving)
   if tx.one<Int>("select id from {warned} where ripe_on <= {today} limit 1") is not none {
     fail error.conflict(
       "Only a librarian may remove a ripe commitment that has a warning.",
