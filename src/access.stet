@@ -1,7 +1,6 @@
 // Who is calling, and which rows they may reach. A statement takes each table from one of these
 // functions, and the library adds the owner's condition, so a handler can't forget it.
 
-import format
 import json { Json }
 import keys
 import sql { Row }
@@ -285,17 +284,6 @@ pub fn all_harvests(librarian: Staff<Text>) -> sql.Writable<Harvests, sql.Everyo
   Harvests.whole().for_staff(librarian)
 }
 
-// Marks the harvests that a gardener's planting has warned as at risk, and has those that were
-// accepted decided again. It's the only write that one gardener's request makes to another's rows.
-pub fn reopen_warned_harvests(gardener: SignedIn<Text>, planting_id: Int) -> sql.Statement {
-  warnings = warnings_from_own_plantings(gardener).where("planting_id = {planting_id}")
-  """
-    update {Harvests.whole().shared()}
-    set at_risk = true, status = case status when 'accepted' then 'pending' else status end
-    where commitment_id in (select warning.commitment_id from {warnings})
-    """
-}
-
 // ## Past pollen
 // No reply shows these two tables. past_pollen.stet says what goes in them.
 
@@ -358,47 +346,10 @@ pub fn add_past_risks(user: MaybeStaff<Text>, risks: sql.Rows<PastRisk>) -> sql.
     """
 }
 
-// ## The library's stock
-// Everyone's commitments and harvests go into this, and it says nothing of whose they are.
-
-// A variety, as every reply shows it.
-pub data Stock is Json, Row {
-  variety: format.Flat<Variety>,
-  stock_harvested_on: Date,
-  renewals: Int,  // how many of its commitments are under way
-}
-
-data AnyHarvest is Row { commitment_id: Int?, variety_id: Int, ripe_on: Date, status: Text }
-data AnyRenewal is Row { id: Int, variety_id: Int, ripe_on: Date }
-
-// A commitment with no harvest is under way for this long after its ripe day.
-const days_to_report = 60
-
-// The date is worked out on each read, so it falls back as soon as a harvest stops being accepted.
-// A harvest that's pending always has its commitment, so it's counted in that one's place.
-pub fn stocks(today: Date) -> sql.Rows<Stock> {
-  harvests = Harvests.whole().any_owner_read<AnyHarvest>("true")
-  commitments = Commitments.whole().any_owner_read<AnyRenewal>("true")
-  """
-    select id, species_id, name, min_plants, area_per_plant_m2,
-      days_to_first_flower, days_to_last_flower, days_to_maturity, isolation_m,
-      greatest(
-        stock_harvested_on,
-        (select max(ripe_on) from {harvests} where variety_id = variety.id and status = 'accepted')
-      ) as stock_harvested_on,
-      (select count(*) from {harvests} where variety_id = variety.id and status = 'pending') + (
-        select count(*) from {commitments}
-        where variety_id = variety.id and ripe_on >= {today}::date - {days_to_report}::int
-          and not exists (select 1 from {harvests} where commitment_id = commitment.id)
-      ) as renewals
-    from {varieties()}
-    """
-}
-
 // ## Other gardeners' rows
-// These columns are all else that one gardener's request can read of another's. They leave out who
-// the gardener is, and the plot's name, address and coordinates. package.stet keeps them to
-// sites.stet.
+// This is all else that one gardener's request can reach of another's. What's read leaves out who
+// the gardener is, and the plot's name, address and coordinates. package.stet keeps each function
+// to the one module that needs it.
 
 pub data AnyPlot is Row { id: Int, square: Point }
 
@@ -431,3 +382,24 @@ pub fn any_commitments() -> sql.Rows<AnyCommitment> {
 }
 
 pub fn any_removed_crops() -> sql.Rows<RemovedCrops> { RemovedCrops.rows().read_only() }
+
+pub data AnyHarvest is Row { commitment_id: Int?, variety_id: Int, ripe_on: Date, status: Text }
+pub data AnyRenewal is Row { id: Int, variety_id: Int, ripe_on: Date }
+
+pub fn any_harvests() -> sql.Rows<AnyHarvest> {
+  Harvests.whole().any_owner_read<AnyHarvest>("true")
+}
+
+pub fn any_renewals() -> sql.Rows<AnyRenewal> {
+  Commitments.whole().any_owner_read<AnyRenewal>("true")
+}
+
+// The harvests of the seed that a gardener's planting has warned. They're the only rows of
+// another's that a gardener's request can change.
+pub fn harvests_warned_by(
+  gardener: SignedIn<Text>,
+  planting_id: Int,
+) -> sql.Writable<Harvests, sql.Everyone> {
+  warnings = warnings_from_own_plantings(gardener).where("planting_id = {planting_id}")
+  Harvests.whole().shared().where("commitment_id in (select warning.commitment_id from {warnings})")
+}

@@ -8,9 +8,10 @@ import server/db { Page, Tx }
 import server/http { Created, SignedIn, Staff }
 import server/row
 import server/verbs { Verbs }
-import ./access { Entry, Species, Stock, Variety }
+import ./access { Entry, Species, Variety }
 import ./api { Name, NewName, Paging }
 import ./growing { Needs }
+import ./stock { Filter, Stock }
 
 pub fn add_routes(edit router: http.Router<Text>) {
   router.read("GET /species", list_species)
@@ -48,18 +49,6 @@ fn create_species(librarian: Staff<Text>, edit tx: Tx, new: NewSpecies) -> Creat
     """)))
 }
 
-// A Bool would be read from other words too, such as "1".
-type TrueOrFalse = Text where it == "true" or it == "false", "has to be true or false"
-
-pub data Filter { taken: TrueOrFalse? = none }
-pub Filter is http.Query { null_is_none = false }
-
-pub fn Filter.stocks(self, today: Date) -> sql.Rows<Stock> {
-  all = access.stocks(today)
-  taken = @taken else return all
-  all.where(if taken == "true" { "renewals > 0" } else { "renewals = 0" })
-}
-
 fn list_varieties(_: SignedIn<Text>, filter: Filter, paging: Paging) -> Page<Stock> {
   db.page<Stock>(filter.stocks(api.today()), "stock_harvested_on, id", paging.page())
 }
@@ -84,7 +73,7 @@ fn create_variety(librarian: Staff<Text>, edit tx: Tx, new: NewVariety) -> Creat
 }
 
 fn stock_of(edit tx: Tx, variety_id: Int) -> Stock {
-  row.required(tx.find<Stock>(access.stocks(api.today()), variety_id))
+  row.required(tx.find<Stock>(stock.as_of(api.today()), variety_id))
 }
 
 data Changeable is Json { name: Name, stock_harvested_on: Date, needs: Needs }

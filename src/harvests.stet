@@ -131,6 +131,15 @@ fn explain(reason: Refusal) -> error.Error {
   }
 }
 
+// Marks the harvests that a gardener's new planting has warned as at risk, and has those that were
+// accepted decided again.
+pub fn reopen_warned(edit tx: Tx, gardener: SignedIn<Text>, planting_id: Int) {
+  tx.execute("""
+    update {access.harvests_warned_by(gardener, planting_id)}
+    set at_risk = true, status = case status when 'accepted' then 'pending' else status end
+    """)
+}
+
 // Seed can only be warned while its commitment is there. So once it has a harvest, that commitment
 // isn't its gardener's to remove.
 pub fn refuse_if_harvested(edit tx: Tx, gardener: SignedIn<Text>, leaving: sql.Rows<Commitments>) {

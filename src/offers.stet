@@ -8,13 +8,13 @@ import server/db { Page, Tx }
 import server/http { SignedIn }
 import server/slots
 import server/verbs { Verbs }
-import ./access { Stock, Variety }
+import ./access { Variety }
 import ./api
 import ./calendar { Calendar }
-import ./catalog { Filter }
 import ./crossing { Bloom }
 import ./renewal { Proposal, Site }
 import ./sites { Ground }
+import ./stock { Filter, Stock }
 
 pub fn add_routes(edit router: http.Router<Text>) {
   // Without a time limit of its own, a long search is stopped if two others are on its core.

@@ -10,6 +10,7 @@ import server/verbs { Verbs }
 import ./access { Commitments, Plantings, Warning }
 import ./api { Paging }
 import ./crossing { Bloom }
+import ./harvests
 import ./sites
 
 pub fn add_routes(edit router: http.Router<Text>) { router.read("GET /warnings", list_warnings) }
@@ -76,9 +77,7 @@ pub fn raise(
 ) -> List<Warning> {
   raised = warnings_for(planting_id, source, sites.commitments_near(edit tx, source))
   _ = tx.insert_all(access.warnings_from_own_plantings(gardener), raised)
-  if not raised.is_empty() {
-    tx.execute(access.reopen_warned_harvests(gardener, planting_id))
-  }
+  if not raised.is_empty() { harvests.reopen_warned(edit tx, gardener, planting_id) }
 
   tx.all<Warning>("""
     select * from {access.own_warnings(gardener)} where planting_id = {planting_id} order by id
