@@ -1,5 +1,6 @@
 // What the routes have in common.
 import error
+import json
 import time { Date }
 import unicode
 import server/owned
@@ -8,6 +9,13 @@ pub type Name = Text where 1 <= it.char_count() <= 100
 
 // For a species, a variety or a plot. A name that's already stored may have nothing visible.
 pub type NewName = Name where not it.chars.all(c => is_invisible(c)), "has nothing visible"
+
+// Refuses a name that didn't arrive as a NewName. It's read as one, so the type gives the reason.
+pub fn check_new_name(name: Name) {
+  _ = json.decode<NewName>(json.quote(name)) catch e {
+    fail error.with_field(error.bad_request(e.reason_as_sentence()), "name")
+  }
+}
 
 pub fn is_invisible(c: Char) -> Bool {
   c.is_space()

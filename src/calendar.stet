@@ -64,13 +64,13 @@ pub type Calendar {
   pub readonly season: Season,
   pub readonly area: Area,
   pub readonly crops: List<Crop>,
-  pub readonly has_its_quota: Bool,
+  pub readonly is_at_quota: Bool,
 
   // These have an item for each day, so that a search for a sowing day needn't work them out again.
   is_open: List<Bool>,
   taken: List<Int>,
 }
-  claim @has_its_quota == (current_count(@crops, @today) >= 500)
+  claim @is_at_quota == (current_count(@crops, @today) >= 500)
   claim @is_open.size == days_covered and @taken.size == days_covered
   claim every i in 0..days_covered { @is_open[i] == is_in_season(@season, first_day(@today) + i) }
   claim every i in 0..days_covered { @taken[i] == taken_on(@crops, first_day(@today) + i) }
@@ -98,8 +98,15 @@ pub fn Calendar.new(today: Today, open: Season, area: Area, take crops: List<Cro
   first = first_day(today)
   is_open = List.filled_by(days_covered, i => open.has(Date.from_day_number(first + i)))
   taken = List.filled_by(days_covered, i => room_taken(crops, first + i))
-  has_its_quota = is_at_quota(crops, today)
-  Calendar { today, season: open, area, crops, has_its_quota, is_open, taken }
+  Calendar {
+    today,
+    season: open,
+    area,
+    crops,
+    is_at_quota: is_at_quota(crops, today),
+    is_open,
+    taken,
+  }
 }
 
 fn room_taken(crops: [Crop], day: Int) -> Int {

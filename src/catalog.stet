@@ -91,10 +91,7 @@ fn change_variety(
     needs: before.variety.needs,
   })
 
-  if name != before.variety.name and NewName.of(name) is none {
-    fail api.invalid("name", "has nothing visible")
-  }
-
+  if name != before.variety.name { api.check_new_name(name) }
   check_stock_date(stock_harvested_on)
 
   // New needs could make a commitment unsafe after it was approved.

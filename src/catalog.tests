@@ -100,7 +100,9 @@ fn name_everything(name: Str) -> List<Reply> {
 }
 
 fn refuses_the_name(reply: Reply) -> Bool {
-  reply.status() == 400 and reply.text_at("field") == "name"
+  reply.status() == 400
+    and reply.text_at("field") == "name"
+    and reply.text_at("error").ends_with("has nothing visible")
 }
 
 test "a new name needs something visible" {

@@ -11,6 +11,7 @@ import ./access { Variety }
 import ./api { Paging }
 import ./growing { Area, PlantCount }
 import ./past_pollen
+import ./plots
 import ./renewal { Approval, Refusal, Site }
 import ./sites
 
@@ -71,23 +72,29 @@ fn create_commitment(
 
 // These say nothing of whose crop is in the way, or where it is.
 fn explain(reason: Refusal, is_sown: Bool) -> error.Error {
-  (why, code): (Literal, Literal) = match reason {
+  advice: Literal = if is_sown { advice_on_sown_seed } else { "" }
+  match reason {
     :bad_sowing_day =>
-      return api.invalid("sow_on", "isn't between 60 days before today and 365 days after")
-    :already_over => return api.invalid("sow_on", "would put the ripe day before today")
-    :too_many_crops => ("That plot has as many crops as are allowed.", "too_many_crops")
-    :too_few_plants => ("That's under the variety's minimum.", "too_few_plants")
-    :out_of_season => ("The seed wouldn't ripen within the season.", "out_of_season")
-    :no_room => ("The plot can't hold that many plants on those dates.", "no_room")
-    :would_cross => ("A relative flowers too close on those dates.", "would_cross")
+      api.invalid("sow_on", "isn't between 60 days before today and 365 days after")
+    :already_over => api.invalid("sow_on", "would put the ripe day before today")
+    :too_many_crops => plots.too_many_crops(advice)
+    :too_few_plants =>
+      error.conflict("That's under the variety's minimum.{advice}", code: "too_few_plants")
+    :out_of_season =>
+      error.conflict("The seed wouldn't ripen within the season.{advice}", code: "out_of_season")
+    :no_room => error.conflict(
+      "The plot can't hold that many plants on those dates.{advice}",
+      code: "no_room",
+    )
+    :would_cross =>
+      error.conflict("A relative flowers too close on those dates.{advice}", code: "would_cross")
   }
-
-  error.conflict(if is_sown { "{why} {advice_on_sown_seed}" } else { "{why}" }, code: "{code}")
 }
 
-// A refusal saves nothing, so the library wouldn't know of plants that go on growing.
+// A refusal saves nothing, so the library wouldn't know of plants that go on growing. This follows
+// the refusal's own sentence, so it begins with a space.
 const advice_on_sown_seed: Literal =
-  "If these plants are in the ground, register them as a planting, so that neighbors are warned."
+  " If these plants are in the ground, register them as a planting, so that neighbors are warned."
 
 fn save(edit tx: Tx, gardener: SignedIn<Text>, plot_id: Int, approval: Approval) -> Commitment {
   (crop, bloom) = (approval.crop, approval.bloom)

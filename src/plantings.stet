@@ -14,6 +14,7 @@ import ./api { Paging }
 import ./calendar { Crop, Span }
 import ./crossing { Bloom }
 import ./growing { Area }
+import ./plots
 import ./sites
 import ./warnings
 
@@ -90,7 +91,7 @@ fn create_planting(planter: Planter, edit tx: Tx, new: NewPlanting) -> Created<P
   check_species(edit tx, new)
 
   others = sites.crops_of(edit tx, gardener, ground, since: min(new.sow_on, today))
-  sites.check_crop_quota(others, today)
+  check_crop_quota(others, today)
   crop = Crop { in_ground: Span.of_dates(new.sow_on, new.clear_on), area: new.area_m2 }
   if not calendar.fits(crop, others, ground.area_m2) {
     fail error.conflict("The plot hasn't that much room on those dates.", code: "no_room")
@@ -140,4 +141,9 @@ fn check_species(edit tx: Tx, new: NewPlanting) {
   if error.found(tx.find<Variety>(access.varieties(), variety_id)).species_id != new.species_id {
     fail api.invalid("variety_id", "is of another species")
   }
+}
+
+// A commitment meets the same quota in `renewal.approve`.
+fn check_crop_quota(crops: [Crop], today: Date) {
+  if calendar.is_at_quota(crops, today.day_number()) { fail plots.too_many_crops() }
 }

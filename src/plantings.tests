@@ -56,6 +56,15 @@ test "a planting that's registered late can't crowd a commitment's past days" {
   })
 }
 
+test "a crop counts toward its plot's quota through its last day" {
+  (june_20, june_29) =
+    (Date { year: 2027, month: 6, day: 20 }, Date { year: 2027, month: 6, day: 29 })
+  crops = List.filled(500, Crop { in_ground: Span.of_dates(june_20, june_29), area: 1 })
+  expect check_crop_quota(crops, june_29) fails error.Error { status: 409, .. }
+  expect check_crop_quota(crops[1..], june_29) succeeds
+  expect check_crop_quota(crops, Date { ..june_29, day: 30 }) succeeds
+}
+
 test "a planting that makes no sense is refused" {
   with_server(() => {
     ann = add_gardener("ann")

@@ -67,3 +67,8 @@ fn create_plot(gardener: SignedIn<Text>, edit tx: Tx, new: NewPlot) -> Created<P
     returning *
     """)))
 }
+
+// The reply to a planting or a commitment in a plot that's at its quota.
+pub fn too_many_crops(advice: Literal = "") -> error.Error {
+  error.conflict("That plot has as many crops as are allowed.{advice}", code: "too_many_crops")
+}

@@ -82,7 +82,7 @@ pub fn approve(site: Site, proposal: Proposal, sown: time.DayNumber) -> Approval
     }
   }
 
-  if site.plot.has_its_quota { fail Refusal.too_many_crops }
+  if site.plot.is_at_quota { fail Refusal.too_many_crops }
   if proposal.plants < proposal.needs.min_plants { fail Refusal.too_few_plants }
   today = site.plot.today
   if sown < today - max_days_since_sowing or sown > today + max_days_until_sowing {
@@ -110,7 +110,7 @@ pub fn earliest_sowing(site: Site, proposal: Proposal) -> Int? {
     }
   }
 
-  if site.plot.has_its_quota or proposal.plants < proposal.needs.min_plants { return none }
+  if site.plot.is_at_quota or proposal.plants < proposal.needs.min_plants { return none }
   var sown: Int = site.plot.today
   while sown <= site.plot.today + max_days_until_sowing {
     found = obstacle(site, proposal, sown) else return sown
@@ -149,7 +149,7 @@ spec fn in_flowering_order(crops: [Bloom]) -> Bool {
 data Obstacle { reason: Refusal, until: Int }
 
 fn obstacle(site: Site, proposal: Proposal, sown: Int) -> Obstacle? {
-  proved require not site.plot.has_its_quota
+  proved require not site.plot.is_at_quota
   require proposal.plants >= proposal.needs.min_plants
   require -max_days_since_sowing <= sown - site.plot.today <= max_days_until_sowing
   require sown + proposal.needs.days_to_maturity >= site.plot.today

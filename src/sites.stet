@@ -59,12 +59,6 @@ pub fn calendar_of(
   Calendar(today.day_number(), ground.season, ground.area_m2, crops)
 }
 
-pub fn check_crop_quota(crops: [Crop], today: Date) {
-  if calendar.is_at_quota(crops, today.day_number()) {
-    fail error.conflict("That plot has as many crops as are allowed.", code: "too_many_crops")
-  }
-}
-
 pub fn proposal_for(variety: Variety, plants: PlantCount) -> Proposal {
   claim result.species_id == variety.species_id and result.variety_id == variety.id.value
   claim result.needs == variety.needs and result.plants == plants

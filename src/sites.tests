@@ -136,17 +136,6 @@ test "a crop holds its room through its last day, and only in its own plot" {
   })
 }
 
-test "a crop counts toward its plot's quota through its last day" {
-  crops = List.filled(500, Crop { in_ground: from_june_20(0, 9), area: 1 })
-  expect check_crop_quota(crops, Date.from_day_number(june_20 + 9)) fails error.Error {
-    status: 409,
-    ..,
-  }
-
-  expect check_crop_quota(crops[1..], Date.from_day_number(june_20 + 9)) succeeds
-  expect check_crop_quota(crops, Date.from_day_number(june_20 + 10)) succeeds
-}
-
 // Each pair is a latitude and a longitude. A box is tightest where two plots lie along an axis.
 const neighborhoods: List<((F64, F64), (F64, F64))> = [
   ((0.0, -0.005), (0.0, 0.005)),          // along y, over the prime meridian
