@@ -1,4 +1,12 @@
-// The tables.
+// The tables, and the rules that the database itself enforces.
+//
+// The steps are a history, so three of them add a rule that a later step drops. Each of those is
+// marked NO LONGER IN FORCE, and every other rule here holds today.
+//
+//     Dropped                     Replaced by
+//     commitment_has_its_dates    commitment_is_dated_from_its_sowing
+//     planting_has_room           planting_has_or_inherits_room
+//     plot_is_in_its_square       plot_lies_in_its_square
 import server/db
 import server/db_rules
 import server/idempotency_sql
@@ -7,7 +15,8 @@ import ./place
 pub type Migrations {}
 
 // At startup the server runs any of these that it hasn't run before. To change a table, add a step
-// at the end, and never edit one that has run.
+// at the end, and never edit one that has run. If you drop a rule, mark its step, and list it
+// above.
 pub Migrations is db.Schema {
   steps = [
     db.app_id("d2400d31820a4098"),
@@ -157,8 +166,7 @@ pub Migrations is db.Schema {
     ),
     db_rules.on_update("commitment_never_changes", "commitment", "false"),
 
-    // The sowing day may be a day out either way, since midnight can fall between a server's look
-    // at its clock and the database's.
+    // NO LONGER IN FORCE: see commitment_is_dated_from_its_sowing.
     db_rules.on_insert(
       "commitment_has_its_dates",
       "commitment",
@@ -172,6 +180,8 @@ pub Migrations is db.Schema {
         and new.sow_on - (now() at time zone 'UTC')::date between -1 and 366
         """,
     ),
+
+    // Every day from sowing to ripe seed is in the plot's season, which may run over the new year.
     db_rules.on_insert(
       "commitment_is_in_season",
       "commitment",
@@ -187,7 +197,7 @@ pub Migrations is db.Schema {
         """,
     ),
 
-    // These two take the crops that share a day with the new one, and keep a running total of their
+    // This takes the crops that share a day with the new one, and keeps a running total of their
     // areas as each is sown and cleared.
     db_rules.on_insert(
       "commitment_has_room",
@@ -206,6 +216,8 @@ pub Migrations is db.Schema {
             step (on_day, change))
         """,
     ),
+
+    // NO LONGER IN FORCE: see planting_has_or_inherits_room.
     db_rules.on_insert(
       "planting_has_room",
       "planting",
@@ -223,6 +235,8 @@ pub Migrations is db.Schema {
             step (on_day, change))
         """,
     ),
+
+    // The rules on threats, below, rely on this.
     db_rules.on_update("planting_never_changes", "planting", "false"),
 
     // Every threat has its warning. That's so when a crop is added, and it stays so, since no crop
@@ -307,8 +321,7 @@ pub Migrations is db.Schema {
         """,
     ),
 
-    // The rules above judge a plot by its square, so this works out where it really is. 85 is
-    // `place.blur`.
+    // NO LONGER IN FORCE: see plot_lies_in_its_square.
     db_rules.on_insert(
       "plot_is_in_its_square",
       "plot",
@@ -320,6 +333,8 @@ pub Migrations is db.Schema {
         <= 85 ^ 2
         """,
     ),
+
+    // What was approved relies on its plot, and on its variety's needs.
     db_rules.on_update("plot_never_changes", "plot", "false"),
     db_rules.on_update(
       "variety_keeps_its_needs_while_in_use",
@@ -370,6 +385,10 @@ pub Migrations is db.Schema {
           execute function check_leftover()
         """,
     ),
+
+    // Such a planting's commitment has to go, and can leave only one. Any other planting has to fit
+    // beside the crops that share a day with it, by a running total of their areas as each is sown
+    // and cleared.
     db_rules.on_insert(
       "planting_has_or_inherits_room",
       "planting",
@@ -396,7 +415,9 @@ pub Migrations is db.Schema {
     ),
     db_rules.drop("planting_has_room"),
 
-    // This rounds to a tenth of a millimeter, since Postgres can't square a very small float.
+    // The rules on distance judge a plot by its square, so this works out where it really is. 85 is
+    // `place.blur`. It rounds to a tenth of a millimeter, since Postgres can't square a very small
+    // float.
     db_rules.on_insert(
       "plot_lies_in_its_square",
       "plot",
@@ -431,7 +452,8 @@ pub Migrations is db.Schema {
     ),
 
     // harvests.stet decides what's reported and accepted. These stop a commit that would let a
-    // harvest date the stock wrongly. The ripe day may be a day out, as a sowing day may.
+    // harvest date the stock wrongly. The ripe day may be a day out, since midnight can fall
+    // between a server's look at its clock and the database's.
     db_rules.on_insert(
       "harvest_matches_its_commitment",
       "harvest",
@@ -489,7 +511,9 @@ pub Migrations is db.Schema {
         """,
     ),
 
-    // Seed may be sown already, but it can't be over. As before, each limit may be a day out.
+    // A commitment has its variety's days, counted from a sowing in the last 60 days or the coming
+    // 365, and isn't over. Each limit may be a day out, since midnight can fall between a server's
+    // look at its clock and the database's.
     db_rules.on_insert(
       "commitment_is_dated_from_its_sowing",
       "commitment",
@@ -505,6 +529,8 @@ pub Migrations is db.Schema {
         """,
     ),
     db_rules.drop("commitment_has_its_dates"),
+
+    // past_pollen.stet says what these two tables are for.
     db.step(
       "create_past_risk",
       """
