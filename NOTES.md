@@ -2,8 +2,9 @@
 
 ## Rules that must always hold
 1. Two varieties that can cross are never approved within the required distance while their flowering
-   dates overlap. Nor is one approved beside a registered planting that could pollinate it. That holds
-   whatever gardeners remove or withdraw once a crop has flowered, unless a librarian removed that planting.
+   dates overlap. Nor is one approved beside a registered planting that could pollinate it. Whatever
+   gardeners remove or withdraw, a registered relative still counts on the days that it flowered, unless a
+   librarian removed that planting.
 2. My plot holds the full minimum number of plants, beside all else that I grow there, on every day
    from sowing until the seed is ripe.
 3. My seed has time to ripen before my season ends.
@@ -43,13 +44,15 @@
   cleared, count against it.
 
 ### Plantings and warnings
-- A planting with no flowering dates is taken to flower for as long as it's in the ground.
+- A planting with no `variety_id` is taken to cross with every variety of its species. One with no
+  flowering dates is taken to flower for as long as it's in the ground.
 - A planting is never refused for being a threat. One that would overfill its plot gets `no_room`.
 - A warning names the variety at risk and the days, and only the reader's own side of the pair. It doesn't
   tell even a librarian which of another's plantings raised it.
 
 ### Harvests
-- A report's refusals come in the order 404, 400, `not_ripe`, `decided`.
+- A commitment has one harvest, which may be reported any time from its ripe day on. A report's refusals
+  come in the order 404, 400, `not_ripe`, `decided`.
 - A librarian may decide any harvest, even their own, and decide it again. The minimum that counts is
   the variety's at that moment, so raising it later leaves an accepted harvest accepted.
 - A harvest may be sent back to pending any number of times, but a new warning leaves a rejected one
@@ -62,7 +65,8 @@
 - A commitment that's withdrawn between its sowing day and ripeness becomes a planting, until its
   gardener or a librarian removes that. It counts as that planting alone, with no distance of its own.
 - A removed crop counts as it did on record, even in its gardener's own plot. It takes no room, is in no
-  list, and raises no new warning. A commitment counts even if a librarian removed it.
+  list, and raises no new warning. A commitment counts even if a librarian removed it, and so does a planting
+  that they removed from their own plot.
 - `has_warning` comes before `has_harvest`. A harvest can still be decided once its commitment is removed.
 - A plot can be removed once its crops are over (`in_use`) and none of its commitments has a warning or a
   harvest, and they're removed with it. That holds for a librarian's own plot too. Anyone else's plot gets

@@ -1,18 +1,33 @@
 # Who Can Save This Seed
 
-A seed library's HTTP service, on Postgres. A librarian lists varieties and what each needs.
-Gardeners register plots and planting plans, are offered the varieties that they could safely renew,
-and commit to some. Both sides are warned when a new planting threatens a commitment. A harvest that a
-librarian accepts renews its variety's stock. NOTES.md has the rules.
+A seed library relies on home gardeners to grow fresh seed that stays true to its variety. This HTTP
+service matches its varieties to gardens that have enough room, enough season and enough distance from
+plants that would cross with them. It keeps its data in Postgres.
+
+1. A librarian lists each **variety**, with what it needs and the age of its seed **stock**.
+2. A gardener registers their **plots**, and the **plantings** that they grow there for the table.
+3. The gardener is **offered** the varieties that they could safely renew, oldest stock first, and makes a
+   **commitment** to grow one. The service approves it at once, if the rules allow.
+4. If a new planting threatens a commitment, both gardeners get a **warning**. It says nothing of where the
+   other lives.
+5. The gardener reports the **harvest**. Once a librarian accepts it, the variety's stock is fresh again.
+
+NOTES.md has the rules that must always hold, and the finer ones that this page leaves out.
 
 ## Running it
-`stet build` writes tmp/main, which needs Postgres 14 or later. This runs it on a development
-database. To use your own, set DATABASE_URL. HOST and PORT default to 127.0.0.1 and 8080.
+You need Stet, Postgres 14 or later, bash, curl and openssl. From the project's top, this builds the
+server, starts it on an empty development database, and waits until it answers:
 
+    stet build
     export LIBRARIAN_TOKEN=$(openssl rand -hex 16)
-    kit/bin/with-database tmp/main &
+    DATA=$(mktemp -d) kit/bin/with-database tmp/main &
+    SERVER=$!
+    curl -s -w '\n' --retry 30 --retry-delay 1 --retry-connrefused 127.0.0.1:8080/healthz
 
-Once it's listening, the librarian adds a variety and a gardener:
+Leave out DATA to keep one development database from run to run, or set DATABASE_URL to use your own. HOST
+and PORT default to 127.0.0.1 and 8080. The ids below are those that an empty database gives.
+
+The librarian adds a squash, and an account for a gardener named Ann:
 
     as() { curl -s -w '\n' -H "Authorization: Bearer $1" "127.0.0.1:8080$2" "${@:3}"; }
     as $LIBRARIAN_TOKEN /species --json '{"name": "Cucurbita pepo"}'
@@ -52,29 +67,83 @@ The librarian accepts it. The cress's stock is then dated today, so it's listed 
     as $LIBRARIAN_TOKEN /harvests/1/decision --json '{"accept": true}'
     as $LIBRARIAN_TOKEN /varieties
 
+Stop the server when you're done:
+
+    kill $SERVER
+
 ## Routes
-| Route | Who | What |
+A caller sends their account's token as `Authorization: Bearer TOKEN`. Where a route is for a gardener, it
+reaches only their own rows, and a librarian may garden too.
+
+| Route | Who may call it | What it does |
 |-|-|-|
-| `GET`, `POST /accounts` | librarian | A `role` is `gardener` or `librarian` |
-| `POST /accounts/:id/token` | librarian | A new token, which ends the last. Account 1's is LIBRARIAN_TOKEN, so change that and restart instead |
-| `GET /species`, `GET /varieties` | any account | The catalog. A variety's `renewals` counts its commitments that are under way. `?taken=false` keeps those with none, and `?taken=true` the others |
-| `POST /species`, `POST /varieties` | librarian | A `name` needs something visible, as a plot's does. A species that's listed already gets 409 `name_taken` |
-| `PATCH /varieties/:id` | librarian | Changes `name`, `needs` or `stock_harvested_on`. The date that's shown is the latest of that and its accepted harvests' `ripe_on` |
-| `GET`, `POST /plots`, `DELETE /plots/:id` | its gardener | `address` is optional. A new plot may have up to 2,500 m², so register a field as several |
-| `POST /plantings` | its gardener | `variety_id`, `flowers_from` and `flowers_until` are optional. The reply has its `warnings` |
-| `GET /plantings`, `DELETE /plantings/:id` | its gardener, librarian | Each has its `gardener_id`. `?species_id=` and `?flowering_on=DATE` narrow them, as to find one that's in a neighbor's way. If its gardener removes it, the days on which it had flowered still count (see Limits) |
-| `GET /offers` | any account | Oldest stock first, with the first safe sowing day from today on in each of the caller's plots, apart from any that has its 500 crops. `?taken=` narrows them, as it does varieties |
-| `POST /commitments` | its gardener | `sow_on` may be from 60 days before today to 365 days after, so long as the seed's ripe day isn't before today. Any other gets 400. `plants` defaults to the minimum. A refusal is 409, with the `code` `too_many_crops`, `too_few_plants`, `out_of_season`, `no_room` or `would_cross`, even for a day that has passed. It saves nothing, so for seed that was sown before today its `error` says to register the plants as a planting. If the same plants are registered as one already, remove that first, and register it again if you're refused. If it has no `variety_id`, have a librarian remove it (see Limits) |
-| `GET /commitments`, `DELETE /commitments/:id` | its gardener, librarian | From its ripe day on, only a librarian may remove one that has a warning. Its gardener gets 409 `has_warning`, and its plot can't be removed either. The same goes for one that has a harvest (`has_harvest`), which even a librarian can't remove while that's pending |
-| `GET /warnings` | both gardeners, librarian | Newest first. `?commitment_id=` narrows them |
-| `POST /commitments/:id/harvest` | its gardener | `plants` is how many bore seed. The first report gets 201, and a correction 200 while it's pending. A refusal is 409, with `not_ripe` or `decided` |
-| `GET /harvests` | its gardener, librarian | Newest first. `?status=` (`pending`, `accepted` or `rejected`) and `?variety_id=` narrow them |
-| `POST /harvests/:id/decision` | librarian | `accept` is true or false. A refusal is 409, with `too_few_plants`, or `at_risk` unless `despite_warnings` is true. A new warning sends an accepted harvest back to `pending` |
+| `GET`, `POST /accounts` | librarian | Lists or adds accounts |
+| `POST /accounts/:id/token` | librarian | Gives an account a new token |
+| `GET /species`, `GET /varieties` | any account | Lists the catalog |
+| `POST /species`, `POST /varieties` | librarian | Adds to the catalog |
+| `PATCH /varieties/:id` | librarian | Changes `name`, `needs` or `stock_harvested_on` |
+| `GET`, `POST /plots`, `DELETE /plots/:id` | gardener | Lists, registers or removes plots |
+| `POST /plantings` | gardener | Registers a planting |
+| `GET /plantings`, `DELETE /plantings/:id` | gardener, librarian | Lists or removes plantings |
+| `GET /offers` | gardener | Lists what the caller could renew |
+| `POST /commitments` | gardener | Commits to a variety |
+| `GET /commitments`, `DELETE /commitments/:id` | gardener, librarian | Lists or withdraws commitments |
+| `GET /warnings` | both gardeners, librarian | Lists warnings, newest first |
+| `POST /commitments/:id/harvest` | gardener | Reports or corrects a harvest |
+| `GET /harvests` | gardener, librarian | Lists harvests, newest first |
+| `POST /harvests/:id/decision` | librarian | Accepts or rejects a harvest |
 
 A list has `items`, and a `next` to pass as `?after=` if there are more. `?limit=` is at most 100. A
 write that's repeated with the same `idempotency-key` header is done once, apart from a new token.
 
+### Accounts
+An account's `role` is `gardener` or `librarian`. A new token ends the account's last one. Account 1 is the
+first librarian, whose token is LIBRARIAN_TOKEN, so change that and restart instead.
+
+### The catalog
+A new name for a species, a variety or a plot gets 400 if it has nothing visible. A species that's listed
+already gets 409 `name_taken`.
+
+A variety's `stock_harvested_on` is the latest of the date that a librarian last gave and its accepted
+harvests' `ripe_on`. Its `renewals` counts its commitments that are under way. On varieties and on offers,
+`?taken=false` keeps those with no renewals, and `?taken=true` keeps the others.
+
+### Plots and plantings
+A plot's `address` is optional, and a plot can't be changed. A new one may have up to 2,500 m², so register
+a field as several.
+
+A planting's `variety_id`, `flowers_from` and `flowers_until` are optional, and the reply has the `warnings`
+that it raised. Each planting shows its `gardener_id`. `?species_id=` and `?flowering_on=DATE` narrow the
+list, so a librarian can find one that's in a neighbor's way. `?commitment_id=` narrows the warnings.
+
+### Offers and commitments
+An offer has the first safe sowing day, from today on, in each of the caller's plots, apart from any that
+has its 500 crops.
+
+A commitment's `sow_on` may be from 60 days before today to 365 days after, so long as the seed's ripe day
+isn't before today. Any other day gets 400. `plants` defaults to the variety's minimum. A refusal is 409,
+with the `code` `too_many_crops`, `too_few_plants`, `out_of_season`, `no_room` or `would_cross`, even for a
+day that has passed.
+
+A refusal saves nothing, so for seed that was sown before today its `error` advises registering the plants
+as a planting. If the same plants are registered as one already, remove that before you commit, and register
+it again if you're refused. If it has no `variety_id`, have a librarian remove it (see Limits).
+
+A gardener can't withdraw a warned commitment from its ripe day on (409 `has_warning`), or one that has a
+harvest (409 `has_harvest`). Nor can they remove its plot. A librarian may remove such a commitment, except
+while its harvest is pending.
+
+### Harvests
+A report's `plants` is how many bore seed. The first report gets 201, and a correction gets 200 while the
+harvest is pending. A refusal is 409, with `not_ripe` or `decided`. `?status=` (`pending`, `accepted` or
+`rejected`) and `?variety_id=` narrow the list.
+
+A decision's `accept` is true or false. Accepting can get 409, with `too_few_plants`, or with `at_risk`
+unless `despite_warnings` is true. A new warning sends an accepted harvest back to `pending`.
+
 ## Limits
+
+### Places and days
 - Distance is between the points that plots are registered at, and not between their edges. A plot
   that's long and narrow, or a large one from before the limit of 2,500 m², can have plants much
   nearer to a neighbor than its point is.
@@ -84,20 +153,23 @@ write that's repeated with the same `idempotency-key` header is done once, apart
   open country it may hold just one house.
 - No route shows a librarian another's address or coordinates. But a librarian is trusted to hand out
   tokens, and could sign in with a gardener's new one. The gardener's own token then stops working.
+- Nothing checks that a `sow_on` or a plot's place is true.
+- Days are in UTC, so far to the east an offer's day may have passed.
+- Every day from sowing to ripe seed has to be in season, so a biennial only fits a plot whose season
+  is the whole year. A season from `03-01` to `02-28` falls a day short in a leap year.
+
+### What can't be corrected
 - It's the librarian's job to list each species once, in one spelling, and to list species that cross
   with each other as one. Crosses between "Fragaria x ananassa" and "Fragaria × ananassa" would be
   missed, as they would if two names differ by letters that look alike, such as a Latin and a Cyrillic "a".
   No route merges them, or two that an earlier release let differ by an invisible character.
-- Every day from sowing to ripe seed has to be in season, so a biennial only fits a plot whose season
-  is the whole year. A season from `03-01` to `02-28` falls a day short in a leap year.
-- Days are in UTC, so far to the east an offer's day may have passed.
-- Offers can get 500 with 2,500 varieties and 20,000 or more nearby plantings of one species, for 20 plots.
+- A wrong distance can't be corrected while its variety is being grown, nor can a rejected harvest's count.
 - A crop that was cleared yesterday can't be registered with its true `clear_on`, which can't be before
   today. So it warns nobody, unless it's registered as cleared today.
-- A wrong distance can't be corrected while its variety is being grown, nor can a rejected harvest's count.
-- Withdrawing a commitment on its sowing day leaves a planting, even if nothing was sown.
-- A commitment that's been removed gets no late warnings. Its harvest keeps `at_risk` as it was, and
-  goes on dating the stock, whatever a neighbor registers afterward.
+- `despite_warnings` covers every warning that a harvest has as it's decided, even one that came after
+  the librarian last looked.
+
+### Removed crops
 - A removed crop still counts against new commitments and offers, on the days that it had flowered,
   through the day of its removal. Nothing tells a gardener's mistake from real plants, so that goes for
   any planting that its gardener removes, and no route clears it afterward. So **have a librarian remove
@@ -107,13 +179,18 @@ write that's repeated with the same `idempotency-key` header is done once, apart
   librarian.
 - A removed crop's square is kept, even once its plot is gone, with no address, coordinates or gardener.
   Crops that an earlier release removed weren't kept, and don't count.
+- Withdrawing a commitment on its sowing day leaves a planting, even if nothing was sown.
 - A gardener may withdraw warned seed before it's ripe, and its warnings go too, but the days on which it
   had been at risk are kept. Their seed of that variety gets `would_cross` if it was sown before today and
   flowered on a day at risk, even if a librarian removed the planting. No route clears those days.
 - Days at risk hold in one square, or in all of a gardener's plots once that plot is gone.
-- Nothing checks that a `sow_on` or a plot's place is true.
-- `despite_warnings` covers every warning that a harvest has as it's decided, even one that came after
-  the librarian last looked.
+- A commitment that's been removed gets no late warnings. Its harvest keeps `at_risk` as it was, and
+  goes on dating the stock, whatever a neighbor registers afterward.
+
+### Load
+- Offers can get 500 with 2,500 varieties and 20,000 or more nearby plantings of one species, for 20 plots.
+- No quota counts removed crops. With 500,000 different removed relatives nearby that had flowered in the
+  last 60 days, a commitment to seed that was sown 60 days ago often ran out of CPU time, and got 500.
 
 ## What's proved
 The proofs cover decisions, given the request and the records that were loaded for it. Reading a request,
@@ -177,43 +254,51 @@ before a rule was added aren't checked. If another program writes to the databas
 serializable, or it could race past the checks on plantings' threats, warnings and removed crops.
 
 ## What's only tested
-- Turning coordinates into meters, including at the poles and the date line, and reading a season's
-  dates.
-- That a species isn't listed twice with other case, spacing or invisible characters, that a new name has
-  something visible, and that an account has one token.
-- That a new plot has at most 2,500 m², and that square ones which touch are too close for relatives
-  that need 100 m.
-- Which reason a refused commitment is given, and that sown seed's gardener is told to register it.
-- That a removed crop counts on just the days that it had flowered, whoever removes it and when.
-- That seed which its gardener was warned of is refused if they commit to it again. The days at risk
-  are judged as a relative's would be, but keeping and finding them is only tested.
-- That the queries load the right crops, to the meter and the day, and the oldest stock first. An
-  offer saves nothing, so the database's checks don't stand behind one.
-- That approvals, refusals, offers and each reader's warnings agree with a slow model of the spec, in
-  made-up neighborhoods around the world, as the days pass and crops are removed. That's all that
-  checks who is shown a warning, what's left of one, and what a withdrawn commitment leaves behind,
-  apart from some examples.
-- A variety's stock date and `renewals`, and what `?taken=` keeps, since SQL works those out. They're
-  compared with the model too, as are reports, decisions, late warnings and who may remove a
-  harvest's commitment.
-- That no route lets a gardener remove or change a warning on ripe seed. The database doesn't know who
-  is asking, so it doesn't check that.
-- That requests at the same time, even to two servers, can't get around a rule.
-- That nothing sent to another gardener or a librarian depends on a plot's address or its place in its
+Tests check each of these, and no proof does.
+- Coordinates are turned into the right meters, even at the poles and the date line, and a season's dates
+  are read correctly.
+- A species isn't listed twice with other case, spacing or invisible characters. A new name has something
+  visible, and an account has one token.
+- A new plot has at most 2,500 m², and square ones that touch are too close for relatives that need 100 m.
+- A refused commitment is given the right reason, and sown seed's gardener is told to register it.
+- A removed crop counts on just the days that it had flowered, unless a librarian cleared it as a mistake.
+- Seed that its gardener was warned of is refused if they commit to it again. The days at risk are judged
+  as a relative's would be, but keeping and finding them is only tested.
+- The queries load the right crops, to the meter and the day, and the oldest stock first. An offer saves
+  nothing, so the database's checks don't stand behind one.
+- Approvals, refusals, offers and each reader's warnings agree with a slow model of the spec, in made-up
+  neighborhoods around the world, as the days pass and crops are removed. Apart from some examples, that's
+  all that checks who is shown a warning, what's left of one, and what a withdrawn commitment leaves behind.
+- A variety's stock date and `renewals`, and what `?taken=` keeps, agree with the model too. SQL works
+  those out. The model also covers reports, decisions, late warnings and who may remove a harvest's
+  commitment.
+- No route lets a gardener remove or change a warning on ripe seed. The database doesn't know who is
+  asking, so it doesn't check that.
+- Requests at the same time, even to two servers, can't get around a rule.
+- Nothing that's sent to another gardener or a librarian depends on a plot's address or its place in its
   square, or on which square it's in or was in, beyond whether it's too close. How long a reply takes
   isn't compared.
-- That gardeners can't read or change each other's plots, plantings, commitments or harvests, apart
-  from raising a warning, and that a librarian can find and remove any planting.
+- Gardeners can't read or change each other's plots, plantings, commitments or harvests, apart from raising
+  a warning. A librarian can find and remove any planting.
 
-With 5,000 varieties of 100 species and 40,000 plantings within 30 km, a page of offers for 20 plots
-took 0.5 s, or 1.1 s if some variety needs 50 km. A commitment took about 5 ms and a planting 2 ms.
-Sixteen callers at once made about 680 writes a second. Seed that was sown 60 days ago took 0.25 s, in a
-plot where 500 crops had been cleared on each of those days.
+To check all of this, run `stet prove --thorough` and then `stet test --thorough --scripts`.
 
-Stock dates and renewals are worked out on each read. With 5,000 varieties, 100,000 commitments and
-90,000 harvests, a page of varieties took 0.04 to 0.06 s, or 0.11 s with `?taken=`, and they added about
-0.11 s to a page of offers. A late planting that sent 2,000 harvests back took 0.3 s.
+## How long requests take
+These were measured by hand, and no test holds the server to them. Stock dates and renewals are worked out
+on each read, so they cost more as commitments pile up.
 
-No quota counts removed crops. Removing a plot with 30,000 past crops took 1 s. With 100,000 different
-removed relatives nearby that had flowered in the last 60 days, seed that was sown 60 days ago took 0.2 s,
-and offers hardly slowed. With 500,000, that commitment often ran out of CPU time, and got 500.
+| With | Request | Time |
+|-|-|-|
+| 5,000 varieties of 100 species, and 40,000 plantings within 30 km | A page of offers for 20 plots | 0.5 s |
+| | The same, if some variety needs 50 km | 1.1 s |
+| | A commitment | 5 ms |
+| | A planting | 2 ms |
+| | 680 writes, from 16 callers at once | 1 s |
+| 5,000 varieties, 100,000 commitments and 90,000 harvests | A page of varieties | 0.04 to 0.06 s |
+| | The same, with `?taken=` | 0.11 s |
+| | A page of offers | 0.11 s more |
+| 2,000 harvests to send back | A late planting | 0.3 s |
+| 30,000 past crops in a plot | Removing the plot | 1 s |
+| 500 crops cleared from a plot on each of the last 60 days | Seed that was sown 60 days ago | 0.25 s |
+| 100,000 different removed relatives nearby that flowered in the last 60 days | Seed that was sown 60 days ago | 0.2 s |
+| | A page of offers | Hardly more |
