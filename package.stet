@@ -7,8 +7,10 @@ limits src/main.stet
 
   // One file says which rows a statement can reach. Plain SQL can reach any.
   only src/access may use server/tables
+  nobody may use db.unchecked
+
+  // These reach every gardener's rows, so each is kept to the module that has its rule.
   only src/sites may use src/access.any_plots, src/access.any_plantings, src/access.any_commitments, src/access.any_removed_crops
   only src/stock may use src/access.any_harvests, src/access.any_renewals
   only src/harvests may use src/access.harvests_warned_by
   only src/past_pollen may use src/access.add_removed_crops
-  nobody may use db.unchecked

@@ -1,7 +1,6 @@
 // The library's species and varieties, which a librarian keeps and anyone who's signed in may read.
 import error
 import json { Json }
-import sql
 import time { Date }
 import unicode
 import server/db { Page, Tx }

@@ -1,7 +1,7 @@
 // Committing to seed that's already sown, and the advice that its gardener gets if it's refused.
 import keys
 import sql
-import server/scenarios { Reply, TestClient }
+import server/scenarios { Reply }
 import ./scenes {
   Plan, accept, add_corn, add_gardener, add_plot, add_plot_at, add_species, add_variety, added,
   ann_and_bo, anns_plot, bos_plot, commit, count, day, librarian, listed, other_corn, plant,
